@@ -1,0 +1,39 @@
+# Notes
+
+## Open questions
+The brief is silent on these. Each says what the app does until the owner decides otherwise.
+
+- **Which plans are there?** Free, Plus, Premium and Business. The regions are Brazil's five.
+- **Is an account's age fixed when an experiment begins?** No. It's counted in days, afresh on each day, so customers grow into and out of an audience. If the product's app keeps someone in an experiment once they've entered, this board would miss some clashes.
+- **May an experiment be approved on its first day?** No. Otherwise one could be stopped at noon and its rival approved at one, and a customer would get both values that day.
+- **Does a widened experiment go on as it was while it waits?** No. It leaves the calendar at once. To carry on past the last day without a gap, its owner proposes a follow-up.
+- **Is there a list of the product's settings?** No. A setting is named by its key, such as `checkout.button_color`. The app suggests the keys in use and points out a new one, but can't know that it's misspelled.
+
+## Rules that always hold
+1. Two approved experiments never give one customer different values for a setting on the same day.
+2. Every example customer fits both audiences, on a day when both experiments run. No clash goes without an example.
+3. Only its owner can edit or withdraw an experiment, and it never changes hands.
+4. Narrowing an experiment keeps its approval.
+5. Widening an experiment needs a new approval. So does another setting or value, or any day that it didn't have before.
+6. Only an analyst approves an experiment, never their own, and only before its first day.
+7. An analyst approves just what they were shown.
+8. An experiment that has finished or been withdrawn never changes, and none is ever deleted.
+9. Every change to an experiment is in its history, under the name of whoever made it, and the history is never rewritten.
+
+| Who | May see | May do |
+|-|-|-|
+| A visitor | Only the sign-in form | Nothing. People join by invitation |
+| A member | Every experiment, clash and history, and the calendar | Propose experiments, edit and withdraw their own, and comment on any |
+| An analyst | That, and everyone's email address | That, and approve or send back other people's experiments. Invite and disable members |
+| An admin | The same | That, and give out roles |
+
+## Other rules
+- Days are Brasília's, wherever the reader is. A range of days or of ages includes both of its ends.
+- Values are compared exactly, so "Green" clashes with "green". Two experiments that give the same value don't clash.
+- A clash with an approved experiment blocks approval. One between two proposals is a warning, and whichever is approved first blocks the other.
+- Withdrawn experiments and days that have passed are left out of the clashes that are shown.
+- A proposal has to start after today. If its first day comes with no approval, its owner has to give it new dates.
+- A running experiment can be narrowed, but can't be made to end before today. If it's widened, it needs a first day after today.
+- Changing only the title or the hypothesis keeps an approval.
+- An analyst who sends an experiment back has to say why. That works on an approved one too, and takes it off the calendar. Its owner returns it to the queue by editing it, or by asking again.
+- The calendar shows experiments as they stand now. What one was before an edit is in its history.
