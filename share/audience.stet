@@ -29,3 +29,41 @@ pub type Plans = List<Plan> where not it.is_empty(), "Choose at least one plan."
 pub type Regions = List<Region> where not it.is_empty(), "Choose at least one region."
 
 pub data Audience { plans: Plans, regions: Regions, ages: AgeRange }
+
+pub fn AgeRange.has(self, age: Int) -> Bool { @youngest <= age <= (@oldest else age) }
+
+// Returns the ages that are in both ranges, or none if there aren't any.
+pub fn AgeRange.shared_with(self, other: AgeRange) -> AgeRange? {
+  youngest = max(@youngest, other.youngest)
+  oldest: AccountAge? = match (@oldest, other.oldest) {
+    (some(mine), some(theirs)) => min(mine, theirs)
+    (some(only), none) | (none, some(only)) => only
+    (none, none) => none
+  }
+
+  if youngest > (oldest else youngest) { return none }
+  AgeRange { youngest, oldest }
+}
+
+pub fn Audience.has(self, customer: Customer) -> Bool {
+  @plans.has(customer.plan) and @regions.has(customer.region) and @ages.has(customer.account_age)
+}
+
+// Returns the customers who are in both audiences, or none if there aren't any.
+pub fn Audience.shared_with(self, other: Audience) -> Audience? {
+  claim every customer: Customer {
+    (result is some(both) and both.has(customer)) == (@has(customer) and other.has(customer))
+  }
+
+  plans = try Plans.of(@plans.filter(plan => other.plans.has(plan)))
+  regions = try Regions.of(@regions.filter(region => other.regions.has(region)))
+  Audience { plans, regions, ages: try @ages.shared_with(other.ages) }
+}
+
+// Picks a customer from the middle of the range of ages, who is more typical than one at its edge.
+pub fn Audience.typical_customer(self) -> Customer {
+  claim @has(result)
+
+  oldest = @ages.oldest else (@ages.youngest + 365)
+  Customer { plan: @plans[0], region: @regions[0], account_age: (@ages.youngest + oldest) / 2 }
+}

@@ -1,6 +1,6 @@
 // Experiments for tests to start from. A scene begins on Monday, March 1, 2027.
 import time { Date }
-import ./audience { AgeRange, Audience }
+import ./audience { AccountAge, AgeRange, Audience, Customer, Plan, Plans, Region, Regions }
 import ./period { Period }
 import ./proposal { Proposal }
 import ./trial { Trial }
@@ -26,4 +26,69 @@ pub fn green_button() -> Proposal {
       period: days(8, 21),
     },
   }
+}
+
+// This clashes with the green button for Plus customers in the Sudeste whose accounts are 30 to 90
+// days old, from March 15 to 21.
+pub fn orange_button() -> Proposal {
+  Proposal {
+    title: "Orange button",
+    hypothesis: "",
+    trial: Trial {
+      setting: "checkout.button_color",
+      value: "orange",
+      audience: Audience {
+        plans: [:plus, :premium],
+        regions: [:sudeste, :sul],
+        ages: AgeRange { youngest: 30, oldest: none },
+      },
+      period: days(15, 28),
+    },
+  }
+}
+
+// ## A world that's small enough to search
+
+pub type Few = Int where 0 <= it <= 3
+
+// A test generates one of these in place of a Trial, so that two of them often overlap.
+pub data Sketch {
+  is_banner: Bool,
+  is_on: Bool,
+  plans: (Plan, Plan),
+  regions: (Region, Region),
+  youngest: Few,
+  more_ages: Few?,
+  start: Few,
+  more_days: Few,
+}
+
+pub fn Sketch.trial(self) -> Trial {
+  Trial {
+    setting: if @is_banner { "banner" } else { "button" },
+    value: if @is_on { "on" } else { "off" },
+    audience: Audience {
+      plans: [@plans.0, @plans.1],
+      regions: [@regions.0, @regions.1],
+      ages: AgeRange { youngest: @youngest, oldest: @more_ages.map(more => @youngest + more) },
+    },
+    period: days(10 + @start, 10 + @start + @more_days),
+  }
+}
+
+// Lists every customer and day of March that a trial reaches, by counting through its fields. An
+// account of 9 days stands for all the older ones.
+pub fn everyone_reached(trial: Trial) -> Set<(Customer, Int)> {
+  var reached = Set<(Customer, Int)>()
+  for plan in trial.audience.plans {
+    for region in trial.audience.regions {
+      for account_age in trial.audience.ages.youngest..=(trial.audience.ages.oldest else 9) {
+        for day in trial.period.first_day.day..=trial.period.last_day.day {
+          reached.add((Customer { plan, region, account_age }, day))
+        }
+      }
+    }
+  }
+
+  reached
 }

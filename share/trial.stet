@@ -1,5 +1,6 @@
 // What an experiment does to customers. Clashes and approvals depend on this and nothing else.
-import ./audience { Audience }
+import time { Date }
+import ./audience { Audience, Customer }
 import ./period { Period }
 
 // A setting has just one spelling, so a capital or a stray space can't hide a clash.
@@ -12,3 +13,14 @@ pub type TrialValue = Text
     "Enter a value of up to 80 characters, with no space at either end."
 
 pub data Trial { setting: SettingKey, value: TrialValue, audience: Audience, period: Period }
+
+// Whether this customer gets the trial's value on this day. The claims about clashes and approvals
+// rest on this, so it's spelled out, and shares no helper with the code that they check.
+pub spec fn Trial.applies_to(self, customer: Customer, day: Date) -> Bool {
+  @audience.plans.has(customer.plan)
+    and @audience.regions.has(customer.region)
+    and customer.account_age >= @audience.ages.youngest
+    and (if @audience.ages.oldest is some(oldest) { customer.account_age <= oldest } else { true })
+    and day >= @period.first_day
+    and day <= @period.last_day
+}

@@ -1,0 +1,68 @@
+// Finds whether two trials would give anyone different values, and someone whom they would.
+import time { Date }
+import ./audience { Audience, Customer }
+import ./period { Period }
+import ./trial { Trial }
+
+// The customers and the days that two trials disagree about.
+pub data Overlap { audience: Audience, period: Period }
+
+// `customer` is an example of those in the overlap, as they are on its first day.
+pub data Clash { overlap: Overlap, customer: Customer }
+
+pub fn Clash.day(self) -> Date { @overlap.period.first_day }
+
+// The harm that the app is there to prevent.
+pub spec fn is_caught(customer: Customer, day: Date, a: Trial, b: Trial) -> Bool {
+  a.setting == b.setting
+    and a.value != b.value
+    and a.applies_to(customer, day)
+    and b.applies_to(customer, day)
+}
+
+pub spec fn catch_nobody(a: Trial, b: Trial) -> Bool {
+  every customer: Customer {
+    every day: Date { not is_caught(customer, day, a, b) }
+  }
+}
+
+fn overlap_of(a: Trial, b: Trial) -> Overlap? {
+  claim every customer: Customer {
+    every day: Date {
+      is_caught(customer, day, a, b)
+        == (result is some(both) and both.audience.has(customer) and both.period.has(day))
+    }
+  }
+
+  if a.setting != b.setting or a.value == b.value { return none }
+  period = try a.period.shared_with(b.period)
+  Overlap { audience: try a.audience.shared_with(b.audience), period }
+}
+
+pub fn exists(a: Trial, b: Trial) -> Bool {
+  claim result == not catch_nobody(a, b)
+
+  overlap = overlap_of(a, b) else return false
+  prove is_caught(overlap.audience.typical_customer(), overlap.period.first_day, a, b)
+  true
+}
+
+// Returns what's still to come of the clash between two trials, counting today.
+pub fn find(a: Trial, b: Trial, today: Date) -> Clash? {
+  // The example fits both audiences, on a day when both run.
+  claim if result is some(found) { is_caught(found.customer, found.day(), a, b) }
+
+  // The overlap has everyone who would be caught, and nobody else. So no clash is missed.
+  claim every customer: Customer {
+    every day: Date {
+      (day >= today and is_caught(customer, day, a, b))
+        == (result is some(found)
+          and found.overlap.audience.has(customer)
+          and found.overlap.period.has(day))
+    }
+  }
+
+  Overlap { audience, period } = try overlap_of(a, b)
+  customer = audience.typical_customer()
+  Clash { overlap: Overlap { audience, period: try period.rest_from(today) }, customer }
+}
