@@ -43,7 +43,7 @@ fn set_up_users(name: Str) -> Customer {
   (user, signed_out, admin) = (joined(name), joined("old-{name}"), signed_in("admin"))
   expect signed_out.post("/_calls/sign_out", "").status() == 204
   ((clerk, _), (leaver, leaver_id)) =
-    (invited("clerk-{name}", :staff), invited("left-{name}", :staff))
+    (invited("clerk-{name}", :analyst), invited("left-{name}", :analyst))
   Customer {
     people: [user],
     staff: [copy admin, copy clerk],  // They may see every user's data.

@@ -26,7 +26,7 @@ test "only staff can set someone else's name" {
   named.names.put("ann", "Ann")
   expect first_broken(State {}, named, "ann", :member) is none
   expect first_broken(State {}, named, "bo", :member) is not none
-  expect first_broken(State {}, named, "bo", :staff) is none
+  expect first_broken(State {}, named, "bo", :analyst) is none
 }
 
 test "only its owner can propose, edit or withdraw an experiment, and nobody can delete one" {
