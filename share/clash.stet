@@ -26,24 +26,15 @@ pub spec fn catch_nobody(a: Trial, b: Trial) -> Bool {
   }
 }
 
-fn overlap_of(a: Trial, b: Trial) -> Overlap? {
-  claim every customer: Customer {
-    every day: Date {
-      is_caught(customer, day, a, b)
-        == (result is some(both) and both.audience.has(customer) and both.period.has(day))
-    }
-  }
-
-  if a.setting != b.setting or a.value == b.value { return none }
-  period = try a.period.shared_with(b.period)
-  Overlap { audience: try a.audience.shared_with(b.audience), period }
-}
-
 pub fn exists(a: Trial, b: Trial) -> Bool {
   claim result == not catch_nobody(a, b)
 
-  overlap = overlap_of(a, b) else return false
-  prove is_caught(overlap.audience.typical_customer(), overlap.period.first_day, a, b)
+  if a.setting != b.setting or a.value == b.value { return false }
+  period = a.period.shared_with(b.period) else return false
+  ages = a.audience.ages.shared_with(b.audience.ages) else return false
+  plan = a.audience.plans.first_where(it => b.audience.plans.has(it)) else return false
+  region = a.audience.regions.first_where(it => b.audience.regions.has(it)) else return false
+  prove is_caught(Customer { plan, region, account_age: ages.youngest }, period.first_day, a, b)
   true
 }
 
@@ -62,7 +53,9 @@ pub fn find(a: Trial, b: Trial, today: Date) -> Clash? {
     }
   }
 
-  Overlap { audience, period } = try overlap_of(a, b)
+  if a.setting != b.setting or a.value == b.value { return none }
+  period = try (try a.period.shared_with(b.period)).rest_from(today)
+  audience = try a.audience.shared_with(b.audience)
   customer = audience.typical_customer()
-  Clash { overlap: Overlap { audience, period: try period.rest_from(today) }, customer }
+  Clash { overlap: Overlap { audience, period }, customer }
 }

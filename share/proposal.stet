@@ -1,4 +1,6 @@
 // What an owner writes, and where it stands with the analysts.
+import time { Date }
+import ./period { Period }
 import ./trial { Trial }
 
 pub type Title = Text
@@ -10,3 +12,25 @@ pub type Hypothesis = Text
 pub data Proposal { title: Title, hypothesis: Hypothesis, trial: Trial }
 
 pub type Status = waiting | sent_back | approved | withdrawn
+
+// A status as it looks on a given day. An overdue proposal's first day came with no approval.
+pub table Stage | label: Str {
+  waiting       | "In review"
+  overdue       | "Missed its start"
+  sent_back     | "Sent back"
+  scheduled     | "Approved"
+  running       | "Running"
+  finished      | "Finished"
+  withdrawn     | "Withdrawn"
+}
+
+pub fn Status.stage(self, period: Period, today: Date) -> Stage {
+  has_begun = period.first_day <= today
+  match self {
+    :waiting => if has_begun { :overdue } else { :waiting }
+    :approved if period.last_day < today => :finished
+    :approved => if has_begun { :running } else { :scheduled }
+    :sent_back => :sent_back
+    :withdrawn => :withdrawn
+  }
+}

@@ -1,9 +1,13 @@
 import server/access_test { Customer }
 import server/scenarios { anonymous }
 import server/two_worlds
+import ../share/proposal { Proposal }
+import ../share/samples { green_button }
 import ./account { joined, signed_in }
 import ./main { play }
 import ./people { invited }
+import ./reviews { version }
+import ./experiments
 
 // This fails if a user can see or change what's another's, or use what's only for staff. It finds
 // each export by itself. What the app is meant to share is listed here.
@@ -44,10 +48,12 @@ fn set_up_users(name: Str) -> Customer {
   expect signed_out.post("/_calls/sign_out", "").status() == 204
   ((clerk, _), (leaver, leaver_id)) =
     (invited("clerk-{name}", :analyst), invited("left-{name}", :analyst))
+  number = user.send(Server.experiments.propose(Proposal { ..green_button(), title: "By {name}" }))
+  clerk.send(Server.reviews.approve(version(number)))
   Customer {
     people: [user],
     staff: [copy admin, copy clerk],  // They may see every user's data.
-    staff_only: ["/_calls/people/*"],
+    staff_only: ["/_calls/people/*", "/_calls/reviews/*"],
     refused: [(signed_out, "/_calls/account/my_name"), (clerk, only_for_admins)],
     leavers: [(leaver, admin.new_call(Server.people.set_disabled(leaver_id, true)))],
   }

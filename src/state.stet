@@ -3,20 +3,38 @@
 import server/members
 import server/saved_state
 import server/store
+import ../share/period
 import ../share/proposal { Proposal, Status }
+import ./changes
+import ./rivals
 import ./roles { Role }
 
 // A form shows the message that follows each `where`.
 pub type UserName = Text
   where not it.is_blank() and it.char_count() <= 100, "Enter a name of up to 100 characters."
 
-pub data Experiment { owner_id: Text, proposal: Proposal, status: Status = :waiting }
+// `revision` goes up with each change, so a decision can tell whether it's about the latest.
+pub data Experiment {
+  owner_id: Text,
+  proposal: Proposal,
+  status: Status = :waiting,
+  revision: Int = 1,
+}
+
+pub data ExperimentIndexes { setting: store.Index<Text> }
+
+pub ExperimentIndexes is store.Indexes<Int, Experiment> {
+  fn add_keys(edit self, _number: Int, experiment: Experiment) {
+    @setting.add(experiment.proposal.trial.setting)
+  }
+}
 
 // No table is private, since everyone who is signed in may see every row.
 pub type State {
   // By user id. Show these to others, and not email addresses.
   pub names: store.Table<Text, UserName> = store.Table(),
-  pub experiments: store.Table<Int, Experiment> = store.Table(),  // by number, from 1
+  // By number, from 1.
+  pub experiments: store.Table<Int, Experiment, store.InMemory, ExperimentIndexes> = store.Table(),
 }
 
 pub State is store.Tables
@@ -50,16 +68,43 @@ pub State is saved_state.Stored {
       only_own_name or tx.role >= Role.analyst.rank(),
     )
 
-    only_owner_edits = experiments.all_changes(before.experiments, (_, was, now) => {
-      saved = now else return false
-      previous = was else return saved.owner_id == tx.user_id
-      is_same = saved.proposal == previous.proposal
-        and (saved.status is :withdrawn) == (previous.status is :withdrawn)
-      saved.owner_id == previous.owner_id and (is_same or saved.owner_id == tx.user_id)
+    today = period.today(tx.now)
+    is_analyst = tx.role >= Role.analyst.rank()
+
+    by_owner = experiments.all_changes(before.experiments, (_, was, now) => {
+      changes.respects_owner(was, now, tx.user_id)
     })
 
     kept_owners =
-      tx.keeps_rule("only its owner can propose, edit or withdraw an experiment", only_owner_edits)
+      tx.keeps_rule("only its owner can propose, edit or withdraw an experiment", by_owner)
     proved require kept_owners
+
+    by_analyst = experiments.all_changes(before.experiments, (_, was, now) => {
+      changes.approves_properly(was, now, tx.user_id, is_analyst, today)
+    })
+
+    kept_approvals =
+      tx.keeps_rule("only an analyst approves, never their own, and only in advance", by_analyst)
+    proved require kept_approvals
+  }
+
+  // This also runs at a new release's first start, with an empty `before`.
+  fn invariants(before: State, after: State, edit checks: saved_state.Checks) {
+    no_new_clash = after.experiments.all_changes(before.experiments, (number, _, now) => {
+      saved = now else return true
+      saved.status is not :approved or rivals.approved(after, number, saved.proposal.trial) is none
+    })
+
+    checks.guard_rule("approved experiments never clash", no_new_clash)
+
+    // The prover can't follow the search in that closure, so a start checks all the rows this way
+    // too.
+    is_start_clear = before.experiments.size() > 0 or rivals.are_all_clear(after)
+    checks.guard_rule("no release starts with approved experiments that clash", is_start_clear)
+
+    prove if checks.have_passed() { is_start_clear }
+    proved require if rivals.is_harmless(before) and checks.have_passed() {
+      rivals.is_harmless(after)
+    }
   }
 }

@@ -1,22 +1,28 @@
 // These tests break each rule in `State.rules` on purpose. The mutations never do, so nothing else
 // would notice if a rule were weakened or removed.
-import ../share/samples { green_button }
+import ../share/samples { green_button, march, orange_button }
 
 fn anns(status: Status, proposal: Proposal = green_button()) -> Experiment {
   Experiment { owner_id: "ann", proposal, status }
 }
 
 // Returns the rule that `user_id` would break by changing experiment 1 from `was` to `now`.
-fn broken_rule(user_id: Str, was: Experiment?, now: Experiment?, role: Role = :member) -> Text? {
+fn broken_rule(
+  user_id: Str,
+  was: Experiment?,
+  now: Experiment?,
+  role: Role = :member,
+  day: Int = 1,
+) -> Text? {
   var before = State {}
   if was is some(previous) { before.experiments.put(1, previous) }
   var after = copy before
   if now is some(saved) { after.experiments.put(1, saved) } else { after.experiments.remove(1) }
-  first_broken(before, after, user_id, role)
+  first_broken(before, after, user_id, role, day: day)
 }
 
-fn first_broken(before: State, after: State, user_id: Str, role: Role) -> Text? {
-  var tx = saved_state.fake_tx(user_id, Moment.epoch(), role.rank())
+fn first_broken(before: State, after: State, user_id: Str, role: Role, day: Int = 1) -> Text? {
+  var tx = saved_state.fake_tx(user_id, march(day).start_of_day() + 12h, role.rank())
   saved_state.run_rules(before, after, edit tx)
   tx.broken_rule.map(error => "{error.text()}")
 }
@@ -46,4 +52,30 @@ test "only its owner can propose, edit or withdraw an experiment, and nobody can
   given_away = Experiment { ..waiting, owner_id: "bo" }
   expect broken_rule(each("ann", "bo"), waiting, given_away, role: role) == rule
   expect broken_rule("ann", waiting, none, role: role) == rule
+}
+
+test "only an analyst approves, never their own, and only in advance" {
+  rule: Text = "only an analyst approves, never their own, and only in advance"
+  (waiting, approved) = (anns(:waiting), anns(:approved))
+  expect broken_rule("bo", waiting, approved, role: :analyst, day: 7) is none
+  expect broken_rule("bo", waiting, approved, role: :analyst, day: 8) == rule
+  expect broken_rule("bo", waiting, approved, role: :member) == rule
+  expect broken_rule("bo", anns(:sent_back), approved, role: :analyst) == rule
+  expect broken_rule("ann", waiting, approved, role: :admin) == rule
+  expect broken_rule("ann", none, approved, role: :admin) == rule
+}
+
+test "approved experiments never clash" {
+  orange = Experiment { owner_id: "cy", proposal: orange_button() }
+  var before = State {}
+  before.experiments.put(1, anns(each(Status.waiting, Status.approved)))
+  before.experiments.put(2, orange)
+  var after = copy before
+  after.experiments.put(2, Experiment { ..orange, status: :approved })
+  broken = first_broken(before, after, "bo", :analyst)
+  if before.experiments.get(1)?.status == :approved {
+    expect broken == "approved experiments never clash"
+  } else {
+    expect broken is none
+  }
 }
