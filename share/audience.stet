@@ -67,3 +67,21 @@ pub fn Audience.typical_customer(self) -> Customer {
   oldest = @ages.oldest else (@ages.youngest + 365)
   Customer { plan: @plans[0], region: @regions[0], account_age: (@ages.youngest + oldest) / 2 }
 }
+
+// Returns a customer who is in this audience and not in `other`, or none if there's nobody.
+pub fn Audience.someone_outside(self, other: Audience) -> Customer? {
+  claim if result is some(found) { @has(found) and not other.has(found) }
+  claim if result is none {
+    every customer: Customer {
+      if @has(customer) { other.has(customer) }
+    }
+  }
+
+  plan = @plans.first_where(it => not other.plans.has(it)) else @plans[0]
+  region = @regions.first_where(it => not other.regions.has(it)) else @regions[0]
+  just_too_old = (other.ages.oldest else 0) + 1
+  reaches_older = other.ages.has(@ages.youngest) and @ages.has(just_too_old)
+  account_age = if reaches_older { just_too_old } else { @ages.youngest }
+  candidate = Customer { plan, region, account_age }
+  if other.has(candidate) { none } else { candidate }
+}

@@ -34,3 +34,11 @@ pub fn Status.stage(self, period: Period, today: Date) -> Stage {
     :withdrawn => :withdrawn
   }
 }
+
+// Any edit that doesn't keep an approval puts the experiment in the queue for one.
+pub fn Status.after_edit(self, was: Trial, now: Trial) -> Status {
+  claim (result is :approved) == (self is :approved and now.adds_nothing_to(was))
+  claim result is :approved | :waiting
+
+  if self is :approved and now.is_within(was) { :approved } else { :waiting }
+}

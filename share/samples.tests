@@ -11,6 +11,11 @@ pub fn days(first: Int, last: Int) -> Period {
   Period { first_day: march(first), last_day: march(last) }
 }
 
+pub fn during(take proposal: Proposal, period: Period) -> Proposal {
+  proposal.trial.period = period
+  proposal
+}
+
 pub fn green_button() -> Proposal {
   Proposal {
     title: "Green button",

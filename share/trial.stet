@@ -24,3 +24,27 @@ pub spec fn Trial.applies_to(self, customer: Customer, day: Date) -> Bool {
     and day >= @period.first_day
     and day <= @period.last_day
 }
+
+// Whether everyone who would get this trial's value on a day would have got it from `other` too.
+pub spec fn Trial.adds_nothing_to(self, other: Trial) -> Bool {
+  @setting == other.setting and @value == other.value and every customer: Customer {
+    every day: Date {
+      if @applies_to(customer, day) { other.applies_to(customer, day) }
+    }
+  }
+}
+
+// Whether this is `other`, or a narrowing of it.
+pub fn Trial.is_within(self, other: Trial) -> Bool {
+  claim result == @adds_nothing_to(other)
+
+  if @setting != other.setting or @value != other.value { return false }
+  if @audience.someone_outside(other.audience) is some(newcomer) {
+    prove @applies_to(newcomer, @period.first_day)
+    return false
+  }
+
+  spec anyone = @audience.typical_customer()
+  prove @applies_to(anyone, @period.first_day) and @applies_to(anyone, @period.last_day)
+  other.period.has(@period.first_day) and other.period.has(@period.last_day)
+}

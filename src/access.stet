@@ -17,18 +17,20 @@ pub fn Caller.new(user_id: Str, role: Int, now: Moment) -> Caller {
 
 pub fn Caller.of(tx: Tx) -> Caller { Caller(tx.user_id, tx.role, tx.now) }
 
-pub type Action = approve
+pub type Action = revise | approve
 
 // Returns why the caller may not do this, or none if they may. The page is told too, so it offers
 // only what the server would allow.
 pub fn Caller.refusal(self, action: Action, experiment: Experiment) -> Str? {
   is_owner = experiment.owner_id == @id
   if refusal_by_person(action, is_owner, @is_analyst) is some(reason) { return reason }
-  refusal_by_stage(action, experiment.status.stage(experiment.proposal.trial.period, @today))
+  refusal_by_stage(action, experiment.stage(@today))
 }
 
 // The first row that matches wins.
 table refusal_by_person(action: Action, is_owner: Bool, is_analyst: Bool) -> Str? {
+  :revise  | true  | _     => none
+  :revise  | false | _     => "Only its owner can change this experiment."
   :approve | _     | false => "Only an analyst can review an experiment."
   :approve | true  | true  => "Another analyst has to review your own experiment."
   :approve | false | true  => none
@@ -37,6 +39,7 @@ table refusal_by_person(action: Action, is_owner: Bool, is_analyst: Bool) -> Str
 table refusal_by_stage(action: Action, stage: Stage) -> Str? {
   _        | :finished              => "This experiment has finished, so it can't be changed."
   _        | :withdrawn             => "This experiment has been withdrawn."
+  :revise  | _                      => none
   :approve | :waiting               => none
   :approve | :overdue               => "Its first day has come, so its owner has to choose new dates."
   :approve | :sent_back             => "It has been sent back to its owner."

@@ -7,7 +7,7 @@ import ./account { joined, signed_in }
 import ./main { play }
 import ./people { invited }
 import ./reviews { version }
-import ./experiments
+import ./experiments { revise_to }
 
 // This fails if a user can see or change what's another's, or use what's only for staff. It finds
 // each export by itself. What the app is meant to share is listed here.
@@ -17,6 +17,7 @@ test "each route keeps users apart" with scenarios {
     :shared("/_calls/account/join"),
     :shared("/_calls/reset/*"),
     :shared("/_calls/experiments/list"),
+    :shared("/_calls/experiments/one"),
   ])
 }
 
@@ -50,6 +51,7 @@ fn set_up_users(name: Str) -> Customer {
     (invited("clerk-{name}", :analyst), invited("left-{name}", :analyst))
   number = user.send(Server.experiments.propose(Proposal { ..green_button(), title: "By {name}" }))
   clerk.send(Server.reviews.approve(version(number)))
+  revise_to(user, number, Proposal { ..green_button(), title: "Edited by {name}" })
   Customer {
     people: [user],
     staff: [copy admin, copy clerk],  // They may see every user's data.

@@ -2,6 +2,7 @@
 // added, and `now` for one that's being removed. No mutation calls these, so a slip in one can't
 // hide here.
 import time { Date }
+import ../share/audience { Customer }
 import ./state { Experiment }
 
 pub fn respects_owner(was: Experiment?, now: Experiment?, user_id: Str) -> Bool {
@@ -25,4 +26,43 @@ pub fn approves_properly(
     and is_analyst
     and saved.owner_id != user_id
     and today < saved.proposal.trial.period.first_day
+}
+
+pub fn is_not_widened_while_approved(was: Experiment?, now: Experiment?) -> Bool {
+  (some(previous), some(saved)) = (was, now) else return true
+  previous.status is not :approved
+    or saved.status is not :approved
+    or saved.proposal.trial.is_within(previous.proposal.trial)
+}
+
+pub fn stays_approved_if_narrowed(was: Experiment?, now: Experiment?) -> Bool {
+  (some(previous), some(saved)) = (was, now) else return true
+  is_narrowed =
+    saved.proposal != previous.proposal and saved.proposal.trial.is_within(previous.proposal.trial)
+  previous.status is not :approved or not is_narrowed or saved.status is :approved
+}
+
+pub fn is_still_open(was: Experiment, today: Date) -> Bool {
+  has_finished = was.status is :approved and was.proposal.trial.period.last_day < today
+  was.status is not :withdrawn and not has_finished
+}
+
+// Nothing is ever added to a day that has begun. So a customer can't get one value in the morning,
+// from an experiment that's then stopped, and another in the afternoon.
+pub proof fn today_only_shrinks(
+  was: Experiment?,
+  saved: Experiment,
+  user_id: Str,
+  is_analyst: Bool,
+  today: Date,
+  customer: Customer,
+) {
+  require approves_properly(was, saved, user_id, is_analyst, today)
+  require is_not_widened_while_approved(was, saved)
+  require saved.status is :approved and saved.proposal.trial.applies_to(customer, today)
+  claim was is some(previous)
+    and previous.status is :approved
+    and previous.proposal.trial.applies_to(customer, today)
+    and previous.proposal.trial.setting == saved.proposal.trial.setting
+    and previous.proposal.trial.value == saved.proposal.trial.value
 }

@@ -1,8 +1,25 @@
-import server/scenarios { anonymous, kill, start }
-import ../share/samples { days, green_button }
-import ../share/trial { Trial }
-import ./account { joined }
+import calls { Seen }
+import server/scenarios { TestClient, anonymous, kill, start, wait }
+import ../share/samples { days, during, green_button }
+import ./account { joined, signed_in }
 import ./main { play }
+import ./reviews { analyst, version }
+
+pub fn shown(member: TestClient, number: Int) -> Summary {
+  member.send(Server.experiments.one(number))
+}
+
+// Has the owner propose an experiment and the admin approve it, and returns its number.
+pub fn approved(owner: TestClient, proposal: Proposal) -> Int {
+  number = owner.send(Server.experiments.propose(proposal))
+  signed_in("admin").send(Server.reviews.approve(version(number)))
+  number
+}
+
+pub fn revise_to(member: TestClient, number: Int, proposal: Proposal) {
+  change = Edit.of(shown(member, number).proposal, proposal)
+  _ = member.send(Server.experiments.revise(number, change))
+}
 
 test "a proposal is saved once, even if it's sent again after the server is killed" with scenarios {
   play(() => {
@@ -12,18 +29,83 @@ test "a proposal is saved once, even if it's sent again after the server is kill
     kill()
     start([])
     expect same_call.send(Server.experiments.propose(green_button())) == 1
-    expect ann.send(Server.experiments.list()) == [green_button()]
-    expect anonymous().send(Server.experiments.list()) fails e and e.kind is :signed_out
+    expect shown(ann, 1).proposal == green_button()
+    expect anonymous().send(Server.experiments.one(1)) fails e and e.kind is :signed_out
   })
 }
 
 test "a proposal has to start after today" with scenarios {
   play(() => {
     (ann, green) = (joined("ann"), green_button())
-    from_today = Proposal { ..green, trial: Trial { ..green.trial, period: days(1, 9) } }
-    from_tomorrow = Proposal { ..green, trial: Trial { ..green.trial, period: days(2, 9) } }
+    from_today = during(green, days(1, 9))
+    from_tomorrow = during(green, days(2, 9))
     expect ann.send(Server.experiments.propose(from_today)) fails e
       and e.message.contains("after today")
     expect ann.send(Server.experiments.propose(from_tomorrow)) == 1
+  })
+}
+
+test "only its owner can edit an experiment, and not even an admin" with scenarios {
+  play(() => {
+    number = joined("ann").send(Server.experiments.propose(green_button()))
+    for other in [joined("bo"), analyst("eva"), signed_in("admin")] {
+      expect revise_to(other, number, during(green_button(), days(8, 9))) fails e
+        and e.message == "Only its owner can change this experiment."
+    }
+  })
+}
+
+test "narrowing keeps an approval, and widening it back needs a new one" with scenarios {
+  play(() => {
+    ann = joined("ann")
+    number = approved(ann, green_button())
+    revise_to(ann, number, Proposal { ..green_button(), title: "Verde" })
+    expect shown(ann, number).stage is :scheduled
+    revise_to(ann, number, during(green_button(), days(9, 14)))
+    expect shown(ann, number).stage is :scheduled
+    revise_to(ann, number, green_button())
+    expect shown(ann, number).stage is :waiting
+  })
+}
+
+test "an analyst can't approve an edit that they haven't seen" with scenarios {
+  play(() => {
+    (ann, eva) = (joined("ann"), analyst("eva"))
+    number = ann.send(Server.experiments.propose(green_button()))
+    seen = Seen.of(shown(eva, number).version)
+    revise_to(ann, number, during(green_button(), days(2, 31)))
+    expect eva.send(Server.reviews.approve(seen)) fails e and e.code == "changed_elsewhere"
+    eva.send(Server.reviews.approve(Seen.of(shown(eva, number).version)))
+  })
+}
+
+test "an edit from an old screen doesn't undo a newer one" with scenarios {
+  play(() => {
+    ann = joined("ann")
+    number = ann.send(Server.experiments.propose(green_button()))
+    revise_to(ann, number, during(green_button(), days(9, 14)))
+    late = Edit.of(green_button(), Proposal { ..green_button(), title: "Verde" })
+    expect ann.send(Server.experiments.revise(number, late)) fails _
+    expect shown(ann, number).proposal == during(green_button(), days(9, 14))
+  })
+}
+
+test "a running experiment can be cut short, but its past can't be moved" with scenarios {
+  play(() => {
+    ann = joined("ann")
+    number = approved(ann, during(green_button(), days(2, 9)))
+    wait(3 * 24h)
+    expect revise_to(ann, number, during(green_button(), days(2, 3))) fails e
+      and e.message.contains("can't end before today")
+    expect revise_to(ann, number, during(green_button(), days(3, 9))) fails e
+      and e.message.contains("It has already started")
+    expect revise_to(ann, number, during(green_button(), days(2, 10))) fails e
+      and e.message.contains("after today")
+
+    revise_to(ann, number, during(green_button(), days(2, 4)))
+    expect shown(ann, number).stage is :running
+    wait(24h)
+    expect shown(ann, number).stage is :finished
+    expect revise_to(ann, number, green_button()) fails e and e.message.contains("has finished")
   })
 }

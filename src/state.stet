@@ -1,10 +1,11 @@
 // What the server saves, and the rules that it follows. Rows are held in memory, and each change is
 // synced to a log on disk before the reply is sent.
+import time { Date }
 import server/members
 import server/saved_state
 import server/store
 import ../share/period
-import ../share/proposal { Proposal, Status }
+import ../share/proposal { Proposal, Stage, Status }
 import ./changes
 import ./rivals
 import ./roles { Role }
@@ -20,6 +21,8 @@ pub data Experiment {
   status: Status = :waiting,
   revision: Int = 1,
 }
+
+pub fn Experiment.stage(self, today: Date) -> Stage { @status.stage(@proposal.trial.period, today) }
 
 pub data ExperimentIndexes { setting: store.Index<Text> }
 
@@ -86,6 +89,25 @@ pub State is saved_state.Stored {
     kept_approvals =
       tx.keeps_rule("only an analyst approves, never their own, and only in advance", by_analyst)
     proved require kept_approvals
+
+    not_widened = experiments.all_changes(before.experiments, (_, was, now) => {
+      changes.is_not_widened_while_approved(was, now)
+    })
+
+    kept_widening = tx.keeps_rule("widening an experiment needs a new approval", not_widened)
+    proved require kept_widening
+
+    still_approved = experiments.all_changes(before.experiments, (_, was, now) => {
+      changes.stays_approved_if_narrowed(was, now)
+    })
+
+    kept_narrowing = tx.keeps_rule("narrowing an experiment keeps its approval", still_approved)
+    proved require kept_narrowing
+
+    only_open =
+      experiments.all_old_rows(before.experiments, was => changes.is_still_open(was, today))
+    kept_closed = tx.keeps_rule("a finished or withdrawn experiment never changes", only_open)
+    proved require kept_closed
   }
 
   // This also runs at a new release's first start, with an empty `before`.

@@ -1,6 +1,6 @@
 // These tests break each rule in `State.rules` on purpose. The mutations never do, so nothing else
 // would notice if a rule were weakened or removed.
-import ../share/samples { green_button, march, orange_button }
+import ../share/samples { days, during, green_button, march, orange_button }
 
 fn anns(status: Status, proposal: Proposal = green_button()) -> Experiment {
   Experiment { owner_id: "ann", proposal, status }
@@ -78,4 +78,25 @@ test "approved experiments never clash" {
   } else {
     expect broken is none
   }
+}
+
+test "widening an experiment needs a new approval" {
+  longer = during(green_button(), days(8, 22))
+  expect broken_rule("ann", anns(:approved), anns(:waiting, proposal: longer)) is none
+  expect broken_rule("ann", anns(:approved), anns(:approved, longer))
+    == "widening an experiment needs a new approval"
+}
+
+test "narrowing an experiment keeps its approval" {
+  shorter = during(green_button(), days(8, 20))
+  expect broken_rule("ann", anns(:approved), anns(:approved, shorter)) is none
+  expect broken_rule("ann", anns(:approved), anns(:waiting, shorter))
+    == "narrowing an experiment keeps its approval"
+}
+
+test "a finished or withdrawn experiment never changes" {
+  rule: Text = "a finished or withdrawn experiment never changes"
+  expect broken_rule("ann", anns(:approved), anns(:withdrawn), day: 21) is none
+  expect broken_rule("ann", anns(:approved), anns(:withdrawn), day: 22) == rule
+  expect broken_rule("ann", anns(:withdrawn), anns(:waiting)) == rule
 }

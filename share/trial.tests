@@ -1,0 +1,47 @@
+import ./samples { Sketch, days, everyone_reached, green_button }
+
+fn narrows_green(change: fn(edit Trial)) -> Bool {
+  var edited = green_button().trial
+  change(edit edited)
+  edited.is_within(green_button().trial)
+}
+
+test "taking away plans, regions, ages or days is narrowing" {
+  expect narrows_green(trial => trial.audience.plans = [:plus])
+  expect narrows_green(trial => trial.audience.regions = [:sudeste, :nordeste, :sudeste])
+  expect narrows_green(trial => trial.audience.ages.oldest = 89)
+  expect narrows_green(trial => trial.period = days(9, 21))
+}
+
+test "adding anything isn't, even if more is taken away" {
+  expect not narrows_green(trial => trial.audience.plans = [:premium])
+  expect not narrows_green(trial => trial.audience.regions = [:sul])
+  expect not narrows_green(trial => trial.audience.ages.oldest = 91)
+  expect not narrows_green(trial => trial.audience.ages.oldest = none)
+  expect not narrows_green(trial => trial.period = days(20, 22))
+  expect not narrows_green(trial => trial.value = "lime")
+  expect not narrows_green(trial => trial.setting = "cart.button_color")
+}
+
+test "a trial is within another just when a search finds nobody new" (
+  first: Sketch,
+  second: Sketch,
+) {
+  var edited = first.trial()
+  original = second.trial()
+  (edited.setting, edited.value) = (original.setting, original.value)
+  reached_before = everyone_reached(original)
+  var is_anyone_new = false
+  for visit in everyone_reached(edited) {
+    if not reached_before.has(visit) { is_anyone_new = true }
+  }
+
+  expect edited.is_within(original) != is_anyone_new
+}
+
+test "a setting has one spelling, and a value has no stray spaces" {
+  expect SettingKey.of("checkout.step_2") is not none
+  expect SettingKey.of(each("", "Checkout", "checkout ", "check-out", "botão")) is none
+  expect TrialValue.of("R$ 9,90 por mês") is not none
+  expect TrialValue.of(each("", " ", "green ")) is none
+}
