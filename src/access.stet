@@ -17,33 +17,38 @@ pub fn Caller.new(user_id: Str, role: Int, now: Moment) -> Caller {
 
 pub fn Caller.of(tx: Tx) -> Caller { Caller(tx.user_id, tx.role, tx.now) }
 
-pub type Action = revise | approve
+pub type Action = revise | withdraw | resubmit | approve | send_back
 
 // Returns why the caller may not do this, or none if they may. The page is told too, so it offers
 // only what the server would allow.
 pub fn Caller.refusal(self, action: Action, experiment: Experiment) -> Str? {
   is_owner = experiment.owner_id == @id
   if refusal_by_person(action, is_owner, @is_analyst) is some(reason) { return reason }
-  refusal_by_stage(action, experiment.stage(@today))
+  has_begun = experiment.proposal.trial.period.first_day <= @today
+  refusal_by_stage(action, experiment.stage(@today), has_begun)
 }
 
 // The first row that matches wins.
 table refusal_by_person(action: Action, is_owner: Bool, is_analyst: Bool) -> Str? {
-  :revise  | true  | _     => none
-  :revise  | false | _     => "Only its owner can change this experiment."
-  :approve | _     | false => "Only an analyst can review an experiment."
-  :approve | true  | true  => "Another analyst has to review your own experiment."
-  :approve | false | true  => none
+  :approve or :send_back | _     | false => "Only an analyst can review an experiment."
+  :approve or :send_back | true  | true  => "Another analyst has to review your own experiment."
+  :approve or :send_back | false | true  => none
+  _                      | false | _     => "Only its owner can change this experiment."
+  _                      | true  | _     => none
 }
 
-table refusal_by_stage(action: Action, stage: Stage) -> Str? {
-  _        | :finished              => "This experiment has finished, so it can't be changed."
-  _        | :withdrawn             => "This experiment has been withdrawn."
-  :revise  | _                      => none
-  :approve | :waiting               => none
-  :approve | :overdue               => "Its first day has come, so its owner has to choose new dates."
-  :approve | :sent_back             => "It has been sent back to its owner."
-  :approve | :scheduled or :running => "It has already been approved."
+table refusal_by_stage(action: Action, stage: Stage, has_begun: Bool) -> Str? {
+  _                    | :finished              | _     => "This experiment has finished, so it can't be changed."
+  _                    | :withdrawn             | _     => "This experiment has been withdrawn."
+  :revise or :withdraw | _                      | _     => none
+  :resubmit            | :sent_back             | false => none
+  :resubmit            | :sent_back             | true  => "Its first day has come, so choose new dates."
+  :resubmit            | _                      | _     => "It isn't waiting for you any more."
+  _                    | :sent_back             | _     => "It has been sent back to its owner."
+  :send_back           | _                      | _     => none
+  :approve             | :waiting               | _     => none
+  :approve             | :overdue               | _     => "Its first day has come, so its owner has to choose new dates."
+  :approve             | :scheduled or :running | _     => "It has already been approved."
 }
 
 pub fn experiment(db: State, number: Int) -> Experiment {

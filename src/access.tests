@@ -18,6 +18,7 @@ test "each route keeps users apart" with scenarios {
     :shared("/_calls/reset/*"),
     :shared("/_calls/experiments/list"),
     :shared("/_calls/experiments/one"),
+    :shared("/_calls/history/*"),
   ])
 }
 
@@ -50,7 +51,9 @@ fn set_up_users(name: Str) -> Customer {
   ((clerk, _), (leaver, leaver_id)) =
     (invited("clerk-{name}", :analyst), invited("left-{name}", :analyst))
   number = user.send(Server.experiments.propose(Proposal { ..green_button(), title: "By {name}" }))
-  clerk.send(Server.reviews.approve(version(number)))
+  clerk.send(Server.reviews.send_back(version(number), "Not yet"))
+  user.send(Server.experiments.resubmit(version(number, revision: 2)))
+  clerk.send(Server.reviews.approve(version(number, revision: 3)))
   revise_to(user, number, Proposal { ..green_button(), title: "Edited by {name}" })
   Customer {
     people: [user],

@@ -13,7 +13,7 @@ pub fn respects_owner(was: Experiment?, now: Experiment?, user_id: Str) -> Bool 
   saved.owner_id == previous.owner_id and (is_same or saved.owner_id == user_id)
 }
 
-pub fn approves_properly(
+pub fn is_reviewed_properly(
   was: Experiment?,
   now: Experiment?,
   user_id: Str,
@@ -21,6 +21,10 @@ pub fn approves_properly(
   today: Date,
 ) -> Bool {
   saved = now else return true
+  if saved.status is :sent_back and was?.status != :sent_back {
+    return is_analyst and saved.owner_id != user_id
+  }
+
   if saved.status is not :approved or was?.status == :approved { return true }
   was?.status == :waiting
     and is_analyst
@@ -57,7 +61,7 @@ pub proof fn today_only_shrinks(
   today: Date,
   customer: Customer,
 ) {
-  require approves_properly(was, saved, user_id, is_analyst, today)
+  require is_reviewed_properly(was, saved, user_id, is_analyst, today)
   require is_not_widened_while_approved(was, saved)
   require saved.status is :approved and saved.proposal.trial.applies_to(customer, today)
   claim was is some(previous)

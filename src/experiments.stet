@@ -1,9 +1,11 @@
 // What owners do with their experiments.
-import calls { Edit }
+import calls { Edit, Seen }
 import server/backend { Now, Tx, User }
+import ../share/event { Effect, Event, Revision }
 import ../share/proposal { Proposal }
-import ./access { Caller }
+import ./access { Caller, Version }
 import ./dates
+import ./history
 import ./state { Experiment, State }
 import ./summary { Summary, summarize }
 
@@ -19,8 +21,9 @@ export query one(user: User, now: Now, db: State, number: Int) -> Summary {
 export mutation propose(edit db: State, edit tx: Tx, proposal: Proposal) -> Int {
   caller = Caller.of(tx)
   dates.check_reviewable(proposal.trial.period, caller.today)
-  number = db.experiments.size() + 1  // None is ever deleted, so this number is free.
-  db.experiments.insert(number, Experiment { owner_id: caller.id, proposal })
+  number = db.experiments.size() + 1
+  if db.experiments.has(number) { panic("none is ever deleted, so the next number is free") }
+  history.save(edit db, edit tx, number, Experiment { owner_id: caller.id, proposal }, :proposed)
   number
 }
 
@@ -42,6 +45,21 @@ export mutation revise(
     dates.check_reviewable(proposal.trial.period, caller.today)
   }
 
-  db.experiments.put(number, Experiment { ..saved, proposal, status, revision: saved.revision + 1 })
+  effect = Effect.of(saved.status, status)
+  event = Event.edited(Revision { was: saved.proposal, now: proposal, effect })
+  history.save(edit db, edit tx, number, Experiment { ..saved, proposal, status }, event)
   proposal
+}
+
+// Returns an experiment that was sent back to the queue, as it is.
+export mutation resubmit(edit db: State, edit tx: Tx, seen: Seen<Version>) {
+  saved = access.seen_experiment(db, Caller.of(tx), seen, :resubmit)
+  waiting = Experiment { ..saved, status: :waiting }
+  history.save(edit db, edit tx, seen.value.number, waiting, :resubmitted)
+}
+
+export mutation withdraw(edit db: State, edit tx: Tx, seen: Seen<Version>) {
+  saved = access.seen_experiment(db, Caller.of(tx), seen, :withdraw)
+  withdrawn = Experiment { ..saved, status: :withdrawn }
+  history.save(edit db, edit tx, seen.value.number, withdrawn, :withdrawn)
 }

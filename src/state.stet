@@ -4,6 +4,7 @@ import time { Date }
 import server/members
 import server/saved_state
 import server/store
+import ../share/event { Event }
 import ../share/period
 import ../share/proposal { Proposal, Stage, Status }
 import ./changes
@@ -19,7 +20,7 @@ pub data Experiment {
   owner_id: Text,
   proposal: Proposal,
   status: Status = :waiting,
-  revision: Int = 1,
+  revision: Int = 0,
 }
 
 pub fn Experiment.stage(self, today: Date) -> Stage { @status.stage(@proposal.trial.period, today) }
@@ -32,12 +33,16 @@ pub ExperimentIndexes is store.Indexes<Int, Experiment> {
   }
 }
 
+pub data Entry { author_id: Text, at: Moment, event: Event }
+
 // No table is private, since everyone who is signed in may see every row.
 pub type State {
   // By user id. Show these to others, and not email addresses.
   pub names: store.Table<Text, UserName> = store.Table(),
   // By number, from 1.
   pub experiments: store.Table<Int, Experiment, store.InMemory, ExperimentIndexes> = store.Table(),
+  // By the experiment's number, and then an id that sorts after earlier ones.
+  pub history: store.Table<(Int, Text), Entry> = store.Table(),
 }
 
 pub State is store.Tables
@@ -63,7 +68,7 @@ pub State is saved_state.Stored {
   // This runs after every change, whichever mutation, job or sign-up made it. If a rule is broken,
   // nothing is saved.
   fn rules(before: State, after: State, edit tx: saved_state.Tx) {
-    State { names, experiments } = after
+    State { names, experiments, history } = after
 
     only_own_name = names.all_changes(before.names, (member_id, _, _) => member_id == tx.user_id)
     tx.guard_rule(
@@ -83,11 +88,13 @@ pub State is saved_state.Stored {
     proved require kept_owners
 
     by_analyst = experiments.all_changes(before.experiments, (_, was, now) => {
-      changes.approves_properly(was, now, tx.user_id, is_analyst, today)
+      changes.is_reviewed_properly(was, now, tx.user_id, is_analyst, today)
     })
 
-    kept_approvals =
-      tx.keeps_rule("only an analyst approves, never their own, and only in advance", by_analyst)
+    kept_approvals = tx.keeps_rule(
+      "only an analyst reviews, never their own, and approves only in advance",
+      by_analyst,
+    )
     proved require kept_approvals
 
     not_widened = experiments.all_changes(before.experiments, (_, was, now) => {
@@ -108,6 +115,21 @@ pub State is saved_state.Stored {
       experiments.all_old_rows(before.experiments, was => changes.is_still_open(was, today))
     kept_closed = tx.keeps_rule("a finished or withdrawn experiment never changes", only_open)
     proved require kept_closed
+
+    is_recorded = experiments.all_changes(before.experiments, (number, _, _) => {
+      history.count_under(number) > before.history.count_under(number)
+    })
+
+    kept_record = tx.keeps_rule("every change to an experiment is in its history", is_recorded)
+    proved require kept_record
+
+    is_truthful = history.all_changes(before.history, (_, was, now) => {
+      was is none and now is some(entry) and entry.author_id == tx.user_id and entry.at == tx.now
+    })
+
+    kept_history =
+      tx.keeps_rule("the history is only added to, in the author's own name", is_truthful)
+    proved require kept_history
   }
 
   // This also runs at a new release's first start, with an empty `before`.

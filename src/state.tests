@@ -6,6 +6,12 @@ fn anns(status: Status, proposal: Proposal = green_button()) -> Experiment {
   Experiment { owner_id: "ann", proposal, status }
 }
 
+fn noon(day: Int) -> Moment { march(day).start_of_day() + 15h }
+
+fn entry_by(author_id: Str, day: Int = 1) -> Entry {
+  Entry { author_id, at: noon(day), event: :proposed }
+}
+
 // Returns the rule that `user_id` would break by changing experiment 1 from `was` to `now`.
 fn broken_rule(
   user_id: Str,
@@ -18,11 +24,12 @@ fn broken_rule(
   if was is some(previous) { before.experiments.put(1, previous) }
   var after = copy before
   if now is some(saved) { after.experiments.put(1, saved) } else { after.experiments.remove(1) }
+  after.history.put((1, "a"), entry_by(user_id, day: day))
   first_broken(before, after, user_id, role, day: day)
 }
 
 fn first_broken(before: State, after: State, user_id: Str, role: Role, day: Int = 1) -> Text? {
-  var tx = saved_state.fake_tx(user_id, march(day).start_of_day() + 12h, role.rank())
+  var tx = saved_state.fake_tx(user_id, noon(day), role.rank())
   saved_state.run_rules(before, after, edit tx)
   tx.broken_rule.map(error => "{error.text()}")
 }
@@ -54,8 +61,8 @@ test "only its owner can propose, edit or withdraw an experiment, and nobody can
   expect broken_rule("ann", waiting, none, role: role) == rule
 }
 
-test "only an analyst approves, never their own, and only in advance" {
-  rule: Text = "only an analyst approves, never their own, and only in advance"
+test "only an analyst reviews, never their own, and approves only in advance" {
+  rule: Text = "only an analyst reviews, never their own, and approves only in advance"
   (waiting, approved) = (anns(:waiting), anns(:approved))
   expect broken_rule("bo", waiting, approved, role: :analyst, day: 7) is none
   expect broken_rule("bo", waiting, approved, role: :analyst, day: 8) == rule
@@ -63,6 +70,8 @@ test "only an analyst approves, never their own, and only in advance" {
   expect broken_rule("bo", anns(:sent_back), approved, role: :analyst) == rule
   expect broken_rule("ann", waiting, approved, role: :admin) == rule
   expect broken_rule("ann", none, approved, role: :admin) == rule
+  expect broken_rule("bo", approved, anns(:sent_back), role: :analyst) is none
+  expect broken_rule("bo", approved, anns(:sent_back), role: :member) == rule
 }
 
 test "approved experiments never clash" {
@@ -72,6 +81,7 @@ test "approved experiments never clash" {
   before.experiments.put(2, orange)
   var after = copy before
   after.experiments.put(2, Experiment { ..orange, status: :approved })
+  after.history.put((2, "a"), entry_by("bo"))
   broken = first_broken(before, after, "bo", :analyst)
   if before.experiments.get(1)?.status == :approved {
     expect broken == "approved experiments never clash"
@@ -99,4 +109,27 @@ test "a finished or withdrawn experiment never changes" {
   expect broken_rule("ann", anns(:approved), anns(:withdrawn), day: 21) is none
   expect broken_rule("ann", anns(:approved), anns(:withdrawn), day: 22) == rule
   expect broken_rule("ann", anns(:withdrawn), anns(:waiting)) == rule
+}
+
+test "every change to an experiment is in its history" {
+  var after = State {}
+  after.experiments.put(1, anns(:waiting))
+  after.history.put((2, "a"), entry_by("ann"))
+  expect first_broken(State {}, after, "ann", :member)
+    == "every change to an experiment is in its history"
+}
+
+test "the history is only added to, in the author's own name" {
+  var before = State {}
+  before.history.put((1, "a"), entry_by("ann"))
+  var after = copy before
+  match each("rewrite", "erase", "forge", "backdate") {
+    "rewrite" => after.history.put((1, "a"), Entry { ..entry_by("ann"), event: :approved })
+    "erase" => after.history.remove((1, "a"))
+    "forge" => after.history.put((1, "b"), entry_by("bo"))
+    else => after.history.put((1, "b"), Entry { ..entry_by("ann"), at: Moment.epoch() })
+  }
+
+  expect first_broken(before, after, "ann", :admin)
+    == "the history is only added to, in the author's own name"
 }
