@@ -42,3 +42,6 @@ pub fn Status.after_edit(self, was: Trial, now: Trial) -> Status {
 
   if self is :approved and now.is_within(was) { :approved } else { :waiting }
 }
+
+pub fn Stage.is_approved(self) -> Bool { self is :scheduled | :running | :finished }
+pub fn Stage.is_over(self) -> Bool { self is :finished | :withdrawn }

@@ -16,7 +16,7 @@ test "each route keeps users apart" with scenarios {
   access_test.run(play, set_up_users, [
     :shared("/_calls/account/join"),
     :shared("/_calls/reset/*"),
-    :shared("/_calls/experiments/list"),
+    :shared("/_calls/board/*"),
     :shared("/_calls/experiments/one"),
     :shared("/_calls/history/*"),
   ])

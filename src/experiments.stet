@@ -9,10 +9,6 @@ import ./history
 import ./state { Experiment, State }
 import ./summary { Summary, summarize }
 
-export query list(_user: User, db: State) -> List<Proposal> {
-  db.experiments.all().map(row => row.value().proposal)
-}
-
 export query one(user: User, now: Now, db: State, number: Int) -> Summary {
   summarize(db, Caller(user.id, user.role, now), number, access.experiment(db, number))
 }

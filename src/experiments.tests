@@ -1,4 +1,3 @@
-import calls { Seen }
 import server/scenarios { TestClient, anonymous, kill, start, wait }
 import ../share/samples { days, during, green_button }
 import ./account { joined, signed_in }
@@ -72,10 +71,10 @@ test "an analyst can't approve an edit that they haven't seen" with scenarios {
   play(() => {
     (ann, eva) = (joined("ann"), analyst("eva"))
     number = ann.send(Server.experiments.propose(green_button()))
-    seen = Seen.of(shown(eva, number).version)
+    seen = version(number, revision: shown(eva, number).revision)
     revise_to(ann, number, during(green_button(), days(2, 31)))
     expect eva.send(Server.reviews.approve(seen)) fails e and e.code == "changed_elsewhere"
-    eva.send(Server.reviews.approve(Seen.of(shown(eva, number).version)))
+    eva.send(Server.reviews.approve(version(number, revision: shown(eva, number).revision)))
   })
 }
 

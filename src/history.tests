@@ -1,4 +1,4 @@
-import calls { CallError, Seen }
+import calls { CallError }
 import server/scenarios { TestClient, wait }
 import ../share/event { Revision }
 import ../share/samples { days, during, green_button, orange_button }
@@ -10,7 +10,7 @@ import ./reviews { analyst, version }
 
 fn act(member: TestClient, number: Int, action: Action) fails CallError {
   experiment = shown(member, number)
-  seen = Seen.of(experiment.version)
+  seen = version(number, revision: experiment.revision)
   match action {
     :revise => revise_to(member, number, during(experiment.proposal, days(20, 21)))
     :withdraw => member.send(Server.experiments.withdraw(seen))

@@ -1,12 +1,14 @@
 // An experiment as the page is shown it.
+import time { Date }
 import ../share/proposal { Proposal, Stage }
-import ./access { Action, Caller, Version }
+import ./access { Action, Caller }
 import ./account
 import ./state { Experiment, State }
 
 // `allowed` is what the caller may do to it now.
 pub data Summary {
-  version: Version,
+  key number: Int,
+  revision: Int,
   proposal: Proposal,
   owner: Text,
   is_mine: Bool,
@@ -16,11 +18,19 @@ pub data Summary {
 
 pub fn summarize(db: State, caller: Caller, number: Int, saved: Experiment) -> Summary {
   Summary {
-    version: Version { number, revision: saved.revision },
+    number,
+    revision: saved.revision,
     proposal: saved.proposal,
     owner: account.name_of(db, saved.owner_id),
     is_mine: saved.owner_id == caller.id,
     stage: saved.stage(caller.today),
     allowed: Action.all.filter(action => caller.refusal(action, saved) is none),
   }
+}
+
+// Returns the experiments that end on `day` or later and haven't been withdrawn, earliest first.
+pub fn lasting_until(db: State, caller: Caller, day: Date) -> List<Summary> {
+  rows = db.experiments.all_by(it => it.last_day).from(day).to_list()
+  summaries = rows.map(((number, saved)) => summarize(db, caller, number, saved))
+  summaries.sorted_by(it => (it.proposal.trial.period.first_day, it.number))
 }

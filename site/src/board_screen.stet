@@ -1,15 +1,17 @@
 // The first screen lists every experiment.
+import ../../src/board
 import ./layout { Layout }
-import ../../src/experiments
 
 view BoardScreen() at "/" in Layout {
-  live proposals = await Server.experiments.list()
+  live overview = await Server.board.overview(:current)
 
   <header>
     <h1>"Experiments"</h1>
     <button on.click={Server.sign_out("/")}>"Sign out"</button>
   </header>
   <ul class="list">
-    for i, proposal in @proposals key i { <li>{proposal.title}</li> }
+    for listing in @overview.listings key listing.experiment.number {
+      <li>{listing.experiment.proposal.title}</li>
+    }
   </ul>
 }

@@ -1,0 +1,65 @@
+// The list of all the experiments, and the figures above it.
+import time { Date }
+import server/backend { Now, User }
+import ../share/clash
+import ./access { Caller }
+import ./state { State }
+import ./summary { Summary, lasting_until, summarize }
+
+pub type Scope = current | mine | past
+
+// `blockers` is how many of its clashes are with approved experiments.
+pub data Listing { experiment: Summary, clashes: Int, blockers: Int }
+
+pub data Totals { running: Int, scheduled: Int, in_review: Int, clashes: Int }
+
+// `needing_me` has the caller's experiments that can't be approved until they do something.
+pub data Board { today: Date, totals: Totals, needing_me: List<Listing>, listings: List<Listing> }
+
+export query overview(user: User, now: Now, db: State, scope: Scope) -> Board {
+  caller = Caller(user.id, user.role, now)
+  all = listings(db, caller)
+  Board {
+    today: caller.today,
+    totals: Totals {
+      running: all.count(it => it.experiment.stage is :running),
+      scheduled: all.count(it => it.experiment.stage is :scheduled),
+      in_review: all.count(it => it.experiment.stage is :waiting),
+      clashes: all.sum(it => it.clashes) / 2,  // Each is counted from both of its sides.
+    },
+    needing_me: all.filter(it => it.experiment.is_mine and is_stuck(it)),
+    listings: all.filter(it => is_in(scope, it.experiment)),
+  }
+}
+
+pub fn listings(db: State, caller: Caller) -> List<Listing> {
+  upcoming = lasting_until(db, caller, caller.today)
+  db.experiments.all().map(row => {
+    with_clashes(summarize(db, caller, row.key(), row.value()), upcoming, caller.today)
+  })
+}
+
+fn with_clashes(take experiment: Summary, upcoming: [Summary], today: Date) -> Listing {
+  var listing = Listing { experiment, clashes: 0, blockers: 0 }
+  if listing.experiment.stage.is_over() { return listing }
+  for rival in upcoming {
+    if clash.find(listing.experiment.proposal.trial, rival.proposal.trial, today) is not none {
+      listing.clashes += 1
+      if rival.stage.is_approved() { listing.blockers += 1 }
+    }
+  }
+
+  listing
+}
+
+fn is_stuck(listing: Listing) -> Bool {
+  listing.blockers > 0 or listing.experiment.stage is :overdue | :sent_back
+}
+
+fn is_in(scope: Scope, experiment: Summary) -> Bool {
+  match scope {
+    :current => not experiment.stage.is_over()
+    :mine => experiment.is_mine
+    :past => experiment.stage.is_over()
+  }
+}
