@@ -1,4 +1,6 @@
-import server/scenarios { wait }
+import test_tabs { css }
+import server/scenarios { becomes_true, wait }
+import ./account { joined }
 import ./company { company }
 import ./main { play }
 
@@ -16,5 +18,59 @@ test "a clash is counted until its last shared day has passed" with scenarios {
     expect ana.send(Server.board.overview(:current)).totals.clashes == 3
     wait(24h)
     expect ana.send(Server.board.overview(:current)).totals.clashes == 2
+  })
+}
+
+// ## Through the page
+
+test "the board's figures and rows" with scenarios, test_tabs {
+  play(() => {
+    tab = company().bruno.open_tab("/")
+    expect tab.texts(css(".stats dd")) == ["1", "2", "4", "3"]
+    expect tab.texts(css(".needing-me li")) == [
+      "Orange button clashes with an approved experiment. Narrow or postpone it.",
+      "Dark home screen missed its start, and needs new dates.",
+    ]
+    expect tab.texts(css(".row-link")) == [
+      "Pix first", "Dark home screen", "Green button", "Guided tour", "Annual offer",
+      "Orange button", "Purple for veterans", "Two-step welcome", "Boleto for firms",
+    ]
+    expect tab.texts(css("tbody .stage")) == [
+      "Running", "Missed its start", "Approved", "In review", "Sent back",
+      "In review", "Approved", "In review", "In review",
+    ]
+    expect tab.texts(css("tbody tr:nth-child(6) td")) == [
+      "Orange button #2 · Bruno Lima",
+      "checkout.button_color orange",
+      "Plus, Premium · Sudeste, Sul Accounts 30 days or older",
+      "Mar 15 – Mar 28, 2027",
+      "In review",
+      "Blocked, 2 clashes",
+    ]
+  })
+}
+
+test "the board can be narrowed to one's own, to the past, or by a search"
+    with scenarios, test_tabs {
+  play(() => {
+    tab = company().ana.open_tab("/")
+    tab.type("Search", "bruno checkout")
+    expect becomes_true(
+      2s,
+      () => tab.texts(css(".row-link")) == ["Orange button", "Boleto for firms"],
+    )
+    tab.click("Mine")
+    expect tab.texts(css(".row-link"))
+      == ["Two-step welcome", "Annual offer", "Green button", "Short welcome"]
+    tab.click("Past")
+    expect tab.texts(css(".row-link")) == ["Blue button", "Short welcome"]
+  })
+}
+
+test "an empty board says how to begin" with scenarios, test_tabs {
+  play(() => {
+    tab = joined("ann").open_tab("/")
+    expect tab.texts(css(".stats dd")) == ["0", "0", "0", "0"]
+    expect tab.is_visible("Nothing is planned yet. Propose an experiment to get started.")
   })
 }

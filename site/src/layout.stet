@@ -1,4 +1,10 @@
 // What the screens share.
+import avatar { Avatar }
+import icons { Icon }
+import router
+import widgets/dialog
+import widgets/toasts
+import ../../src/account
 import ./sign_in { SignInAgain }
 
 // Goes around every screen.
@@ -6,13 +12,52 @@ pub view Layout(children: view()) {
   <title>"Launch Review"</title>
   if Server.session_ended { <SignInAgain/> }
 
-  // Put any header in here too. An invisible screen keeps its typing and its scroll position.
-  <div class.signed-out={Server.session_ended}>
-    <main class="flow narrow">children()</main>
-  </div>
+  // An invisible screen keeps its typing and its scroll position.
+  <div class.signed-out={Server.session_ended}>children()</div>
 
   // The last title wins, and the screen's may be private.
   if Server.session_ended { <title>"Sign in again"</title> }
+}
+
+// Goes around the screens that a visitor may see.
+pub view Lobby(children: view()) in Layout { <main class="flow narrow">children()</main> }
+
+// Goes around the screens that need an account.
+pub view Shell(children: view()) in Layout {
+  live name = await Server.account.my_name()
+  live section = Text(router.segments().first() else "")
+
+  // Shows what colleagues have done meanwhile.
+  task live { await Server.follow_changes() }
+
+  <div class="shell">
+    <header>
+      <a class="brand" href="/"><Icon name={icons.flask_conical}/>"Launch Review"</a>
+      <nav>
+        <a href="/" aria-current={if @section is "" | "experiments" | "propose" { "page" }}>
+          <Icon name={icons.list}/>
+          "Experiments"
+        </a>
+      </nav>
+      <div class="row">
+        <a class="me" href="/account" aria-label="Your account">
+          <Avatar name={@name}/>
+          <span class="wide-only">{@name}</span>
+        </a>
+        <button
+          class="ghost icon"
+          aria-label="Sign out"
+          title="Sign out"
+          on.click={Server.sign_out("/")}
+        >
+          <Icon name={icons.log_out}/>
+        </button>
+      </div>
+    </header>
+    <main class="flow">children()</main>
+    <dialog.ConfirmDialog/>
+    <toasts.ToastList/>
+  </div>
 }
 
 // An input and its label. If what's typed is refused, Stet puts the reason after the label, inside

@@ -1,0 +1,103 @@
+// The table of experiments, which can be searched, filtered and sorted.
+import fields
+import icons { Icon }
+import time { Date }
+import extra/data_table { FilterOption }
+import ../../share/proposal { Stage }
+import ../../src/board { Listing, Scope }
+import ./parts { StageBadge }
+import ./words
+
+// The table searches and sorts by these fields, so each holds what its cell shows.
+data Line {
+  number: Int,
+  title: Text,
+  owner: Text,
+  setting: Text,
+  value: Text,
+  audience: Text,
+  ages: Text,
+  first_day: Date,
+  dates: Text,
+  stage: Stage,
+  clashes: Int,
+  blockers: Int,
+}
+
+Line is fields.Fields
+
+fn Line.new(listing: Listing) -> Line {
+  Listing { experiment, clashes, blockers } = listing
+  trial = experiment.proposal.trial
+  Line {
+    number: experiment.number,
+    title: experiment.proposal.title,
+    owner: experiment.owner,
+    setting: trial.setting,
+    value: trial.value,
+    audience: "{words.plans(trial.audience.plans)} · {words.regions(trial.audience.regions)}",
+    ages: words.ages(trial.audience.ages),
+    first_day: trial.period.first_day,
+    dates: words.period(trial.period),
+    stage: experiment.stage,
+    clashes,
+    blockers,
+  }
+}
+
+table when_empty(scope: Scope) -> Str {
+  :current => "Nothing is planned yet. Propose an experiment to get started."
+  :mine    => "You haven't proposed an experiment yet."
+  :past    => "Finished and withdrawn experiments will be kept here."
+}
+
+pub view BoardTable(listings: List<Listing>, scope: Scope) {
+  live stages = Stage.all.map(stage => FilterOption { value: stage.name, label: stage.label })
+  live columns = [
+    data_table.column("title", "Experiment", cell_class: "wrap", also_shows: ["owner"]),
+    data_table.column("setting", "Setting", filter: true, cell_class: "wrap", also_shows: [
+      "value",
+    ]),
+    data_table.column("audience", "Audience", sortable: false, cell_class: "wrap"),
+    data_table.column("first_day", "Dates"),
+    data_table.column("stage", "Status", options: @stages),
+    data_table.column("clashes", "Clashes"),
+  ]
+  live lines = listings.map(listing => Line(listing))
+  live order = if scope is :current { "first_day" } else { "-first_day" }
+  live table = data_table.table(@lines, line => "{line.number}", @columns, default_sort: @order)
+
+  <data_table.DataTable table={@table} label="Experiments" empty={when_empty(scope)}>
+    view cell(line, field) { <Cell line={line} field={field}/> }
+  </data_table.DataTable>
+}
+
+view Cell(line: Line, field: Text) {
+  match field {
+    "title" => <div class="two-lines">
+      <a class="row-link" href="/experiments/{line.number}">{line.title}</a>
+      <small>"#{line.number} · {line.owner}"</small>
+    </div>
+    "setting" => <div class="two-lines">
+      <code>{line.setting}</code><code class="value">{line.value}</code>
+    </div>
+    "audience" => <div class="two-lines">
+      <span>{line.audience}</span><small>{line.ages}</small>
+    </div>
+    "first_day" => "{line.dates}"
+    "stage" => <StageBadge stage={line.stage}/>
+    else => <ClashCount line={line}/>
+  }
+}
+
+view ClashCount(line: Line) {
+  live count = line.clashes.with_noun("clash", "clashes")
+
+  if line.blockers > 0 {
+    <span class="clash-count danger"><Icon name={icons.octagon_x}/>"Blocked, {@count}"</span>
+  } else if line.clashes > 0 {
+    <span class="clash-count warning"><Icon name={icons.triangle_alert}/>{@count}</span>
+  } else {
+    <span class="muted">"None"</span>
+  }
+}

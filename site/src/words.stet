@@ -1,0 +1,44 @@
+// How audiences and dates are put into words.
+import locale
+import time { Date }
+import ../../share/audience { AgeRange, Audience, Plan, Region }
+import ../../share/period { Period }
+
+pub fn plans(chosen: [Plan]) -> Text {
+  labels = Plan.all.filter(plan => chosen.has(plan)).map(plan => Text(plan.label))
+  if labels.size == Plan.all.size { "All plans" } else { labels.join(", ") }
+}
+
+pub fn regions(chosen: [Region]) -> Text {
+  labels = Region.all.filter(region => chosen.has(region)).map(region => Text(region.label))
+  if labels.size == Region.all.size { "All of Brazil" } else { labels.join(", ") }
+}
+
+pub fn days(count: Int) -> Text { count.with_noun("day", "days") }
+
+pub fn ages(range: AgeRange) -> Text {
+  match range.oldest {
+    none if range.youngest == 0 => "Accounts of any age"
+    none => "Accounts {days(range.youngest)} or older"
+    some(oldest) if oldest == range.youngest => "Accounts {days(oldest)} old"
+    some(oldest) => "Accounts {range.youngest.with_commas()} to {days(oldest)} old"
+  }
+}
+
+pub fn audience(group: Audience) -> Text {
+  "{plans(group.plans)} · {regions(group.regions)} · {ages(group.ages)}"
+}
+
+pub fn short_date(day: Date) -> Text { locale.date(day, :month_and_day) }
+
+pub fn period(dates: Period) -> Text {
+  Period { first_day, last_day } = dates
+  if first_day == last_day { return locale.date(first_day) }
+  start = if first_day.year == last_day.year {
+    short_date(first_day)
+  } else {
+    locale.date(first_day)
+  }
+
+  "{start} – {locale.date(last_day)}"
+}
