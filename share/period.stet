@@ -8,6 +8,8 @@ pub data Period { first_day: Date, last_day: Date }
 
 pub fn Period.has(self, day: Date) -> Bool { @first_day <= day <= @last_day }
 
+pub fn Period.length(self) -> Int { time.days_between(@first_day, @last_day) + 1 }
+
 // Returns the part of this period that's on `day` or later, or none if it has ended by then.
 pub fn Period.rest_from(self, day: Date) -> Period? {
   if @last_day < day { return none }

@@ -1,9 +1,11 @@
 import calls { CallError }
-import server/scenarios { TestClient, wait }
+import test_tabs { css }
+import server/scenarios { TestClient, becomes_true, wait }
 import ../share/event { Revision }
 import ../share/samples { days, during, green_button, orange_button }
 import ./access { Action }
 import ./account { joined }
+import ./company { company }
 import ./experiments { approved, revise_to, shown }
 import ./main { play }
 import ./reviews { analyst, version }
@@ -79,5 +81,71 @@ test "at every stage, each person is offered just what the server then allows" w
         expect act(member, number, action) fails e and e.kind is :forbidden
       }
     }
+  })
+}
+
+// ## Through the page
+
+test "an experiment's screen has its trial, and what each edit changed" with scenarios, test_tabs {
+  play(() => {
+    team = company()
+    revise_to(team.ana, 1, during(green_button(), days(9, 14)))
+    revise_to(team.ana, 1, during(green_button(), days(9, 15)))
+    tab = team.bruno.open_tab("/")
+    tab.click("Green button")
+    expect tab.texts(css(".facts dd")) == [
+      "checkout.button_color", "green", "Free, Plus", "Nordeste, Sudeste",
+      "Accounts 0 to 90 days old", "Mar 9 – Mar 15, 2027 (7 days)",
+    ]
+    expect tab.texts(css(".deed")) == [
+      "Ana Souza proposed it",
+      "Eva Rocha approved it",
+      "Ana Souza edited it, and it kept its approval",
+      "Ana Souza edited it, and it lost its approval",
+    ]
+    expect tab.texts(css(".differences li")) == [
+      "Dates: Mar 8 – Mar 21, 2027 → Mar 9 – Mar 14, 2027",
+      "Dates: Mar 9 – Mar 14, 2027 → Mar 9 – Mar 15, 2027",
+    ]
+    expect tab.count(css(".decisions button")) == 0
+  })
+}
+
+test "a comment is saved once whatever the network does, and colleagues see it"
+    with scenarios, test_tabs {
+  play(() => {
+    team = company()
+    (bruno, ana) = (team.bruno.open_tab("/experiments/1"), team.ana.open_tab("/experiments/1"))
+    bruno.type("Your comment", "Could you end on the 14th?")
+    bruno.set_network(each(:lost_request(1), :lost_reply(1)))
+    bruno.click("Comment")
+    wait(45s)
+    expect ana.texts(css(".history blockquote")) == ["Could you end on the 14th?"]
+    expect bruno.value("Your comment") == ""
+  })
+}
+
+test "an analyst sends an experiment back, and its owner asks again and then withdraws it"
+    with scenarios, test_tabs {
+  play(() => {
+    team = company()
+    (eva, ana) = (team.eva.open_tab("/experiments/1"), team.ana.open_tab("/experiments/1"))
+    eva.click("Send back Green button")
+    expect eva.is_visible("This takes away its approval, and it comes off the calendar.")
+    eva.type("What should Ana Souza change?", " ")
+    eva.click("Send it back")
+    expect eva.is_visible("Write something, in up to 1,000 characters.")
+    eva.type("What should Ana Souza change?", "Wait for the new checkout.")
+    eva.click("Send it back")
+    expect becomes_true(
+      15s,
+      () => ana.is_visible("Eva Rocha sent this back: “Wait for the new checkout.”"),
+    )
+
+    ana.click("Ask for review again")
+    expect shown(team.ana, 1).stage is :waiting
+    ana.click("Withdraw")
+    ana.click("Withdraw it")
+    expect ana.texts(css("hgroup .stage")) == ["Withdrawn"]
   })
 }

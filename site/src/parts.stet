@@ -2,6 +2,7 @@
 import ../../share/proposal { Stage }
 import ../../share/trial { Trial }
 import ../../src/summary { Summary }
+import ./words
 
 table tone(stage: Stage) -> Literal {
   :waiting                => "primary"
@@ -22,4 +23,17 @@ pub view Assignment(trial: Trial) {
   <span class="assignment">
     <code>{trial.setting}</code> " = " <code class="value">{trial.value}</code>
   </span>
+}
+
+pub view Facts(trial: Trial) {
+  <dl class="facts">
+    <div><dt>"Setting"</dt><dd><code>{trial.setting}</code></dd></div>
+    <div><dt>"Value"</dt><dd><code class="value">{trial.value}</code></dd></div>
+    <div><dt>"Plans"</dt><dd>{words.plans(trial.audience.plans)}</dd></div>
+    <div><dt>"Regions"</dt><dd>{words.regions(trial.audience.regions)}</dd></div>
+    <div><dt>"Ages"</dt><dd>{words.ages(trial.audience.ages)}</dd></div>
+    <div>
+      <dt>"Dates"</dt><dd>"{words.period(trial.period)} ({words.days(trial.period.length())})"</dd>
+    </div>
+  </dl>
 }
