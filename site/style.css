@@ -5,6 +5,12 @@
 
 :root {
   --radius: 10px;
+
+  /* The two sides of a clash. Red is for what they share. */
+  --mine: light-dark(#8f9bf0, #5b68d6);
+  --mine-soft: light-dark(#e3e7ff, #2a3068);
+  --theirs: light-dark(#5fc4c0, #2a8f8b);
+  --theirs-soft: light-dark(#d3f2f0, #14403e);
 }
 
 h1, h2, h3, p, li, dd, code { overflow-wrap: anywhere }
@@ -39,7 +45,7 @@ code.value {
 .with-side > aside { order: 1 }
 .written { white-space: pre-wrap }
 .facts { display: grid; gap: .5rem; margin: 0 }
-.facts > div { display: grid; grid-template-columns: 4.5rem 1fr }
+.facts > div { display: grid; align-items: baseline; grid-template-columns: 4.5rem 1fr }
 .facts dt { color: var(--muted-foreground); font-weight: 400 }
 .facts dd { margin: 0 }
 .history { display: grid; gap: 1rem; margin: 0; padding: 0; list-style: none }
@@ -63,6 +69,43 @@ form.comment button { justify-self: end }
   .with-side { grid-template-columns: minmax(0, 1fr); gap: 1.5rem }
   .with-side > aside { order: 0 }
 }
+
+/* A clash */
+.clash { display: grid; gap: 1rem; container-type: inline-size }
+.clash > header { display: flex; flex-wrap: wrap; align-items: center; gap: .25rem .625rem; margin: 0 }
+.clash > header > svg { color: var(--warning) }
+.clash.blocking > header > svg { color: var(--destructive) }
+.clash h3 { margin: 0 auto 0 0 }
+.clash p { margin: 0 }
+.caught { color: var(--muted-foreground); font-size: .8125rem }
+.example {
+  display: grid;
+  grid-template-columns: auto 1fr;
+  gap: .75rem;
+  padding: .875rem;
+  border-radius: var(--radius);
+  background: var(--muted);
+}
+.example p { margin: 0 }
+.both-values { display: flex; flex-wrap: wrap; gap: .5rem; margin: .625rem 0 0; padding: 0; list-style: none }
+.both-values li { margin: 0; padding: .25rem .625rem; border-radius: 6px; border-inline-start: 4px solid }
+.both-values code { font-weight: 700 }
+.both-values li.mine { border-color: var(--mine); background: var(--mine-soft) }
+.both-values li.theirs { border-color: var(--theirs); background: var(--theirs-soft) }
+.overlap { display: grid; gap: 1rem 2rem; align-items: center }
+@container (min-width: 34rem) { .overlap { grid-template-columns: 20rem 1fr } }
+.overlap small { color: var(--muted-foreground); font-size: .75rem; white-space: nowrap }
+.reach { display: grid; grid-template-columns: auto repeat(4, 1fr); gap: 3px; align-items: center }
+.reach small { padding-inline: .125rem }
+.reach .plan { text-align: center }
+.reach .cell { height: 1.25rem; border-radius: 4px; font-size: .6875rem; line-height: 1.25rem; text-align: center }
+.bars { display: grid; gap: 3px }
+.track { position: relative; height: .75rem; border-radius: 4px }
+.track span { position: absolute; inset-block: 0; min-width: 3px; border-radius: 4px }
+.overlap .neither, .track { background: var(--secondary) }
+.overlap .mine { background: var(--mine) }
+.overlap .theirs { background: var(--theirs) }
+.overlap .both { background: var(--destructive-fill); color: var(--destructive-foreground) }
 
 /* Signing in */
 .sign-in { width: 100%; max-width: 24rem; margin-inline: auto }

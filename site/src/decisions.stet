@@ -11,7 +11,7 @@ import ../../src/summary { Summary }
 
 // Each decision is on the revision that's shown. If that has changed, it's refused once and says
 // so.
-pub view Decisions(experiment: Summary) {
+pub view Decisions(experiment: Summary, is_blocked: Bool) {
   live decision =
     calls.deciding_on(Version { number: experiment.number, revision: experiment.revision })
   live title = experiment.proposal.title
@@ -49,7 +49,12 @@ pub view Decisions(experiment: Summary) {
       </button>
     }
     if experiment.allowed.has(:approve) {
-      <button class="primary" aria-label="Approve {@title}" on.click={await approve()}>
+      <button
+        class="primary"
+        aria-label="Approve {@title}"
+        disabled={is_blocked}
+        on.click={await approve()}
+      >
         <Icon name={icons.check}/>"Approve"
       </button>
     }

@@ -1,0 +1,119 @@
+// Draws two trials over each other: by plan and region, by day, and by age of account.
+import ../../share/audience { AgeRange, Audience, Plan, Region }
+import ../../share/clash { Overlap }
+import ../../share/period { Period }
+import ../../share/trial { Trial }
+import ./words
+
+pub view OverlapPicture(mine: Trial, theirs: Trial, overlap: Overlap) {
+  <div class="overlap">
+    <Grid mine={mine.audience} theirs={theirs.audience}/>
+    <div class="stack">
+      <Bars
+        label="Days"
+        mine={days_bar(mine.period)}
+        theirs={days_bar(theirs.period)}
+        both={days_bar(overlap.period)}
+      />
+      <AgeBars
+        mine={mine.audience.ages}
+        theirs={theirs.audience.ages}
+        both={overlap.audience.ages}
+      />
+    </div>
+  </div>
+}
+
+table Reach | label: Str {
+  neither   | "Neither"
+  mine      | "Only this one"
+  theirs    | "Only the other"
+  both      | "Both"
+}
+
+fn reach(mine: Audience, theirs: Audience, plan: Plan, region: Region) -> Reach {
+  is_mine = mine.plans.has(plan) and mine.regions.has(region)
+  is_theirs = theirs.plans.has(plan) and theirs.regions.has(region)
+  match (is_mine, is_theirs) {
+    (true, true) => :both
+    (true, false) => :mine
+    (false, true) => :theirs
+    (false, false) => :neither
+  }
+}
+
+view Grid(mine: Audience, theirs: Audience) {
+  <div class="reach">
+    <span></span>
+    for plan in Plan.all { <small class="plan">{plan.label}</small> }
+    for region in Region.all {
+      <small>{region.label}</small>
+      for plan in Plan.all {
+        cell = reach(mine, theirs, plan, region)
+        <span
+          class="cell {cell.name}"
+          role="img"
+          aria-label="{plan.label} in {region.label}: {cell.label}"
+        >
+          if cell is :both { "both" }
+        </span>
+      }
+    }
+  </div>
+}
+
+// A stretch of an axis, which stops just before `end`.
+data Bar { start: Int, end: Int, label: Text }
+
+fn days_bar(period: Period) -> Bar {
+  Bar {
+    start: period.first_day.day_number(),
+    end: period.last_day.day_number() + 1,
+    label: words.period(period),
+  }
+}
+
+fn ages_bar(ages: AgeRange, edge: Int) -> Bar {
+  Bar { start: ages.youngest, end: (ages.oldest else edge) + 1, label: words.ages(ages) }
+}
+
+// A range with no upper limit runs to an edge that's some way past every age that's named.
+view AgeBars(mine: AgeRange, theirs: AgeRange, both: AgeRange) {
+  live highest = max(mine.oldest else mine.youngest, theirs.oldest else theirs.youngest)
+  live edge = @highest + @highest / 2 + 1
+
+  <Bars
+    label="Ages"
+    mine={ages_bar(mine, @edge)}
+    theirs={ages_bar(theirs, @edge)}
+    both={ages_bar(both, @edge)}
+  />
+}
+
+view Bars(label: Str, mine: Bar, theirs: Bar, both: Bar) {
+  live axis = Bar { start: min(mine.start, theirs.start), end: max(mine.end, theirs.end), label }
+
+  <div class="bars" role="group" aria-label={label}>
+    <small>{mine.label}</small>
+    <div class="track">
+      <Stretch class="mine" bar={mine} axis={@axis}/><Stretch class="both" bar={both} axis={@axis}/>
+    </div>
+    <div class="track">
+      <Stretch class="theirs" bar={theirs} axis={@axis}/>
+      <Stretch class="both" bar={both} axis={@axis}/>
+    </div>
+    <small>{theirs.label}</small>
+  </div>
+}
+
+view Stretch(bar: Bar, axis: Bar, ...span) {
+  <span
+    style.left="{percent(bar.start - axis.start, axis)}%"
+    style.width="{percent(bar.end - bar.start, axis)}%"
+    ...
+  ></span>
+}
+
+fn percent(length: Int, axis: Bar) -> F64 {
+  (1000.0 * F64(length) / F64(axis.end - axis.start)).round() / 10.0
+}

@@ -1,0 +1,62 @@
+import test_tabs { BrowserTab, css, role }
+import server/scenarios { becomes_true }
+import ./company { company }
+import ./main { play }
+import ./reviews { version }
+
+test "each clash has an example who fits both audiences, and says who else is caught"
+    with scenarios, test_tabs {
+  play(() => {
+    tab = company().eva.open_tab("/experiments/2")
+    expect tab.texts(css(".clash h3"))
+      == ["Blocked by Green button", "Blocked by Purple for veterans"]
+    expect tab.texts(css(".example p")) == [
+      "Luana lives in Belo Horizonte (Sudeste), and is on the Plus plan. Their account dates from Jan 14, 2027, so on Mar 15, 2027 it's 60 days old, and they'd get both:",
+      "Camila lives in Porto Alegre (Sul), and is on the Premium plan. Their account dates from Sep 17, 2025, so on Mar 18, 2027 it's 547 days old, and they'd get both:",
+    ]
+    expect tab.texts(css(".both-values li")) == [
+      "orange from Orange button", "green from Green button",
+      "orange from Orange button", "purple from Purple for veterans",
+    ]
+    expect tab.texts(css(".caught")) == [
+      "Everyone caught: Plus · Sudeste · Accounts 30 to 90 days old · Mar 15 – Mar 21, 2027",
+      "Everyone caught: Premium · Sul · Accounts 365 days or older · Mar 18 – Mar 28, 2027",
+    ]
+    expect tab.is_disabled("Approve Orange button")
+  })
+}
+
+fn placement(tab: BrowserTab, bars: Str, side: Str) -> Text? {
+  tab.attribute(css(".bars[aria-label={bars}] .track:first-of-type .{side}"), "style")
+}
+
+test "the picture marks the plans, regions, days and ages that are shared"
+    with scenarios, test_tabs {
+  play(() => {
+    // Guided tour is Mar 10 to 24 for ages 0 to 14, and its rival is Mar 22 to Apr 4 for ages 0
+    // to 3.
+    tab = company().eva.open_tab("/experiments/7")
+    expect tab.count(css(".cell.both")) == 2 and tab.count(css(".cell.mine")) == 8
+    expect tab.is_visible(role(:img, each("Free in Norte: Both", "Plus in Sul: Only this one")))
+    expect placement(tab, "Days", "mine") == "left: 0%; width: 57.7%;"
+    expect placement(tab, "Days", "both") == "left: 46.2%; width: 11.5%;"
+    expect placement(tab, "Ages", "both") == "left: 0%; width: 26.7%;"
+  })
+}
+
+test "a clash between proposals only blocks one once the other is approved"
+    with scenarios, test_tabs {
+  play(() => {
+    team = company()
+    (tour, welcome) = (team.eva.open_tab("/experiments/7"), team.eva.open_tab("/experiments/8"))
+    expect tour.texts(css(".clash h3")) == ["Clashes with Two-step welcome"]
+    welcome.click("Approve Two-step welcome")
+    expect becomes_true(15s, () => tour.texts(css(".clash h3")) == ["Blocked by Two-step welcome"])
+    expect tour.is_disabled("Approve Guided tour")
+    expect team.eva.send(Server.reviews.approve(version(7))) fails _
+  })
+}
+
+test "a withdrawn experiment clashes with nothing" with scenarios {
+  play(() => { expect company().ana.send(Server.clashes.of(11)).is_empty() })
+}
