@@ -10,6 +10,13 @@ pub fn Period.has(self, day: Date) -> Bool { @first_day <= day <= @last_day }
 
 pub fn Period.length(self) -> Int { time.days_between(@first_day, @last_day) + 1 }
 
+// Returns a period of the same length that begins on `first_day`, or none if that runs past the
+// year 9999.
+pub fn Period.moved_to(self, first_day: Date) -> Period? {
+  last_day = try first_day.plus_days(@length() - 1)
+  Period { first_day, last_day }
+}
+
 // Returns the part of this period that's on `day` or later, or none if it has ended by then.
 pub fn Period.rest_from(self, day: Date) -> Period? {
   if @last_day < day { return none }

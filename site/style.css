@@ -107,6 +107,30 @@ form.comment button { justify-self: end }
 .overlap .theirs { background: var(--theirs) }
 .overlap .both { background: var(--destructive-fill); color: var(--destructive-foreground) }
 
+/* A proposal's form, with the clash check beside it */
+form.proposal {
+  display: grid;
+  grid-template: "fields preview" auto "buttons preview" 1fr / minmax(0, 28rem) minmax(0, 1fr);
+  gap: 1.25rem 3rem;
+  align-items: start;
+  max-width: none;
+}
+.proposal .fields { grid-area: fields }
+.proposal .preview { grid-area: preview }
+.proposal > footer { grid-area: buttons }
+.preview [aria-busy=true] { opacity: .6; transition: opacity .2s .3s }
+.preview .empty { border: 1px dashed var(--border); border-radius: var(--radius) }
+.notices { --gap: .5rem }
+.notices:empty { display: none }
+.pair { display: grid; grid-template-columns: 1fr 1fr; gap: .75rem; align-items: start }
+.pair input { width: 100%; min-width: 0 }
+fieldset.choices { display: flex; flex-flow: row wrap; gap: .375rem 1rem }
+#setting { margin-top: .375rem; font-family: var(--font-mono, monospace) }
+
+@media (max-width: 56rem) {
+  form.proposal { grid-template: "fields" "preview" "buttons" / minmax(0, 1fr) }
+}
+
 /* Signing in */
 .sign-in { width: 100%; max-width: 24rem; margin-inline: auto }
 .signed-out { visibility: hidden }

@@ -19,6 +19,7 @@ test "each route keeps users apart" with scenarios {
     :shared("/_calls/board/*"),
     :shared("/_calls/clashes/*"),
     :shared("/_calls/experiments/one"),
+    :shared("/_calls/experiments/groundwork"),
     :shared("/_calls/history/*"),
   ])
 }

@@ -2,9 +2,11 @@
 import time { Date }
 import server/backend { Now, User }
 import ../share/clash { Clash }
+import ../share/event { Effect }
 import ../share/trial { Trial }
 import ./access { Caller }
-import ./state { State }
+import ./outcome
+import ./state { Experiment, State }
 import ./summary { Summary, lasting_until }
 
 pub data Conflict { rival: Summary, clash: Clash }
@@ -15,6 +17,31 @@ export query of(user: User, now: Now, db: State, number: Int) -> List<Conflict> 
   saved = access.experiment(db, number)
   if saved.stage(caller.today).is_over() { return [] }
   conflicts(saved.proposal.trial, others(db, caller, number), caller.today)
+}
+
+// What would come of saving `trial`. `is_new_setting` says that no other experiment has had its
+// key.
+pub data Outlook {
+  trial: Trial,
+  conflicts: List<Conflict>,
+  effect: Effect,
+  date_problem: Text?,
+  is_new_setting: Bool,
+}
+
+// `number` is the experiment that's being edited, or none for a new one.
+export query outlook(user: User, now: Now, db: State, number: Int?, trial: Trial) -> Outlook {
+  caller = Caller(user.id, user.role, now)
+  saved: Experiment? = if number is some(edited) { access.experiment(db, edited) } else { none }
+  planned = outcome.of_saving(saved, trial, caller.today)
+  users_of_setting = db.experiments.all_with_key(it => it.setting, trial.setting).keys()
+  Outlook {
+    trial,
+    conflicts: conflicts(trial, others(db, caller, number), caller.today),
+    effect: planned.effect,
+    date_problem: planned.problem?.message,
+    is_new_setting: users_of_setting.all(other => other == number),
+  }
 }
 
 // Returns the experiments, apart from `number`, that have days still to come.

@@ -1,11 +1,12 @@
 // What owners do with their experiments.
 import calls { Edit, Seen }
+import time { Date }
 import server/backend { Now, Tx, User }
-import ../share/event { Effect, Event, Revision }
+import ../share/event { Event, Revision }
 import ../share/proposal { Proposal }
 import ./access { Caller, Version }
-import ./dates
 import ./history
+import ./outcome
 import ./state { Experiment, State }
 import ./summary { Summary, summarize }
 
@@ -13,10 +14,32 @@ export query one(user: User, now: Now, db: State, number: Int) -> Summary {
   summarize(db, Caller(user.id, user.role, now), number, access.experiment(db, number))
 }
 
+// What a proposal's form starts from. `settings` has each key that's been used, and `original` is
+// the experiment that's being followed up.
+pub data Groundwork { today: Date, settings: List<Text>, original: Proposal? }
+
+export query groundwork(user: User, now: Now, db: State, after: Int?) -> Groundwork {
+  var settings = Set<Text>()
+  for row in db.experiments.all_by(it => it.setting) {
+    settings.add(row.value().proposal.trial.setting)
+  }
+
+  Groundwork {
+    today: Caller(user.id, user.role, now).today,
+    settings: settings.into_list(),
+    original: if after is some(number) { access.experiment(db, number).proposal } else { none },
+  }
+}
+
+// This is refused if the caller couldn't save an edit, so that they don't type one for nothing.
+export query editable(user: User, now: Now, db: State, number: Int) -> Proposal {
+  access.experiment_for(db, Caller(user.id, user.role, now), number, :revise).proposal
+}
+
 // Returns the new experiment's number.
 export mutation propose(edit db: State, edit tx: Tx, proposal: Proposal) -> Int {
   caller = Caller.of(tx)
-  dates.check_reviewable(proposal.trial.period, caller.today)
+  outcome.of_saving(none, proposal.trial, caller.today).check()
   number = db.experiments.size() + 1
   if db.experiments.has(number) { panic("none is ever deleted, so the next number is free") }
   history.save(edit db, edit tx, number, Experiment { owner_id: caller.id, proposal }, :proposed)
@@ -34,16 +57,16 @@ export mutation revise(
   proposal = change.over(saved.proposal)
   if proposal == saved.proposal { return proposal }
 
-  status = saved.status.after_edit(saved.proposal.trial, proposal.trial)
-  if status is :approved {
-    dates.check_narrowed(saved.proposal.trial.period, proposal.trial.period, caller.today)
-  } else {
-    dates.check_reviewable(proposal.trial.period, caller.today)
-  }
-
-  effect = Effect.of(saved.status, status)
-  event = Event.edited(Revision { was: saved.proposal, now: proposal, effect })
-  history.save(edit db, edit tx, number, Experiment { ..saved, proposal, status }, event)
+  planned = outcome.of_saving(saved, proposal.trial, caller.today)
+  planned.check()
+  event = Event.edited(Revision { was: saved.proposal, now: proposal, effect: planned.effect })
+  history.save(
+    edit db,
+    edit tx,
+    number,
+    Experiment { ..saved, proposal, status: planned.status },
+    event,
+  )
   proposal
 }
 

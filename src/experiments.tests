@@ -1,6 +1,8 @@
-import server/scenarios { TestClient, anonymous, kill, start, wait }
+import test_tabs { css }
+import server/scenarios { TestClient, anonymous, becomes_true, kill, start, wait }
 import ../share/samples { days, during, green_button }
 import ./account { joined, signed_in }
+import ./company { company }
 import ./main { play }
 import ./reviews { analyst, version }
 
@@ -106,5 +108,97 @@ test "a running experiment can be cut short, but its past can't be moved" with s
     wait(24h)
     expect shown(ann, number).stage is :finished
     expect revise_to(ann, number, green_button()) fails e and e.message.contains("has finished")
+  })
+}
+
+// ## Through the page
+
+test "an owner sees clashes come and go as they type, and sends a proposal"
+    with scenarios, test_tabs {
+  play(() => {
+    tab = company().bruno.open_tab("/")
+    tab.click("Propose an experiment")
+    tab.type("Title", "Card first")
+    tab.type("Trial value", "card")
+    tab.type("Setting", "checkout.default_pay")
+    expect tab.has_text(css(".notices"), "No other experiment has used checkout.default_pay.")
+    tab.click(css("[role=option]", text: "checkout.default_payment"))
+    expect tab.texts(css(".clash h3")) == ["Blocked by Pix first"]
+
+    tab.type("Last day", "2027-04-10")
+    tab.type("First day", "2027-04-01")
+    expect tab.texts(css(".clash h3")) == ["Clashes with Boleto for firms"]
+    tab.click("Business")
+    tab.type("Oldest account, in days", "30")
+    expect tab.is_visible("No clashes. Nobody would get two values.")
+
+    tab.click("Send for review")
+    expect tab.address() == "/experiments/12"
+    expect tab.texts(css(".facts dd")) == [
+      "checkout.default_payment", "card", "Free, Plus, Premium", "All of Brazil",
+      "Accounts 0 to 30 days old", "Apr 1 – Apr 10, 2027 (10 days)",
+    ]
+  })
+}
+
+test "each mistake in a proposal is explained, and what was typed stays" with scenarios, test_tabs {
+  play(() => {
+    tab = company().ana.open_tab("/experiments/8/edit")
+    (field, typed, message) = each(
+      ("Title", " ", "Enter a title"),
+      ("Setting", "Onboarding Steps", "Use up to 60 lowercase letters"),
+      ("Trial value", "2 ", "with no space at either end"),
+      ("First day", "2027-03-05", "Choose a first day after today"),
+      ("Last day", "2027-03-21", "The last day can't be before the first."),
+      ("Youngest account, in days", "4", "The oldest account can't be younger than the youngest."),
+      ("Oldest account, in days", "-1", "Enter a number of days from 0 to 36,500."),
+    )
+    tab.type(field, typed)
+    tab.click("Save")
+    expect tab.has_text(css(".field-error, .form-error"), message) and tab.value(field) == typed
+    expect tab.address() == "/experiments/8/edit"
+  })
+}
+
+test "a proposal needs a plan" with scenarios, test_tabs {
+  play(() => {
+    tab = company().ana.open_tab("/experiments/8/edit")
+    tab.click("Free")
+    tab.click("Save")
+    expect tab.has_text(css(".field-error, .form-error"), "Choose at least one plan.")
+  })
+}
+
+test "the editor says whether an approval would be kept, and Save does as it said"
+    with scenarios, test_tabs {
+  play(() => {
+    tab = company().ana.open_tab("/experiments/1")
+    tab.click("Edit")
+    tab.click("Plus")
+    expect tab.has_text(css(".notices"), "It keeps its approval")
+    tab.click("Save")
+    expect tab.texts(css("hgroup .stage")) == ["Approved"]
+
+    tab.click("Edit")
+    tab.type("Oldest account, in days", "")
+    expect tab.has_text(css(".notices"), "Saving takes it off the calendar")
+    tab.click("Save")
+    expect tab.texts(css("hgroup .stage")) == ["In review"]
+  })
+}
+
+test "a follow-up starts the day after its original, for as long" with scenarios, test_tabs {
+  play(() => {
+    tab = company().ana.open_tab("/experiments/1")
+    tab.click("Follow up")
+    expect (tab.value("First day"), tab.value("Last day")) == ("2027-03-22", "2027-04-04")
+    expect tab.value("Trial value") == "green" and not tab.is_checked("Premium")
+  })
+}
+
+test "someone else's editor doesn't open" with scenarios, test_tabs {
+  play(() => {
+    tab = company().eva.open_tab("/experiments/1/edit")
+    expect tab.is_visible("Only its owner can change this experiment.")
   })
 }

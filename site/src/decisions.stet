@@ -43,6 +43,16 @@ pub view Decisions(experiment: Summary, is_blocked: Bool) {
         "Ask for review again"
       </button>
     }
+    if experiment.is_mine and (experiment.stage.is_approved() or experiment.stage.is_over()) {
+      <a class="button" href="/propose?after={experiment.number}">
+        <Icon name={icons.copy_plus}/>"Follow up"
+      </a>
+    }
+    if experiment.allowed.has(:revise) {
+      <a class="button primary" href="/experiments/{experiment.number}/edit">
+        <Icon name={icons.pencil}/>"Edit"
+      </a>
+    }
     if experiment.allowed.has(:send_back) {
       <button aria-label="Send back {@title}" on.click={@is_sending_back = true}>
         <Icon name={icons.undo_2}/>"Send back"

@@ -1,0 +1,59 @@
+// Checks a proposal while it's being typed.
+import calls
+import editing { Draft }
+import ../../share/proposal { Proposal }
+import ../../share/trial { Trial }
+import ../../src/clashes { Outlook }
+import ./clash_card { ClashCard }
+
+// `number` is none for a new proposal.
+pub view Preview(number: Int?, edit draft: Draft<Proposal>) {
+  live title = if @draft.title.text().is_blank() { "this experiment" } else { @draft.title.text() }
+
+  <aside class="stack preview" aria-label="Clash check">
+    <h2>"Clash check"</h2>
+    if @draft.trial.value() is some(trial) {
+      <Check number={number} title={@title} trial={trial}/>
+    } else {
+      <p class="empty">
+        "Once there's a setting, a value, dates and an audience, any clashes show up here."
+      </p>
+    }
+  </aside>
+}
+
+view Check(number: Int?, title: Str, trial: Trial) {
+  live latest = Server.clashes.outlook(number, trial)
+  live kept = calls.keep_previous(@latest)
+
+  <div class="stack" aria-busy={@kept.is_stale}>
+    if @kept.value is some(outlook) {
+      <Notices outlook={outlook}/>
+      for conflict in outlook.conflicts key conflict.rival.number {
+        <ClashCard title={title} trial={outlook.trial} conflict={conflict}/>
+      }
+    }
+  </div>
+}
+
+view Notices(outlook: Outlook) {
+  <div class="stack notices" role="status">
+    match outlook.effect {
+      :unapproved => {}
+      :keeps_approval => <p class="alert success">
+        "It keeps its approval, since nobody new would get the value."
+      </p>
+      :loses_approval => <p class="alert warning">
+        "This goes beyond what was approved. Saving takes it off the calendar until an analyst approves it again."
+      </p>
+    }
+    if outlook.date_problem is some(problem) { <p class="alert danger">{problem}</p> }
+    if outlook.is_new_setting {
+      <p class="alert">
+        "No other experiment has used {outlook.trial.setting}. Check its spelling, since a slip would hide clashes."
+      </p>
+    } else if outlook.conflicts.is_empty() {
+      <p class="alert success">"No clashes. Nobody would get two values."</p>
+    }
+  </div>
+}

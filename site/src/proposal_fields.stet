@@ -1,0 +1,92 @@
+// The fields of a proposal.
+import editing { Draft }
+import text_search
+import widgets/combobox
+import ../../share/audience { Audience, Plan, Region }
+import ../../share/proposal { Proposal }
+import ../../share/trial { SettingKey }
+import ./layout { Field }
+
+pub view ProposalFields(edit draft: Draft<Proposal>, settings: List<Text>) {
+  <div class="stack fields">
+    <Field label="Title" value={edit @draft.title} required autocomplete="off"/>
+    <div class="pair">
+      <SettingField setting={edit @draft.trial.setting} known={settings}/>
+      <Field
+        label="Trial value"
+        value={edit @draft.trial.value}
+        required
+        autocomplete="off"
+        autocapitalize="none"
+      />
+    </div>
+    <div class="pair">
+      <Field label="First day" type="date" value={edit @draft.trial.period.first_day} required/>
+      <Field label="Last day" type="date" value={edit @draft.trial.period.last_day} required/>
+    </div>
+    <AudienceFields audience={edit @draft.trial.audience}/>
+    <div>
+      <label>
+        "Hypothesis (optional)"
+        <textarea
+          value={edit @draft.hypothesis}
+          placeholder="What do you expect to happen, and how will you tell?"
+        ></textarea>
+      </label>
+    </div>
+  </div>
+}
+
+view SettingField(edit setting: Draft<SettingKey>, known: List<Text>) {
+  live matches = known.filter(key => text_search.contains(key, @setting.text()))
+
+  <div>
+    <label for="setting">"Setting"</label>
+    <combobox.Combobox
+      id="setting"
+      text={@setting.text()}
+      options={@matches}
+      no_options=""
+      placeholder="checkout.button_color"
+      autocapitalize="none"
+      form-part={edit @setting}
+      on.input={editing.enter(edit @setting, value)}
+      on.pick={editing.enter(edit @setting, value)}
+    >
+      view row(key) { <code>{key}</code> }
+    </combobox.Combobox>
+  </div>
+}
+
+view AudienceFields(edit audience: Draft<Audience>) {
+  <fieldset class="choices">
+    <legend>"Plans"</legend>
+    for plan in Plan.all {
+      <label>
+        <input type="checkbox" value={plan} checked={edit @audience.plans}/>{plan.label}
+      </label>
+    }
+  </fieldset>
+  <fieldset class="choices">
+    <legend>"Regions"</legend>
+    for region in Region.all {
+      <label>
+        <input type="checkbox" value={region} checked={edit @audience.regions}/>{region.label}
+      </label>
+    }
+  </fieldset>
+  <div class="pair">
+    <Field
+      label="Youngest account, in days"
+      inputmode="numeric"
+      value={edit @audience.ages.youngest}
+      required
+    />
+    <Field
+      label="Oldest account, in days"
+      inputmode="numeric"
+      value={edit @audience.ages.oldest}
+      placeholder="No limit"
+    />
+  </div>
+}

@@ -1,0 +1,55 @@
+// What saving a trial would lead to. The form's preview asks here too, so it says what Save will
+// do.
+import calls { CallError }
+import time { Date }
+import ../share/event { Effect }
+import ../share/period { Period }
+import ../share/proposal { Status }
+import ../share/trial { Trial }
+import ./state { Experiment }
+
+// `problem` is why the dates can't be saved, if they can't.
+pub data Outcome { status: Status, effect: Effect, problem: CallError? }
+
+// `saved` is none for a new proposal.
+pub fn of_saving(saved: Experiment?, trial: Trial, today: Date) -> Outcome {
+  was = saved else return Outcome {
+    status: :waiting,
+    effect: :unapproved,
+    problem: too_soon_to_review(trial.period, today),
+  }
+
+  status = was.status.after_edit(was.proposal.trial, trial)
+  problem = if status is :approved {
+    moves_the_past(was.proposal.trial.period, trial.period, today)
+  } else {
+    too_soon_to_review(trial.period, today)
+  }
+
+  Outcome { status, effect: Effect.of(was.status, status), problem }
+}
+
+pub fn Outcome.check(self) {
+  if @problem is some(refusal) { fail refusal }
+}
+
+fn too_soon_to_review(period: Period, today: Date) -> CallError? {
+  if today < period.first_day { return none }
+  calls.invalid(
+    "Choose a first day after today, so that an analyst can review this before it starts.",
+    field: "trial.period.first_day",
+  )
+}
+
+// For an approved experiment, which may be running.
+fn moves_the_past(was: Period, now: Period, today: Date) -> CallError? {
+  if now.first_day != was.first_day and now.first_day <= today {
+    return calls.invalid(
+      "It has already started. Keep its first day, or choose one after today.",
+      field: "trial.period.first_day",
+    )
+  }
+
+  if today <= now.last_day { return none }
+  calls.invalid("It's running, so it can't end before today.", field: "trial.period.last_day")
+}
