@@ -43,6 +43,7 @@ code.value {
 /* One experiment */
 .with-side { display: grid; grid-template-columns: minmax(0, 1fr) 21rem; gap: 2.5rem; align-items: start }
 .with-side > aside { order: 1 }
+.with-side h2:not(:first-child) { margin-top: 1rem }
 .written { white-space: pre-wrap }
 .facts { display: grid; gap: .5rem; margin: 0 }
 .facts > div { display: grid; align-items: baseline; grid-template-columns: 4.5rem 1fr }
@@ -106,6 +107,30 @@ form.comment button { justify-self: end }
 .overlap .mine { background: var(--mine) }
 .overlap .theirs { background: var(--theirs) }
 .overlap .both { background: var(--destructive-fill); color: var(--destructive-foreground) }
+
+.ways-out {
+  display: grid;
+  grid-template-columns: repeat(auto-fill, minmax(16rem, 1fr));
+  gap: .5rem;
+  margin: 0;
+  padding: 0;
+  list-style: none;
+}
+.ways-out li { display: grid; margin: 0 }
+.ways-out button {
+  display: flex;
+  gap: .625rem;
+  align-items: center;
+  justify-content: start;
+  padding: .5rem .75rem;
+  border: 1px solid var(--border);
+  border-radius: var(--radius);
+  text-align: start;
+}
+.ways-out button:hover { border-color: var(--primary); background: var(--selected) }
+.ways-out svg { flex: none; color: var(--primary-text) }
+.ways-out span { display: grid }
+.ways-out small:not(.success) { color: var(--muted-foreground) }
 
 /* A proposal's form, with the clash check beside it */
 form.proposal {

@@ -8,46 +8,48 @@ import ./access { Caller }
 import ./outcome
 import ./state { Experiment, State }
 import ./summary { Summary, lasting_until }
+import ./ways_out { WayOut }
 
 pub data Conflict { rival: Summary, clash: Clash }
 
-// Gives the clashes with approved experiments first.
-export query of(user: User, now: Now, db: State, number: Int) -> List<Conflict> {
-  caller = Caller(user.id, user.role, now)
-  saved = access.experiment(db, number)
-  if saved.stage(caller.today).is_over() { return [] }
-  conflicts(saved.proposal.trial, others(db, caller, number), caller.today)
-}
-
-// What would come of saving `trial`. `is_new_setting` says that no other experiment has had its
-// key.
+// How things stand for `trial`, or would if it were saved. The clashes with approved experiments
+// come first. `is_new_setting` says that no other experiment has had its key.
 pub data Outlook {
   trial: Trial,
   conflicts: List<Conflict>,
+  ways_out: List<WayOut>,
   effect: Effect,
   date_problem: Text?,
   is_new_setting: Bool,
 }
 
-// `number` is the experiment that's being edited, or none for a new one.
-export query outlook(user: User, now: Now, db: State, number: Int?, trial: Trial) -> Outlook {
+// Returns none for an experiment that has finished or been withdrawn.
+export query of(user: User, now: Now, db: State, number: Int) -> Outlook? {
   caller = Caller(user.id, user.role, now)
+  saved = access.experiment(db, number)
+  if saved.stage(caller.today).is_over() { return none }
+  outlook(db, caller, number, saved.proposal.trial)
+}
+
+// `number` is the experiment that's being edited, or none for a new one.
+export query preview(user: User, now: Now, db: State, number: Int?, trial: Trial) -> Outlook {
+  outlook(db, Caller(user.id, user.role, now), number, trial)
+}
+
+fn outlook(db: State, caller: Caller, number: Int?, trial: Trial) -> Outlook {
   saved: Experiment? = if number is some(edited) { access.experiment(db, edited) } else { none }
   planned = outcome.of_saving(saved, trial, caller.today)
+  others = lasting_until(db, caller, caller.today).filter(it => it.number != number)
   users_of_setting = db.experiments.all_with_key(it => it.setting, trial.setting).keys()
   Outlook {
     trial,
-    conflicts: conflicts(trial, others(db, caller, number), caller.today),
+    conflicts: conflicts(trial, others, caller.today)
+      .sorted_by(it => not it.rival.stage.is_approved()),
+    ways_out: ways_out.find(saved, trial, others, caller.today),
     effect: planned.effect,
     date_problem: planned.problem?.message,
     is_new_setting: users_of_setting.all(other => other == number),
   }
-}
-
-// Returns the experiments, apart from `number`, that have days still to come.
-fn others(db: State, caller: Caller, number: Int?) -> List<Summary> {
-  upcoming = lasting_until(db, caller, caller.today).filter(it => it.number != number)
-  upcoming.sorted_by(it => not it.stage.is_approved())
 }
 
 pub fn conflicts(trial: Trial, rivals: [Summary], today: Date) -> List<Conflict> {

@@ -58,5 +58,5 @@ test "a clash between proposals only blocks one once the other is approved"
 }
 
 test "a withdrawn experiment clashes with nothing" with scenarios {
-  play(() => { expect company().ana.send(Server.clashes.of(11)).is_empty() })
+  play(() => { expect company().ana.send(Server.clashes.of(11)) is none })
 }

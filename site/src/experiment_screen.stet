@@ -1,19 +1,26 @@
 // One experiment: what it does, what it clashes with, and its history.
-import ../../src/clashes { Conflict }
+import calls { Edit }
+import widgets/dialog
+import ../../share/proposal { Proposal }
+import ../../src/clashes { Outlook }
 import ../../src/experiments
 import ../../src/history
 import ../../src/summary { Summary }
+import ../../src/ways_out { WayOut }
 import ./clash_card { ClashCard }
 import ./decisions { Decisions }
 import ./history_list { HistoryList }
 import ./layout { Shell }
 import ./parts { Facts, StageBadge }
+import ./ways_out_list { WaysOutList, consequence, describe }
 
 view ExperimentScreen(number: Int) at "/experiments/{number}" in Shell {
   live experiment = await Server.experiments.one(number)
   live happenings = await Server.history.of(number)
-  live conflicts = await Server.clashes.of(number)
+  live outlook = await Server.clashes.of(number)
   live proposal = @experiment.proposal
+  live is_blocked =
+    @outlook is some(it) and it.conflicts.any(conflict => conflict.rival.stage.is_approved())
 
   <title>{@proposal.title}</title>
   <header>
@@ -21,10 +28,7 @@ view ExperimentScreen(number: Int) at "/experiments/{number}" in Shell {
       <h1>{@proposal.title}</h1>
       <p class="row"><StageBadge stage={@experiment.stage}/>"#{number} · {@experiment.owner}"</p>
     </hgroup>
-    <Decisions
-      experiment={@experiment}
-      is_blocked={@conflicts.any(it => it.rival.stage.is_approved())}
-    />
+    <Decisions experiment={@experiment} is_blocked={@is_blocked}/>
   </header>
   <Standing experiment={@experiment} happenings={@happenings}/>
   <div class="with-side">
@@ -35,21 +39,28 @@ view ExperimentScreen(number: Int) at "/experiments/{number}" in Shell {
         <h2>"Hypothesis"</h2>
         <p class="written">{@proposal.hypothesis}</p>
       }
+      if @outlook is some(outlook)
+          and @experiment.allowed.has(:revise)
+          and not outlook.ways_out.is_empty() {
+        <WaysOut experiment={@experiment} ways={outlook.ways_out}/>
+      }
     </aside>
     <div class="stack">
-      if not @experiment.stage.is_over() {
-        <Clashes experiment={@experiment} conflicts={@conflicts}/>
-      }
+      if @outlook is some(outlook) { <Clashes experiment={@experiment} outlook={outlook}/> }
       <HistoryList number={number} happenings={@happenings}/>
     </div>
   </div>
 }
 
-view Clashes(experiment: Summary, conflicts: List<Conflict>) {
+view Clashes(experiment: Summary, outlook: Outlook) {
   live proposal = experiment.proposal
 
   <h2>"Clashes"</h2>
-  if conflicts.is_empty() {
+  if outlook.is_new_setting and experiment.stage is :waiting {
+    <p class="alert">
+      "None, but no other experiment has used {@proposal.trial.setting}. Check its spelling, since a slip would hide clashes."
+    </p>
+  } else if outlook.conflicts.is_empty() {
     <p class="alert success">
       "No other experiment would give these customers a different value on these days."
     </p>
@@ -58,9 +69,26 @@ view Clashes(experiment: Summary, conflicts: List<Conflict>) {
       "This experiment keeps its place. The others can't be approved while they clash with it."
     </p>
   }
-  for conflict in conflicts key conflict.rival.number {
-    <ClashCard title={@proposal.title} trial={@proposal.trial} conflict={conflict}/>
+  for conflict in outlook.conflicts key conflict.rival.number {
+    <ClashCard title={@proposal.title} trial={outlook.trial} conflict={conflict}/>
   }
+}
+
+view WaysOut(experiment: Summary, ways: List<WayOut>) {
+  fn take_way(way: WayOut) {
+    change =
+      Edit.of(experiment.proposal, Proposal { ..experiment.proposal, trial: way.remedy.trial })
+    if await dialog.confirm(
+      "{describe(way.remedy)}?",
+      detail: consequence(way),
+      accept: "Save the change",
+    ) {
+      _ = await Server.experiments.revise(experiment.number, change)
+    }
+  }
+
+  <h2>"Ways out"</h2>
+  <WaysOutList ways={ways} on.choose={await take_way(value)}/>
 }
 
 // Says what has to happen next, if it isn't plain from the badge.

@@ -5,6 +5,7 @@ import ../../share/proposal { Proposal }
 import ../../share/trial { Trial }
 import ../../src/clashes { Outlook }
 import ./clash_card { ClashCard }
+import ./ways_out_list { WaysOutList }
 
 // `number` is none for a new proposal.
 pub view Preview(number: Int?, edit draft: Draft<Proposal>) {
@@ -13,7 +14,7 @@ pub view Preview(number: Int?, edit draft: Draft<Proposal>) {
   <aside class="stack preview" aria-label="Clash check">
     <h2>"Clash check"</h2>
     if @draft.trial.value() is some(trial) {
-      <Check number={number} title={@title} trial={trial}/>
+      <Check number={number} title={@title} trial={trial} on.choose={@draft.trial.set(value)}/>
     } else {
       <p class="empty">
         "Once there's a setting, a value, dates and an audience, any clashes show up here."
@@ -22,13 +23,20 @@ pub view Preview(number: Int?, edit draft: Draft<Proposal>) {
   </aside>
 }
 
-view Check(number: Int?, title: Str, trial: Trial) {
-  live latest = Server.clashes.outlook(number, trial)
+view Check(number: Int?, title: Str, trial: Trial, on.choose: Trial) {
+  live latest = Server.clashes.preview(number, trial)
   live kept = calls.keep_previous(@latest)
 
+  // A way out of an earlier check is ignored, since it would undo what's been typed since.
   <div class="stack" aria-busy={@kept.is_stale}>
     if @kept.value is some(outlook) {
       <Notices outlook={outlook}/>
+      if not outlook.ways_out.is_empty() {
+        <WaysOutList
+          ways={outlook.ways_out}
+          on.choose={if outlook.trial == trial { on.choose(value.remedy.trial) }}
+        />
+      }
       for conflict in outlook.conflicts key conflict.rival.number {
         <ClashCard title={title} trial={outlook.trial} conflict={conflict}/>
       }
@@ -54,6 +62,8 @@ view Notices(outlook: Outlook) {
       </p>
     } else if outlook.conflicts.is_empty() {
       <p class="alert success">"No clashes. Nobody would get two values."</p>
+    } else {
+      <p>"This has {outlook.conflicts.size.with_noun("clash", "clashes")}. Narrow it or postpone it to keep clear."</p>
     }
   </div>
 }

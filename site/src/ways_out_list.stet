@@ -1,0 +1,61 @@
+// The ways out of a trial's clashes, each as a button.
+import icons { Icon }
+import locale
+import ../../share/trial { Trial }
+import ../../src/remedies { Remedy }
+import ../../src/ways_out { WayOut }
+import ./words
+
+pub view WaysOutList(ways: List<WayOut>, on.choose: WayOut) {
+  <ul class="ways-out" aria-label="Ways out">
+    for way in ways key describe(way.remedy) {
+      <li>
+        <button
+          type="button"
+          class="plain"
+          aria-label={describe(way.remedy)}
+          on.click={await on.choose(way)}
+        >
+          <Icon
+            name={
+              if way.remedy.change is :postponed { icons.calendar_clock } else { icons.scissors }
+            }
+          />
+          <span>
+            <b>{describe(way.remedy)}</b>
+            <small class.success={way.clashes == 0}>{consequence(way)}</small>
+          </span>
+        </button>
+      </li>
+    }
+  </ul>
+}
+
+pub fn describe(remedy: Remedy) -> Text {
+  Trial { audience, period, .. } = remedy.trial
+  match remedy.change {
+    :plans => "Narrow to {words.plans(audience.plans)}"
+    :regions => "Narrow to {words.regions(audience.regions)}"
+    :ages => "Narrow to {words.ages(audience.ages).lower_ascii()}"
+    :last_day => "End sooner, on {locale.date(period.last_day)}"
+    :first_day => "Start later, on {locale.date(period.first_day)}"
+    :postponed => "Postpone to {words.period(period)}"
+  }
+}
+
+pub fn consequence(way: WayOut) -> Text {
+  left = way.clashes.with_noun("clash", "clashes")
+  clashes: Text = if way.clashes == 0 {
+    "Leaves no clashes"
+  } else if way.blockers > 0 {
+    "Leaves {left}, and it's still blocked"
+  } else {
+    "Leaves {left}, but nothing blocks it"
+  }
+
+  match way.effect {
+    :unapproved => "{clashes}."
+    :keeps_approval => "{clashes}. It keeps its approval."
+    :loses_approval => "{clashes}. It needs a new approval."
+  }
+}
