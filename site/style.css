@@ -156,6 +156,15 @@ fieldset.choices { display: flex; flex-flow: row wrap; gap: .375rem 1rem }
   form.proposal { grid-template: "fields" "preview" "buttons" / minmax(0, 1fr) }
 }
 
+/* The review queue */
+.case { display: grid; gap: .75rem }
+.case > header { display: flex; flex-wrap: wrap; justify-content: space-between; align-items: start; gap: .5rem; margin: 0 }
+.case h3, .case > p { margin: 0 }
+.case h3 a { color: inherit; font-size: 1.0625rem; text-decoration: none }
+.case h3 a:hover { text-decoration: underline }
+.case .terms { display: block; margin-top: .25rem }
+.verdict { display: flex; flex-wrap: wrap; gap: .3rem }
+
 /* Signing in */
 .sign-in { width: 100%; max-width: 24rem; margin-inline: auto }
 .signed-out { visibility: hidden }

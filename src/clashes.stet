@@ -12,8 +12,8 @@ import ./ways_out { WayOut }
 
 pub data Conflict { rival: Summary, clash: Clash }
 
-// How things stand for `trial`, or would if it were saved. The clashes with approved experiments
-// come first. `is_new_setting` says that no other experiment has had its key.
+// How things stand for `trial`, or would if it were saved. `is_new_setting` says that no other
+// experiment has had its key.
 pub data Outlook {
   trial: Trial,
   conflicts: List<Conflict>,
@@ -40,18 +40,21 @@ fn outlook(db: State, caller: Caller, number: Int?, trial: Trial) -> Outlook {
   saved: Experiment? = if number is some(edited) { access.experiment(db, edited) } else { none }
   planned = outcome.of_saving(saved, trial, caller.today)
   others = lasting_until(db, caller, caller.today).filter(it => it.number != number)
-  users_of_setting = db.experiments.all_with_key(it => it.setting, trial.setting).keys()
   Outlook {
     trial,
-    conflicts: conflicts(trial, others, caller.today)
-      .sorted_by(it => not it.rival.stage.is_approved()),
+    conflicts: conflicts(trial, others, caller.today),
     ways_out: ways_out.find(saved, trial, others, caller.today),
     effect: planned.effect,
     date_problem: planned.problem?.message,
-    is_new_setting: users_of_setting.all(other => other == number),
+    is_new_setting: is_new_setting(db, number, trial),
   }
 }
 
+pub fn is_new_setting(db: State, number: Int?, trial: Trial) -> Bool {
+  db.experiments.all_with_key(it => it.setting, trial.setting).keys().all(other => other == number)
+}
+
+// Gives the clashes with approved experiments first.
 pub fn conflicts(trial: Trial, rivals: [Summary], today: Date) -> List<Conflict> {
   // Each example is sent with the rival that it's about.
   claim every found in result {
@@ -65,5 +68,6 @@ pub fn conflicts(trial: Trial, rivals: [Summary], today: Date) -> List<Conflict>
     }
   }
 
+  found.sort_by(it => not it.rival.stage.is_approved())
   found
 }

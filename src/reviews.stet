@@ -1,11 +1,55 @@
 // What analysts decide.
 import calls { Seen }
-import server/backend { Tx }
+import time { Date }
+import server/backend { Now, Staff, Tx }
 import ../share/event { Comment }
 import ./access { Caller, Version }
+import ./clashes { Conflict }
 import ./history
 import ./rivals
 import ./state { Experiment, State }
+import ./summary { Summary, lasting_until }
+
+const examples_per_case = 3
+
+// `conflicts` has only the first few, out of `clash_count`.
+pub data Case {
+  experiment: Summary,
+  conflicts: List<Conflict>,
+  clash_count: Int,
+  is_new_setting: Bool,
+}
+
+pub data Queue { today: Date, ready: List<Case> = [], blocked: List<Case> = [] }
+
+export query queue(staff: Staff, now: Now, db: State) -> Queue {
+  caller = Caller(staff.id, staff.role, now)
+  upcoming = lasting_until(db, caller, caller.today)
+  var found = Queue { today: caller.today }
+  for experiment in upcoming {
+    if not experiment.allowed.has(:approve) { continue }
+    trial = experiment.proposal.trial
+    conflicts = clashes.conflicts(trial, upcoming, caller.today)
+    is_blocked = conflicts.any(it => it.rival.stage.is_approved())
+    case = Case {
+      experiment,
+      conflicts: conflicts[..min(conflicts.size, examples_per_case)],
+      clash_count: conflicts.size,
+      is_new_setting: clashes.is_new_setting(db, experiment.number, trial),
+    }
+
+    if is_blocked { found.blocked.push(case) } else { found.ready.push(case) }
+  }
+
+  found
+}
+
+export query ready_count(staff: Staff, now: Now, db: State) -> Int {
+  caller = Caller(staff.id, staff.role, now)
+  lasting_until(db, caller, caller.today).count(it => {
+    it.allowed.has(:approve) and rivals.approved(db, it.number, it.proposal.trial) is none
+  })
+}
 
 export mutation approve(edit db: State, edit tx: Tx, seen: Seen<Version>) {
   number = seen.value.number

@@ -1,10 +1,12 @@
 import tasks
+import test_tabs { css }
 import server/scenarios { TestClient, wait }
-import ../share/samples { green_button, orange_button }
+import ../share/samples { days, during, green_button, orange_button }
 import ./account { joined }
 import ./main { play }
 import ./people { invited }
-import ./experiments
+import ./company { company }
+import ./experiments { revise_to, shown }
 
 pub fn analyst(name: Str) -> TestClient { invited(name, :analyst).0 }
 
@@ -57,5 +59,66 @@ test "an experiment can be approved until its first day begins in Brasília" wit
     wait(1h)
     expect eva.send(Server.reviews.approve(version(2))) fails e
       and e.message.contains("Its first day has come")
+  })
+}
+
+// ## Through the page
+
+test "the queue has what's ready and what's blocked, and an approval moves its rival across"
+    with scenarios, test_tabs {
+  play(() => {
+    tab = company().eva.open_tab("/review")
+    expect tab.texts(css(".ready h3")) == ["Guided tour", "Two-step welcome", "Boleto for firms"]
+    expect tab.texts(css(".ready-count")) == ["3"]
+      and tab.is_visible("#7 · Carla Mendes · starts in 5 days")
+    expect tab.texts(css(".ready .verdict"))
+      == ["Approving this would block Two-step welcome", "Approving this would block Guided tour"]
+    expect tab.texts(css(".blocked .verdict"))
+      == ["Blocked by Green button", "Blocked by Purple for veterans"]
+
+    tab.click("Approve Guided tour")
+    expect tab.texts(css(".ready h3")) == ["Boleto for firms"]
+      and tab.texts(css(".ready-count")) == ["1"]
+    expect tab.texts(css(".blocked h3")) == ["Orange button", "Two-step welcome"]
+    expect tab.is_disabled("Approve Two-step welcome")
+  })
+}
+
+test "Approve is refused once if the owner has edited since the analyst looked"
+    with scenarios, test_tabs {
+  play(() => {
+    team = company()
+    tab = team.eva.open_tab("/review")
+    tab.hide()
+    revise_to(team.carla, 7, during(shown(team.carla, 7).proposal, days(10, 31)))
+    tab.show()
+    tab.click("Approve Guided tour")
+    expect tab.has_text(css("body"), "has changed since") and shown(team.eva, 7).stage is :waiting
+    tab.click("Approve Guided tour")
+    expect shown(team.eva, 7).stage is :scheduled
+  })
+}
+
+test "a member has no queue, and an analyst's leaves out their own" with scenarios, test_tabs {
+  play(() => {
+    (bo, eva) = (joined("bo"), analyst("eva"))
+    _ = eva.send(Server.experiments.propose(green_button()))
+    expect eva.open_tab("/review").is_visible("Nothing is waiting for your approval.")
+    expect bo.open_tab("/").count(css("a[href='/review']")) == 0
+    expect bo.send(Server.reviews.queue()) fails e and e.kind is :forbidden
+  })
+}
+
+test "a card with many clashes shows the blocking one first, and links to the rest"
+    with scenarios, test_tabs {
+  play(() => {
+    (ann, eva) = (joined("ann"), analyst("eva"))
+    _ = ann.send(Server.experiments.propose(green_button()))
+    for _ in 0..4 { _ = ann.send(Server.experiments.propose(orange_button())) }
+    eva.send(Server.reviews.approve(version(5)))
+    tab = eva.open_tab("/review")
+    expect tab.texts(css(".blocked .verdict .status"))
+      == ["Blocked by", "Also clashes with", "Also clashes with"]
+    expect tab.is_visible("See all 4 clashes")
   })
 }

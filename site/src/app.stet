@@ -9,6 +9,7 @@ import ./experiment_screen
 import ./people_screen
 import ./proposal_screens
 import ./reset_screens
+import ./review_screen
 import ./sign_in { SignInForm }
 
 // The page's settings, which an ordinary app leaves as they are.

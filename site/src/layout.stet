@@ -5,6 +5,7 @@ import router
 import widgets/dialog
 import widgets/toasts
 import ../../src/account
+import ../../src/reviews
 import ./sign_in { SignInAgain }
 
 // Goes around every screen.
@@ -25,6 +26,7 @@ pub view Lobby(children: view()) in Layout { <main class="flow narrow">children(
 // Goes around the screens that need an account.
 pub view Shell(children: view()) in Layout {
   live name = await Server.account.my_name()
+  live is_analyst = await Server.account.is_staff()
   live section = Text(router.segments().first() else "")
 
   // Shows what colleagues have done meanwhile.
@@ -38,6 +40,7 @@ pub view Shell(children: view()) in Layout {
           <Icon name={icons.list}/>
           "Experiments"
         </a>
+        if @is_analyst { <ReviewLink is_current={@section == "review"}/> }
       </nav>
       <div class="row">
         <a class="me" href="/account" aria-label="Your account">
@@ -58,6 +61,18 @@ pub view Shell(children: view()) in Layout {
     <dialog.ConfirmDialog/>
     <toasts.ToastList/>
   </div>
+}
+
+view ReviewLink(is_current: Bool) {
+  live ready = Server.reviews.ready_count()
+
+  <a href="/review" aria-current={if is_current { "page" }}>
+    <Icon name={icons.clipboard_check}/>
+    "Review"
+    if @ready is some(count) and count > 0 {
+      <span class="badge primary ready-count">"{count}"</span>
+    }
+  </a>
 }
 
 // An input and its label. If what's typed is refused, Stet puts the reason after the label, inside

@@ -63,7 +63,9 @@ view Notices(outlook: Outlook) {
     } else if outlook.conflicts.is_empty() {
       <p class="alert success">"No clashes. Nobody would get two values."</p>
     } else {
-      <p>"This has {outlook.conflicts.size.with_noun("clash", "clashes")}. Narrow it or postpone it to keep clear."</p>
+      <p>
+        "This has {outlook.conflicts.size.with_noun("clash", "clashes")}. Narrow it or postpone it to keep clear."
+      </p>
     }
   </div>
 }
