@@ -17,6 +17,7 @@ test "each route keeps users apart" with scenarios {
     :shared("/_calls/account/join"),
     :shared("/_calls/reset/*"),
     :shared("/_calls/board/*"),
+    :shared("/_calls/calendar/*"),
     :shared("/_calls/clashes/*"),
     :shared("/_calls/experiments/one"),
     :shared("/_calls/experiments/groundwork"),

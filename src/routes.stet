@@ -4,6 +4,7 @@ import server/http
 import ./account
 import ./account_mail
 import ./board
+import ./calendar
 import ./clashes
 import ./experiments
 import ./history
@@ -23,6 +24,7 @@ pub fn config() -> http.Config {
 pub fn add(edit router: backend.Router) {
   account.add_routes(edit router)
   board.add_routes(edit router)
+  calendar.add_routes(edit router)
   clashes.add_routes(edit router)
   experiments.add_routes(edit router)
   history.add_routes(edit router)

@@ -5,6 +5,7 @@ import site
 import ./layout { Lobby }
 import ./account_screen
 import ./board_screen
+import ./calendar_screen
 import ./experiment_screen
 import ./people_screen
 import ./proposal_screens

@@ -41,6 +41,9 @@ pub view Shell(children: view()) in Layout {
           "Experiments"
         </a>
         if @is_analyst { <ReviewLink is_current={@section == "review"}/> }
+        <a href="/calendar" aria-current={if @section == "calendar" { "page" }}>
+          <Icon name={icons.calendar_range}/>"Calendar"
+        </a>
       </nav>
       <div class="row">
         <a class="me" href="/account" aria-label="Your account">

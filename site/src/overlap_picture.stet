@@ -3,6 +3,7 @@ import ../../share/audience { AgeRange, Audience, Plan, Region }
 import ../../share/clash { Overlap }
 import ../../share/period { Period }
 import ../../share/trial { Trial }
+import ./parts { percent }
 import ./words
 
 pub view OverlapPicture(mine: Trial, theirs: Trial, overlap: Overlap) {
@@ -107,13 +108,11 @@ view Bars(label: Str, mine: Bar, theirs: Bar, both: Bar) {
 }
 
 view Stretch(bar: Bar, axis: Bar, ...span) {
+  live whole = axis.end - axis.start
+
   <span
-    style.left="{percent(bar.start - axis.start, axis)}%"
-    style.width="{percent(bar.end - bar.start, axis)}%"
+    style.left="{percent(bar.start - axis.start, @whole)}%"
+    style.width="{percent(bar.end - bar.start, @whole)}%"
     ...
   ></span>
-}
-
-fn percent(length: Int, axis: Bar) -> F64 {
-  (1000.0 * F64(length) / F64(axis.end - axis.start)).round() / 10.0
 }

@@ -37,3 +37,6 @@ pub view Facts(trial: Trial) {
     </div>
   </dl>
 }
+
+// For placing a bar along an axis, to a tenth of a percent.
+pub fn percent(part: Int, whole: Int) -> F64 { (1000.0 * F64(part) / F64(whole)).round() / 10.0 }

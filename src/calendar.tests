@@ -1,0 +1,47 @@
+import test_tabs { BrowserTab, css }
+import server/scenarios { becomes_true }
+import ./company { company }
+import ./main { play }
+import ./reviews { version }
+
+fn titles(tab: BrowserTab) -> List<Text> { tab.texts(css(".who a")) }
+
+fn placement(tab: BrowserTab, number: Int) -> Text? {
+  tab.attribute(css(".bar[href='/experiments/{number}']"), "style")
+}
+
+test "the calendar has the approved experiments, each over its own days" with scenarios, test_tabs {
+  play(() => {
+    tab = company().ana.open_tab("/calendar")
+    expect tab.texts(css(".sheet h2"))
+      == ["checkout.button_color", "checkout.default_payment", "onboarding.steps"]
+    expect titles(tab) == ["Green button", "Purple for veterans", "Pix first", "Short welcome"]
+    expect tab.texts(css(".today b")) == ["5"] and tab.texts(css(".weekend b"))[..2] == ["6", "7"]
+
+    // The green button starts after 7 of March's 31 days, and lasts 14.
+    expect placement(tab, 1) == "margin-left: 22.6%; width: 45.2%;"
+    expect placement(tab, 3) == "margin-left: 54.8%; width: 45.2%;"
+
+    tab.click("Next month")
+    expect tab.is_visible("April 2027") and titles(tab) == ["Purple for veterans"]
+    expect placement(tab, 3) == "margin-left: 0%; width: 23.3%;"
+    tab.click("Next month")
+    expect tab.is_visible("Nothing has been approved for May 2027.")
+    tab.click("Today")
+    expect tab.is_visible("March 2027")
+  })
+}
+
+test "proposals can be shown too, and one that's approved joins the calendar"
+    with scenarios, test_tabs {
+  play(() => {
+    team = company()
+    tab = team.ana.open_tab("/calendar?month=2027-04&proposals=true")
+    expect titles(tab)
+      == ["Purple for veterans", "Boleto for firms", "Annual offer", "Two-step welcome"]
+    expect tab.count(css(".bar.proposed")) == 3
+    tab.click("Show proposals")
+    team.eva.send(Server.reviews.approve(version(5)))
+    expect becomes_true(15s, () => titles(tab) == ["Purple for veterans", "Boleto for firms"])
+  })
+}
