@@ -25,6 +25,12 @@ pub spec fn Trial.applies_to(self, customer: Customer, day: Date) -> Bool {
     and day <= @period.last_day
 }
 
+pub fn Trial.reaches(self, customer: Customer, day: Date) -> Bool {
+  claim result == @applies_to(customer, day)
+
+  @audience.has(customer) and @period.has(day)
+}
+
 // Whether everyone who would get this trial's value on a day would have got it from `other` too.
 pub spec fn Trial.adds_nothing_to(self, other: Trial) -> Bool {
   @setting == other.setting and @value == other.value and every customer: Customer {

@@ -88,6 +88,7 @@ form.comment button { justify-self: end }
   background: var(--muted);
 }
 .example p { margin: 0 }
+.look-up { display: inline-block; margin-top: .625rem; font-size: .8125rem }
 .both-values { display: flex; flex-wrap: wrap; gap: .5rem; margin: .625rem 0 0; padding: 0; list-style: none }
 .both-values li { margin: 0; padding: .25rem .625rem; border-radius: 6px; border-inline-start: 4px solid }
 .both-values code { font-weight: 700 }
@@ -164,6 +165,17 @@ fieldset.choices { display: flex; flex-flow: row wrap; gap: .375rem 1rem }
 .case h3 a:hover { text-decoration: underline }
 .case .terms { display: block; margin-top: .25rem }
 .verdict { display: flex; flex-wrap: wrap; gap: .3rem }
+
+/* Trying a customer */
+.customer-fields { display: grid; grid-template-columns: repeat(auto-fit, minmax(9rem, 1fr)); gap: .75rem; max-width: 48rem }
+.customer-fields :is(input, select) { width: 100%; min-width: 0 }
+.served { display: grid; grid-template-columns: repeat(auto-fill, minmax(19rem, 1fr)); gap: 1rem; padding: 0; list-style: none }
+.served > li { --gap: .5rem; margin: 0; align-content: start }
+.served h3 { color: var(--muted-foreground) }
+.served .gets { font-size: 1.5rem; font-weight: 600 }
+.served .gets .muted { font-weight: 400 }
+.served ul { display: grid; gap: .375rem; padding: 0; list-style: none }
+.served ul li { display: flex; justify-content: space-between; align-items: baseline; gap: .5rem; margin: 0 }
 
 /* Signing in */
 .sign-in { width: 100%; max-width: 24rem; margin-inline: auto }

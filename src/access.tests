@@ -22,6 +22,7 @@ test "each route keeps users apart" with scenarios {
     :shared("/_calls/experiments/one"),
     :shared("/_calls/experiments/groundwork"),
     :shared("/_calls/history/*"),
+    :shared("/_calls/lookup/*"),
   ])
 }
 

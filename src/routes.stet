@@ -8,6 +8,7 @@ import ./calendar
 import ./clashes
 import ./experiments
 import ./history
+import ./lookup
 import ./people
 import ./reset
 import ./reviews
@@ -28,6 +29,7 @@ pub fn add(edit router: backend.Router) {
   clashes.add_routes(edit router)
   experiments.add_routes(edit router)
   history.add_routes(edit router)
+  lookup.add_routes(edit router)
   people.add_routes(edit router)
   reset.add_routes(edit router)
   reviews.add_routes(edit router)

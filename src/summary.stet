@@ -34,3 +34,16 @@ pub fn lasting_until(db: State, caller: Caller, day: Date) -> List<Summary> {
   summaries = rows.map(((number, saved)) => summarize(db, caller, number, saved))
   summaries.sorted_by(it => (it.proposal.trial.period.first_day, it.number))
 }
+
+pub data SettingGroup { key setting: Text, experiments: List<Summary> }
+
+// The groups are in alphabetical order, and each keeps its experiments in the order given.
+pub fn by_setting(experiments: [Summary]) -> List<SettingGroup> {
+  var grouped = Map<Text, List<Summary>>()
+  for experiment in experiments {
+    grouped.get_or_insert(experiment.proposal.trial.setting, []).push(experiment)
+  }
+
+  groups = grouped.map((setting, members) => SettingGroup { setting, experiments: members })
+  groups.sorted_by(group => group.setting)
+}

@@ -7,6 +7,7 @@ import ./account_screen
 import ./board_screen
 import ./calendar_screen
 import ./experiment_screen
+import ./lookup_screen
 import ./people_screen
 import ./proposal_screens
 import ./reset_screens

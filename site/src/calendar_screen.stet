@@ -56,7 +56,9 @@ view CalendarScreen(
     </p>
   } else {
     <Timeline sheet={@sheet}/>
-    if @proposals { <p class="muted">"A dashed bar is a proposal, which reaches nobody unless it's approved."</p> }
+    if @proposals {
+      <p class="muted">"A dashed bar is a proposal, which reaches nobody unless it's approved."</p>
+    }
   }
   <tooltips.Tooltips/>
 }

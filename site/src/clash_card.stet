@@ -46,6 +46,12 @@ pub view Example(title: Str, trial: Trial, conflict: Conflict) {
         <li class="mine"><code>{trial.value}</code>" from {title}"</li>
         <li class="theirs"><code>{@theirs.trial.value}</code>" from {@theirs.title}"</li>
       </ul>
+      <a
+        class="look-up"
+        href="/customer?plan={@customer.plan.name}&region={@customer.region.name}&age={@customer.account_age}&day={conflict.clash.day()}"
+      >
+        "See all that {persona.name(@customer)} would get"
+      </a>
     </div>
   </div>
 }

@@ -44,6 +44,9 @@ pub view Shell(children: view()) in Layout {
         <a href="/calendar" aria-current={if @section == "calendar" { "page" }}>
           <Icon name={icons.calendar_range}/>"Calendar"
         </a>
+        <a href="/customer" aria-current={if @section == "customer" { "page" }}>
+          <Icon name={icons.user_search}/>"Try a customer"
+        </a>
       </nav>
       <div class="row">
         <a class="me" href="/account" aria-label="Your account">
