@@ -177,8 +177,11 @@ fieldset.choices { display: flex; flex-flow: row wrap; gap: .375rem 1rem }
 .served ul { display: grid; gap: .375rem; padding: 0; list-style: none }
 .served ul li { display: flex; justify-content: space-between; align-items: baseline; gap: .5rem; margin: 0 }
 
-/* Signing in */
-.sign-in { width: 100%; max-width: 24rem; margin-inline: auto }
+/* Accounts */
+form.account { max-width: 26rem }
+.people > li { flex-wrap: wrap }
+.sign-in hgroup svg { width: 2.25rem; height: 2.25rem; margin-bottom: .5rem; color: var(--primary-text) }
+.sign-in { width: 100%; max-width: 24rem; margin: 8vh auto 0 }
 .signed-out { visibility: hidden }
 .sign-in-again { width: 26rem; border: 0; background: none; box-shadow: none }
 .sign-in-again[open] { display: grid; gap: 1rem }

@@ -26,7 +26,7 @@ test "an admin invites someone as an analyst, demotes them, and disables them"
     office.click("People")
     office.type("Their name", "ann")
     office.type("Their email", "ann@example.com")
-    office.type("Their role", "analyst")
+    office.type("Their role", "Analyst")
     office.click("Invite")
     anonymous().send(Server.reset.set_password(mailed_code("ann", since), "a-password"))
 

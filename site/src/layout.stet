@@ -45,8 +45,13 @@ pub view Shell(children: view()) in Layout {
           <Icon name={icons.calendar_range}/>"Calendar"
         </a>
         <a href="/customer" aria-current={if @section == "customer" { "page" }}>
-          <Icon name={icons.user_search}/>"Try a customer"
+          <Icon name={icons.user_search}/>"Customer"
         </a>
+        if @is_analyst {
+          <a href="/people" aria-current={if @section == "people" { "page" }}>
+            <Icon name={icons.users}/>"People"
+          </a>
+        }
       </nav>
       <div class="row">
         <a class="me" href="/account" aria-label="Your account">
