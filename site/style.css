@@ -17,6 +17,13 @@ h1, h2, h3, p, li, dd, code { overflow-wrap: anywhere }
 
 .me { display: flex; align-items: center; gap: .5rem; color: inherit; text-decoration: none }
 
+@media (max-width: 64rem) {
+  .me > span:last-child { display: none }
+}
+@media (min-width: 48.01rem) and (max-width: 64rem) {
+  .shell > header nav svg { display: none }
+}
+
 /* Settings and their values */
 code { padding: 0; background: none; font-size: .8125rem }
 code.value {
@@ -42,7 +49,8 @@ code.value {
 
 /* One experiment */
 .with-side { display: grid; grid-template-columns: minmax(0, 1fr) 21rem; gap: 2.5rem; align-items: start }
-.with-side > aside { order: 1 }
+.experiment > .stack { gap: 2rem }
+.alert + .experiment { margin-top: 1.5rem }
 .with-side h2:not(:first-child) { margin-top: 1rem }
 .written { white-space: pre-wrap }
 .facts { display: grid; gap: .5rem; margin: 0 }
@@ -68,7 +76,9 @@ form.comment button { justify-self: end }
 
 @media (max-width: 56rem) {
   .with-side { grid-template-columns: minmax(0, 1fr); gap: 1.5rem }
-  .with-side > aside { order: 0 }
+  .experiment > .stack { display: contents }
+  .first-on-phone { order: -1 }
+  .last-on-phone { order: 1 }
 }
 
 /* A clash */
@@ -131,7 +141,6 @@ form.comment button { justify-self: end }
 .ways-out button:hover { border-color: var(--primary); background: var(--selected) }
 .ways-out svg { flex: none; color: var(--primary-text) }
 .ways-out span { display: grid }
-.ways-out small:not(.success) { color: var(--muted-foreground) }
 
 /* A proposal's form, with the clash check beside it */
 form.proposal {
@@ -151,7 +160,7 @@ form.proposal {
 .pair { display: grid; grid-template-columns: 1fr 1fr; gap: .75rem; align-items: start }
 .pair input { width: 100%; min-width: 0 }
 fieldset.choices { display: flex; flex-flow: row wrap; gap: .375rem 1rem }
-#setting { margin-top: .375rem; font-family: var(--font-mono, monospace) }
+#setting { width: 100%; margin-top: .375rem; font-family: var(--font-mono, monospace) }
 
 @media (max-width: 56rem) {
   form.proposal { grid-template: "fields" "preview" "buttons" / minmax(0, 1fr) }

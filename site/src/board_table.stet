@@ -52,13 +52,21 @@ table when_empty(scope: Scope) -> Str {
 }
 
 pub view BoardTable(listings: List<Listing>, scope: Scope) {
+  // A tablet has no room for every column, where a phone gets cards instead.
+  var is_tablet = Window.matches_media("(min-width: 769px) and (max-width: 1000px)")
   live stages = Stage.all.map(stage => FilterOption { value: stage.name, label: stage.label })
   live columns = [
     data_table.column("title", "Experiment", cell_class: "wrap", also_shows: ["owner"]),
     data_table.column("setting", "Setting", filter: true, cell_class: "wrap", also_shows: [
       "value",
     ]),
-    data_table.column("audience", "Audience", sortable: false, cell_class: "wrap"),
+    data_table.column(
+      "audience",
+      "Audience",
+      sortable: false,
+      hidden: @is_tablet,
+      cell_class: "wrap",
+    ),
     data_table.column("first_day", "Dates"),
     data_table.column("stage", "Status", options: @stages),
     data_table.column("clashes", "Clashes"),
@@ -79,7 +87,7 @@ view Cell(line: Line, field: Text) {
       <small>"#{line.number} · {line.owner}"</small>
     </div>
     "setting" => <div class="two-lines">
-      <code>{line.setting}</code><code class="value">{line.value}</code>
+      <BreakableKey setting={line.setting}/><code class="value">{line.value}</code>
     </div>
     "audience" => <div class="two-lines">
       <span>{line.audience}</span><small>{line.ages}</small>
@@ -88,6 +96,16 @@ view Cell(line: Line, field: Text) {
     "stage" => <StageBadge stage={line.stage}/>
     else => <ClashCount line={line}/>
   }
+}
+
+// A long key wraps at its dots.
+view BreakableKey(setting: Str) {
+  <code>
+    for i, part in setting.split('.').list() key i {
+      if i > 0 { "." <wbr/> }
+      "{part}"
+    }
+  </code>
 }
 
 view ClashCount(line: Line) {

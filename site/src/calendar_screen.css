@@ -1,5 +1,5 @@
-.timeline { overflow-x: auto; border: 1px solid var(--border); border-radius: var(--radius) }
-.sheet { --names: 13rem; position: relative; min-width: 58rem; padding: 3.25rem 0 .5rem }
+.timeline { overflow: hidden; border: 1px solid var(--border); border-radius: var(--radius) }
+.sheet { --names: 13rem; position: relative; padding: 3.25rem 0 .5rem }
 
 /* The days are columns that run down behind every row. */
 .days { position: absolute; inset: 0 0 0 var(--names); display: flex }
@@ -12,10 +12,10 @@
 
 .sheet h2 { position: relative; margin: .5rem 0 0; border-top: 1px solid var(--border); font-size: 1rem }
 .sheet h2:first-of-type { margin-top: 0 }
-.sheet h2 code { position: sticky; left: 0; display: inline-block; padding: .5rem .875rem .125rem; color: var(--muted-foreground) }
+.sheet h2 code { display: inline-block; padding: .5rem .875rem .125rem; color: var(--muted-foreground) }
 
 .booking { position: relative; display: grid; grid-template-columns: var(--names) minmax(0, 1fr); align-items: center }
-.who { position: sticky; left: 0; z-index: 1; display: grid; padding: .25rem .875rem; background: var(--background) }
+.who { display: grid; padding: .25rem .875rem }
 .who :global(a) { color: inherit; font-weight: 600; text-decoration: none }
 .who small { color: var(--muted-foreground) }
 
@@ -38,6 +38,11 @@
 .bar.from-before { border-start-start-radius: 0; border-end-start-radius: 0 }
 .bar.goes-on { border-start-end-radius: 0; border-end-end-radius: 0 }
 
-@media (max-width: 40rem) {
-  .sheet { --names: 8.5rem; min-width: 48rem }
+/* A phone fits the whole month, with each name above its bar and only the Mondays numbered. */
+@media (max-width: 56rem) {
+  .sheet { --names: 0rem; min-width: 0; padding-top: 2rem }
+  .days small, .days > :not(.monday) b { display: none }
+  .days b { white-space: nowrap }
+  .booking { grid-template-columns: minmax(0, 1fr); padding-bottom: .25rem }
+  .who { display: flex; flex-wrap: wrap; align-items: baseline; gap: 0 .5rem }
 }

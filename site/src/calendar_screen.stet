@@ -67,11 +67,15 @@ view Timeline(sheet: Sheet) {
   live month = Period { first_day: sheet.month.first_day(), last_day: sheet.month.last_day() }
   live days = @month.first_day.through(@month.last_day)
 
-  <div class="timeline" role="region" aria-label="Calendar" tabindex="0">
+  <div class="timeline">
     <div class="sheet">
       <div class="days" aria-hidden="true">
         for day in @days key day.day {
-          <div class.weekend={day.weekday() >= 6} class.today={day == sheet.today}>
+          <div
+            class.monday={day.weekday() == 1}
+            class.weekend={day.weekday() >= 6}
+            class.today={day == sheet.today}
+          >
             <small>{locale.weekday_name(day.weekday(), short: true).first_bytes(1)}</small>
             <b>"{day.day}"</b>
           </div>

@@ -19,8 +19,7 @@ pub view ClashCard(title: Str, trial: Trial, conflict: Conflict) {
         if @is_blocking { "Blocked by " } else { "Clashes with " }
         <ExperimentLink experiment={@rival}/>
       </h3>
-      <span class="muted">{@rival.owner}</span>
-      <StageBadge stage={@rival.stage}/>
+      <span class="row muted">{@rival.owner}<StageBadge stage={@rival.stage}/></span>
     </header>
     <Example title={title} trial={trial} conflict={conflict}/>
     <OverlapPicture mine={trial} theirs={@rival.proposal.trial} overlap={conflict.clash.overlap}/>

@@ -31,47 +31,55 @@ view ExperimentScreen(number: Int) at "/experiments/{number}" in Shell {
     <Decisions experiment={@experiment} is_blocked={@is_blocked}/>
   </header>
   <Standing experiment={@experiment} happenings={@happenings}/>
-  <div class="with-side">
-    <aside class="stack">
-      <h2>"The trial"</h2>
-      <Facts trial={@proposal.trial}/>
-      if not @proposal.hypothesis.is_blank() {
-        <h2>"Hypothesis"</h2>
-        <p class="written">{@proposal.hypothesis}</p>
-      }
+  <div class="with-side experiment">
+    <div class="stack">
+      if @outlook is some(outlook) { <Clashes experiment={@experiment} outlook={outlook}/> }
+      <div class="stack last-on-phone"><HistoryList number={number} happenings={@happenings}/></div>
+    </div>
+    <div class="stack">
+      <Terms proposal={@proposal}/>
       if @outlook is some(outlook)
           and @experiment.allowed.has(:revise)
           and not outlook.ways_out.is_empty() {
         <WaysOut experiment={@experiment} ways={outlook.ways_out}/>
       }
-    </aside>
-    <div class="stack">
-      if @outlook is some(outlook) { <Clashes experiment={@experiment} outlook={outlook}/> }
-      <HistoryList number={number} happenings={@happenings}/>
     </div>
+  </div>
+}
+
+view Terms(proposal: Proposal) {
+  <div class="stack first-on-phone">
+    <h2>"The trial"</h2>
+    <Facts trial={proposal.trial}/>
+    if not proposal.hypothesis.is_blank() {
+      <h2>"Hypothesis"</h2>
+      <p class="written">{proposal.hypothesis}</p>
+    }
   </div>
 }
 
 view Clashes(experiment: Summary, outlook: Outlook) {
   live proposal = experiment.proposal
 
-  <h2>"Clashes"</h2>
-  if outlook.is_new_setting and experiment.stage is :waiting {
-    <p class="alert">
-      "None, but no other experiment has used {@proposal.trial.setting}. Check its spelling, since a slip would hide clashes."
-    </p>
-  } else if outlook.conflicts.is_empty() {
-    <p class="alert success">
-      "No other experiment would give these customers a different value on these days."
-    </p>
-  } else if experiment.stage.is_approved() {
-    <p class="muted">
-      "This experiment keeps its place. The others can't be approved while they clash with it."
-    </p>
-  }
-  for conflict in outlook.conflicts key conflict.rival.number {
-    <ClashCard title={@proposal.title} trial={outlook.trial} conflict={conflict}/>
-  }
+  <div class="stack">
+    <h2>"Clashes"</h2>
+    if outlook.is_new_setting and experiment.stage is :waiting {
+      <p class="alert">
+        "None, but no other experiment has used {@proposal.trial.setting}. Check its spelling, since a slip would hide clashes."
+      </p>
+    } else if outlook.conflicts.is_empty() {
+      <p class="alert success">
+        "No other experiment would give these customers a different value on these days."
+      </p>
+    } else if experiment.stage.is_approved() {
+      <p class="muted">
+        "This experiment keeps its place. The others can't be approved while they clash with it."
+      </p>
+    }
+    for conflict in outlook.conflicts key conflict.rival.number {
+      <ClashCard title={@proposal.title} trial={outlook.trial} conflict={conflict}/>
+    }
+  </div>
 }
 
 view WaysOut(experiment: Summary, ways: List<WayOut>) {
@@ -87,8 +95,12 @@ view WaysOut(experiment: Summary, ways: List<WayOut>) {
     }
   }
 
-  <h2>"Ways out"</h2>
-  <WaysOutList ways={ways} on.choose={await take_way(value)}/>
+  <div class="stack">
+    <h2>
+      if experiment.stage.is_approved() { "If you'd like to make room" } else { "Ways out" }
+    </h2>
+    <WaysOutList ways={ways} on.choose={await take_way(value)}/>
+  </div>
 }
 
 // Says what has to happen next, if it isn't plain from the badge.

@@ -56,7 +56,7 @@ pub view Shell(children: view()) in Layout {
       <div class="row">
         <a class="me" href="/account" aria-label="Your account">
           <Avatar name={@name}/>
-          <span class="wide-only">{@name}</span>
+          <span>{@name}</span>
         </a>
         <button
           class="ghost icon"

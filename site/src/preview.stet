@@ -62,6 +62,8 @@ view Notices(outlook: Outlook) {
       </p>
     } else if outlook.conflicts.is_empty() {
       <p class="alert success">"No clashes. Nobody would get two values."</p>
+    } else if outlook.effect is :keeps_approval {
+      <p>"It goes ahead of the proposals below, but you could make room for them."</p>
     } else {
       <p>
         "This has {outlook.conflicts.size.with_noun("clash", "clashes")}. Narrow it or postpone it to keep clear."

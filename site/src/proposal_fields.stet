@@ -10,16 +10,14 @@ import ./layout { Field }
 pub view ProposalFields(edit draft: Draft<Proposal>, settings: List<Text>) {
   <div class="stack fields">
     <Field label="Title" value={edit @draft.title} required autocomplete="off"/>
-    <div class="pair">
-      <SettingField setting={edit @draft.trial.setting} known={settings}/>
-      <Field
-        label="Trial value"
-        value={edit @draft.trial.value}
-        required
-        autocomplete="off"
-        autocapitalize="none"
-      />
-    </div>
+    <SettingField setting={edit @draft.trial.setting} known={settings}/>
+    <Field
+      label="Trial value"
+      value={edit @draft.trial.value}
+      required
+      autocomplete="off"
+      autocapitalize="none"
+    />
     <div class="pair">
       <Field label="First day" type="date" value={edit @draft.trial.period.first_day} required/>
       <Field label="Last day" type="date" value={edit @draft.trial.period.last_day} required/>
@@ -47,7 +45,7 @@ view SettingField(edit setting: Draft<SettingKey>, known: List<Text>) {
       text={@setting.text()}
       options={@matches}
       no_options=""
-      placeholder="checkout.button_color"
+      placeholder="Pick one, or type a new key"
       autocapitalize="none"
       form-part={edit @setting}
       on.input={editing.enter(edit @setting, value)}

@@ -23,12 +23,17 @@ pub view WaysOutList(ways: List<WayOut>, on.choose: WayOut) {
           />
           <span>
             <b>{describe(way.remedy)}</b>
-            <small class.success={way.clashes == 0}>{consequence(way)}</small>
+            <small class={tone(way)}>{consequence(way)}</small>
           </span>
         </button>
       </li>
     }
   </ul>
+}
+
+fn tone(way: WayOut) -> Literal {
+  if way.effect is :loses_approval { return "warning" }
+  if way.clashes == 0 { "success" } else { "muted" }
 }
 
 pub fn describe(remedy: Remedy) -> Text {
