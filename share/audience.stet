@@ -25,8 +25,8 @@ pub type AccountAge = Int where 0 <= it <= 36_500, "Enter a number of days from 
 pub data AgeRange { youngest: AccountAge, oldest: AccountAge? }
   where youngest <= (oldest else youngest), "The oldest account can't be younger than the youngest."
 
-pub type Plans = List<Plan> where not it.is_empty(), "Choose at least one plan."
-pub type Regions = List<Region> where not it.is_empty(), "Choose at least one region."
+pub type Plans = List<Plan> where 1 <= it.size <= Plan.all.size, "Choose at least one plan."
+pub type Regions = List<Region> where 1 <= it.size <= Region.all.size, "Choose at least one region."
 
 pub data Audience { plans: Plans, regions: Regions, ages: AgeRange }
 

@@ -1,3 +1,4 @@
+import ./audience { Plan, Plans }
 import ./samples { Sketch, days, everyone_reached, green_button }
 
 fn narrows_green(change: fn(edit Trial)) -> Bool {
@@ -44,4 +45,8 @@ test "a setting has one spelling, and a value has no stray spaces" {
   expect SettingKey.of(each("", "Checkout", "checkout ", "check-out", "botão")) is none
   expect TrialValue.of("R$ 9,90 por mês") is not none
   expect TrialValue.of(each("", " ", "green ")) is none
+}
+
+test "a caller can't pad an audience with repeats" {
+  expect Plans.of(Plan.all) is not none and Plans.of(List.filled(5, Plan.free)) is none
 }

@@ -1,8 +1,9 @@
+import calls { Edit }
 import tasks
 import test_tabs { css }
 import server/scenarios { TestClient, wait }
 import ../share/samples { days, during, green_button, orange_button }
-import ./account { joined }
+import ./account { joined, signed_in }
 import ./main { play }
 import ./people { invited }
 import ./company { company }
@@ -59,6 +60,52 @@ test "an experiment can be approved until its first day begins in Brasília" wit
     wait(1h)
     expect eva.send(Server.reviews.approve(version(2))) fails e
       and e.message.contains("Its first day has come")
+  })
+}
+
+test "an owner widens while an analyst approves, and the wider one is never left approved"
+    with scenarios {
+  play(() => {
+    (ann, eva) = (joined("ann"), analyst("eva"))
+    number = ann.send(Server.experiments.propose(green_button()))
+    wider = during(green_button(), days(8, 31))
+    simulate(only: [], () => {
+      _ = tasks.map_index(2, i => {
+        if i == 0 {
+          return eva.post_call(Server.reviews.approve(version(number)))
+        }
+
+        ann.post_call(Server.experiments.revise(number, Edit.of(green_button(), wider)))
+      })
+
+      expect shown(ann, number).proposal == wider and shown(ann, number).stage is :waiting
+    })
+  })
+}
+
+test "an approval is saved once and blocks its rival, even if the server crashes" with scenarios {
+  play(() => {
+    (ann, eva) = (joined("ann"), analyst("eva"))
+    green = ann.send(Server.experiments.propose(green_button()))
+    orange = ann.send(Server.experiments.propose(orange_button()))
+    same_call = eva.with_header("idempotency-key", "approving-green")
+    _ = simulate(() => same_call.post_call(Server.reviews.approve(version(green))))
+    same_call.send(Server.reviews.approve(version(green)))
+    expect ann.send(Server.history.of(green)).map(it => it.event) == [:proposed, :approved]
+    expect eva.send(Server.reviews.approve(version(orange))) fails e
+      and e.message.contains("It clashes with")
+  })
+}
+
+test "someone who has been demoted can't review, and someone who has left can't read"
+    with scenarios {
+  play(() => {
+    ((eva, eva_id), admin) = (invited("eva", role: :analyst), signed_in("admin"))
+    number = admin.send(Server.experiments.propose(green_button()))
+    admin.send(Server.people.set_role(eva_id, :member))
+    expect eva.send(Server.reviews.approve(version(number))) fails e and e.kind is :forbidden
+    admin.send(Server.people.set_disabled(eva_id, true))
+    expect eva.send(Server.experiments.one(number)) fails e and e.kind is :signed_out
   })
 }
 

@@ -1,0 +1,169 @@
+#!/usr/bin/env python3
+"""Runs the built server with far more proposals than a company would have open at once.
+
+It checks the server's clashes, examples and approvals against a count made here, and then checks
+that they outlast a restart. It prints how long the slowest screens take.
+"""
+import datetime, itertools, json, os, random, re, subprocess, tempfile, time, urllib.error
+import urllib.request, uuid
+
+URL = os.environ["URL"]
+PLANS = ["free", "plus", "premium", "business"]
+REGIONS = ["norte", "nordeste", "centro_oeste", "sudeste", "sul"]
+PROPOSALS, SETTINGS, PASSWORD = 1000, 20, "a-long-password"
+
+
+class Person:
+    def __init__(self):
+        self.opener = urllib.request.build_opener(
+            urllib.request.HTTPCookieProcessor(), urllib.request.ProxyHandler({})
+        )
+
+    def call(self, export, **arguments):
+        headers = {
+            "content-type": "application/json",
+            "origin": URL,
+            "idempotency-key": str(uuid.uuid4()),
+        }
+        body = json.dumps(arguments).encode()
+        request = urllib.request.Request(f"{URL}/_calls/{export}", body, headers)
+        with self.opener.open(request, timeout=60) as reply:
+            return json.loads(reply.read() or "null")
+
+    def timed_call(self, export, **arguments):
+        began = time.monotonic()
+        answer = self.call(export, **arguments)
+        print(f"{export}: {time.monotonic() - began:.2f} s")
+        return answer
+
+
+def wait_for(find, what):
+    for _ in range(600):
+        try:
+            if found := find():
+                return found
+        except OSError:
+            pass
+        time.sleep(0.1)
+    raise TimeoutError(what)
+
+
+def start(folder):
+    settings = {
+        "DATA": f"{folder}/data",
+        "ADMIN_EMAIL": "eva@example.com",
+        "ADMIN_PASSWORD": PASSWORD,
+        "SMTP": "log",
+    }
+    log = open(f"{folder}/log", "a")
+    return subprocess.Popen([os.environ["PROGRAM"]], env=os.environ | settings, stdout=log, stderr=log)
+
+
+def signed_in(email):
+    person = Person()
+    wait_for(lambda: person.opener.open(f"{URL}/healthz", timeout=5), "the server didn't start")
+    person.call("account/sign_in", email=email, password=PASSWORD)
+    return person
+
+
+def invite_owner(admin, folder):
+    admin.call("people/invite", name="Ana", email="ana@example.com", role="member")
+    link = wait_for(lambda: re.search(r"/reset#([\w.-]+)", open(f"{folder}/log").read()), "no mail")
+    Person().call("reset/set_password", code=link[1], password=PASSWORD)
+    return signed_in("ana@example.com")
+
+
+def random_trial(draw):
+    first = datetime.date.today() + datetime.timedelta(draw.randint(3, 365))
+    last = first + datetime.timedelta(draw.randint(0, 40))
+    youngest = draw.choice([0, 7, 30, 90, 365])
+    oldest = draw.choice([None, youngest, youngest + 23, youngest + 60])
+    return {
+        "setting": f"setting.{draw.randrange(SETTINGS)}",
+        "value": draw.choice("abc"),
+        "audience": {
+            "plans": draw.sample(PLANS, draw.randint(1, 4)),
+            "regions": draw.sample(REGIONS, draw.randint(1, 5)),
+            "ages": {"youngest": youngest, "oldest": oldest},
+        },
+        "period": {"first_day": str(first), "last_day": str(last)},
+    }
+
+
+def reaches(trial, plan, region, account_age, day):
+    audience, period = trial["audience"], trial["period"]
+    youngest, oldest = audience["ages"]["youngest"], audience["ages"]["oldest"]
+    return (
+        plan in audience["plans"]
+        and region in audience["regions"]
+        and youngest <= account_age
+        and (oldest is None or account_age <= oldest)
+        and period["first_day"] <= day <= period["last_day"]
+    )
+
+
+def clash(a, b):
+    if a["setting"] != b["setting"] or a["value"] == b["value"]:
+        return False
+    ages = [trial["audience"]["ages"]["youngest"] for trial in (a, b)]
+    days = [trial["period"]["first_day"] for trial in (a, b)]
+    visits = itertools.product(PLANS, REGIONS, ages, days)
+    return any(reaches(a, *visit) and reaches(b, *visit) for visit in visits)
+
+
+def check_examples(analyst, trials):
+    queue = analyst.timed_call("reviews/queue")
+    assert len(queue["ready"]) == len(trials)
+    for case in queue["ready"]:
+        for conflict in case["conflicts"]:
+            found = conflict["clash"]
+            for side in (case["experiment"], conflict["rival"]):
+                day = found["overlap"]["period"]["first_day"]
+                assert reaches(trials[side["number"] - 1], day=day, **found["customer"]), conflict
+
+
+def approve_all_that_fit(analyst, trials):
+    approved = []
+    for number, trial in enumerate(trials, 1):
+        is_blocked = any(clash(trial, other) for other in approved)
+        try:
+            analyst.call("reviews/approve", seen={"number": number, "revision": 1})
+            assert not is_blocked, f"{number} was approved over a rival"
+            approved.append(trial)
+        except urllib.error.HTTPError as refusal:
+            assert is_blocked and b"It clashes with" in refusal.read(), f"{number} was refused"
+    return len(approved)
+
+
+def main(folder):
+    draw = random.Random(1)
+    trials = [random_trial(draw) for _ in range(PROPOSALS)]
+    server = start(folder)
+    try:
+        analyst = signed_in("eva@example.com")
+        owner = invite_owner(analyst, folder)
+        for trial in trials:
+            proposal = {"title": "ã" * 80, "hypothesis": "ç" * 1000, "trial": trial}
+            owner.call("experiments/propose", proposal=proposal)
+        check_examples(analyst, trials)
+        approved = approve_all_that_fit(analyst, trials)
+
+        server.kill()
+        server.wait()
+        server = start(folder)
+        owner = signed_in("ana@example.com")
+        owner.timed_call("clashes/preview", number=None, trial=trials[0])
+        assert owner.timed_call("board/overview", scope="current")["totals"] == {
+            "running": 0,
+            "scheduled": approved,
+            "in_review": PROPOSALS - approved,
+            "clashes": sum(clash(a, b) for a, b in itertools.combinations(trials, 2)),
+        }
+        print(f"{approved} of {PROPOSALS} were approved")
+    finally:
+        server.kill()
+        server.wait()
+
+
+with tempfile.TemporaryDirectory() as scratch:
+    main(scratch)
