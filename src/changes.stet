@@ -8,9 +8,8 @@ import ./state { Experiment }
 pub fn respects_owner(was: Experiment?, now: Experiment?, user_id: Str) -> Bool {
   saved = now else return false
   previous = was else return saved.owner_id == user_id
-  is_same = saved.proposal == previous.proposal
-    and (saved.status is :withdrawn) == (previous.status is :withdrawn)
-  saved.owner_id == previous.owner_id and (is_same or saved.owner_id == user_id)
+  is_only_reviewed = saved.proposal == previous.proposal and saved.status is :approved | :sent_back
+  saved.owner_id == previous.owner_id and (is_only_reviewed or saved.owner_id == user_id)
 }
 
 pub fn is_reviewed_properly(

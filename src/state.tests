@@ -50,6 +50,7 @@ test "only its owner can propose, edit or withdraw an experiment, and nobody can
     (none, waiting),
     (waiting, renamed),
     (waiting, anns(:withdrawn)),
+    (anns(:approved), waiting),
   ]
   for (was, now) in changes {
     expect broken_rule("ann", was, now, role: role) is none
