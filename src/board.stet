@@ -28,11 +28,11 @@ export query overview(user: User, now: Now, db: State, scope: Scope) -> Board {
       clashes: all.sum(it => it.clashes) / 2,  // Each is counted from both of its sides.
     },
     needing_me: all.filter(it => it.experiment.is_mine and is_stuck(it)),
-    listings: all.filter(it => is_in(scope, it.experiment)),
+    listings: all.filter(it => is_in(scope, it.experiment, caller.today)),
   }
 }
 
-pub fn listings(db: State, caller: Caller) -> List<Listing> {
+fn listings(db: State, caller: Caller) -> List<Listing> {
   upcoming = lasting_until(db, caller, caller.today)
   db.experiments.all().map(row => {
     with_clashes(summarize(db, caller, row.key(), row.value()), upcoming, caller.today)
@@ -56,10 +56,12 @@ fn is_stuck(listing: Listing) -> Bool {
   listing.blockers > 0 or listing.experiment.stage is :overdue | :sent_back
 }
 
-fn is_in(scope: Scope, experiment: Summary) -> Bool {
+// A proposal that was never approved is past once its days are, even if its owner has left.
+fn is_in(scope: Scope, experiment: Summary, today: Date) -> Bool {
+  is_past = experiment.stage is :withdrawn or experiment.proposal.trial.period.last_day < today
   match scope {
-    :current => not experiment.stage.is_over()
+    :current => not is_past
     :mine => experiment.is_mine
-    :past => experiment.stage.is_over()
+    :past => is_past
   }
 }

@@ -21,6 +21,18 @@ test "a clash is counted until its last shared day has passed" with scenarios {
   })
 }
 
+test "a proposal that was never approved moves to the past after its last day" with scenarios {
+  play(() => {
+    ana = company().ana
+    wait(13 * 24h)  // It's March 18, which would have been the dark home screen's last day.
+    expect ana.send(Server.board.overview(:past)).listings.map(it => it.experiment.number)
+      == [6, 11]
+    wait(24h)
+    expect ana.send(Server.board.overview(:past)).listings.map(it => it.experiment.number)
+      == [6, 10, 11]
+  })
+}
+
 // ## Through the page
 
 test "the board's figures and rows" with scenarios, test_tabs {

@@ -48,7 +48,7 @@ fn Line.new(listing: Listing) -> Line {
 table when_empty(scope: Scope) -> Str {
   :current => "Nothing is planned yet. Propose an experiment to get started."
   :mine    => "You haven't proposed an experiment yet."
-  :past    => "Finished and withdrawn experiments will be kept here."
+  :past    => "Experiments are kept here once they're over or withdrawn."
 }
 
 pub view BoardTable(listings: List<Listing>, scope: Scope) {

@@ -109,7 +109,7 @@ view Standing(experiment: Summary, happenings: List<history.Happening>) {
 
   if experiment.stage is :overdue {
     <p class="alert warning">
-      "Its first day came before it was approved. It can't be reviewed until {@who} new dates."
+      "Its first day came before it was approved. It can't go ahead until {@who} new dates."
     </p>
   }
   if experiment.stage is :sent_back
