@@ -1,6 +1,10 @@
 import test_tabs { BrowserTab, css }
 import server/scenarios { becomes_true }
+import ../share/period { Period }
+import ../share/samples { during, green_button }
+import ./account { joined }
 import ./company { company }
+import ./experiments { approved }
 import ./main { play }
 import ./reviews { version }
 
@@ -43,5 +47,16 @@ test "proposals can be shown too, and one that's approved joins the calendar"
     tab.click("Show proposals")
     team.eva.send(Server.reviews.approve(version(5)))
     expect becomes_true(15s, () => titles(tab) == ["Purple for veterans", "Boleto for firms"])
+  })
+}
+
+test "an experiment is on both months that it touches, even by a day" with scenarios, test_tabs {
+  play(() => {
+    ann = joined("ann")
+    (first_day, last_day) =
+      (Date { year: 2027, month: 12, day: 31 }, Date { year: 2028, month: 1, day: 1 })
+    _ = approved(ann, during(green_button(), Period { first_day, last_day }))
+    tab = ann.open_tab("/calendar?month={each("2027-12", "2028-01")}")
+    expect (tab.attribute(css(".bar"), "data-tip") else "").contains("Dec 31, 2027 – Jan 1, 2028")
   })
 }

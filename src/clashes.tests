@@ -44,6 +44,27 @@ test "the picture marks the plans, regions, days and ages that are shared"
   })
 }
 
+test "the picture marks what only the rival has, and an age range with no end"
+    with scenarios, test_tabs {
+  play(() => {
+    // Purple is for 365 days or older, and Orange for 30 or older, so the axis is from 30 to 548.
+    tab = company().eva.open_tab("/experiments/3")
+    expect tab.count(css(".cell.theirs")) == 3 and tab.count(css(".cell.neither")) == 15
+    expect placement(tab, "Ages", "both") == "left: 64.5%; width: 35.5%;"
+  })
+}
+
+test "an example can be someone who signs up that day" with scenarios, test_tabs {
+  play(() => {
+    tab = company().ana.open_tab("/experiments/8/edit")
+    tab.type("Oldest account, in days", "0")
+    expect tab.has_text(
+      css(".example p"),
+      "They sign up on Mar 22, 2027, and that day they'd get both:",
+    )
+  })
+}
+
 test "a clash between proposals only blocks one once the other is approved"
     with scenarios, test_tabs {
   play(() => {

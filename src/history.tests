@@ -111,6 +111,25 @@ test "an experiment's screen has its trial, and what each edit changed" with sce
   })
 }
 
+test "an edit of everything lists every difference" with scenarios, test_tabs {
+  play(() => {
+    ann = joined("ann")
+    var other = orange_button()
+    other.trial.setting = "cart.button_color"
+    revise_to(ann, ann.send(Server.experiments.propose(green_button())), other)
+    expect ann.open_tab("/experiments/1").texts(css(".differences li")) == [
+      "Title: Green button → Orange button",
+      "Setting: checkout.button_color → cart.button_color",
+      "Value: green → orange",
+      "Plans: Free, Plus → Plus, Premium",
+      "Regions: Nordeste, Sudeste → Sudeste, Sul",
+      "Ages: Accounts 0 to 90 days old → Accounts 30 days or older",
+      "Dates: Mar 8 – Mar 21, 2027 → Mar 15 – Mar 28, 2027",
+      "Hypothesis: More people will finish paying. → None",
+    ]
+  })
+}
+
 test "a comment is saved once whatever the network does, and colleagues see it"
     with scenarios, test_tabs {
   play(() => {

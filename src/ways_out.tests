@@ -1,8 +1,9 @@
 import test_tabs { BrowserTab, css }
-import server/scenarios
-import ../share/samples { days, during, orange_button }
+import server/scenarios { wait }
+import ../share/samples { days, during, green_button, orange_button }
+import ./account { joined }
 import ./company { company }
-import ./experiments { revise_to, shown }
+import ./experiments { approved, revise_to, shown }
 import ./main { play }
 import ./reviews { version }
 
@@ -81,5 +82,28 @@ test "in the editor, a way out fills in the form and saves nothing" with scenari
     tab.click("Postpone to Apr 8 – Apr 21, 2027")
     expect tab.value("First day") == "2027-04-08" and tab.count(css(".clash")) == 0
     expect shown(bruno, 2).proposal == orange_button()
+  })
+}
+
+test "a postponement may step around just the approved experiments" with scenarios, test_tabs {
+  play(() => {
+    ann = joined("ann")
+    _ = approved(ann, during(green_button(), days(8, 10)))
+    _ = ann.send(Server.experiments.propose(during(green_button(), days(11, 20))))
+    _ = ann.send(Server.experiments.propose(during(orange_button(), days(9, 10))))
+    expect offered(ann.open_tab("/experiments/3")).filter(it => it.starts_with("Postpone")) == [
+      "Postpone to Mar 21 – Mar 22, 2027 Leaves no clashes.",
+      "Postpone to Mar 11 – Mar 12, 2027 Leaves 1 clash, but nothing blocks it.",
+    ]
+  })
+}
+
+test "a proposal that has missed its start is only offered what has new dates"
+    with scenarios, test_tabs {
+  play(() => {
+    bruno = company().bruno
+    wait(10 * 24h)  // It's March 15, the orange button's first day.
+    expect bruno.open_tab("/experiments/2").texts(css(".ways-out b"))
+      == ["Postpone to Apr 8 – Apr 21, 2027", "Start later, on Mar 22, 2027"]
   })
 }
