@@ -34,6 +34,11 @@ The brief is silent on these. Each says what the app does until the owner decide
 - Withdrawn experiments and days that have passed are left out of the clashes that are shown.
 - A proposal has to start after today. If its first day comes with no approval, its owner has to give it new dates.
 - A running experiment can be narrowed, but can't be made to end before today. If it's widened, it needs a first day after today.
+- Undoing a narrowing is a widening, and undoing a widening doesn't bring the approval back.
 - Changing only the title or the hypothesis keeps an approval.
 - An analyst who sends an experiment back has to say why. That works on an approved one too, and takes it off the calendar. Its owner returns it to the queue by editing it, or by asking again.
 - The calendar shows experiments as they stand now. What one was before an edit is in its history.
+- A proposal that's never approved moves to the board's Past tab after its last day. Its owner can still give it new dates.
+- At most six ways out are offered, with those that leave the fewest blocking clashes first. An example's name and town are made up.
+- A customer can be looked up for today or later, but not for a day that has passed.
+- Anyone can comment, even on an experiment that's over. A comment can't be edited or removed.
