@@ -50,6 +50,12 @@ pub fn is_still_open(was: Experiment, today: Date) -> Bool {
   was.status is not :withdrawn and not has_finished
 }
 
+// No revision is used twice, so whoever has seen an experiment's latest has seen it as it is.
+pub fn has_later_revision(was: Experiment?, now: Experiment?) -> Bool {
+  (some(previous), some(saved)) = (was, now) else return true
+  saved.revision > previous.revision
+}
+
 // Nothing is ever added to a day that has begun. So a customer can't get one value in the morning,
 // from an experiment that's then stopped, and another in the afternoon.
 pub proof fn today_only_shrinks(

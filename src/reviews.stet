@@ -52,6 +52,17 @@ export query ready_count(staff: Staff, now: Now, db: State) -> Int {
 }
 
 export mutation approve(edit db: State, edit tx: Tx, seen: Seen<Version>) {
+  // What's approved is the revision that the analyst saw, with nothing in it changed.
+  claim if succeeds {
+    (old db).experiments.row(seen.value.number) is some(was)
+      and db.experiments.row(seen.value.number) is some(now)
+      and was.revision == seen.value.revision
+      and now.proposal == was.proposal
+      and now.status is :approved
+  }
+
+  claim db.experiments.differs_only_at(old db.experiments, seen.value.number)
+
   number = seen.value.number
   saved = access.seen_experiment(db, Caller.of(tx), seen, :approve)
   if rivals.approved(db, number, saved.proposal.trial) is some(rival) {

@@ -117,6 +117,13 @@ pub State is saved_state.Stored {
     kept_closed = tx.keeps_rule("a finished or withdrawn experiment never changes", only_open)
     proved require kept_closed
 
+    is_numbered = experiments.all_changes(before.experiments, (_, was, now) => {
+      changes.has_later_revision(was, now)
+    })
+
+    kept_revisions = tx.keeps_rule("every change to an experiment raises its revision", is_numbered)
+    proved require kept_revisions
+
     is_recorded = experiments.all_changes(before.experiments, (number, _, _) => {
       history.count_under(number) > before.history.count_under(number)
     })

@@ -3,7 +3,7 @@
 import ../share/samples { days, during, green_button, march, orange_button }
 
 fn anns(status: Status, proposal: Proposal = green_button()) -> Experiment {
-  Experiment { owner_id: "ann", proposal, status }
+  Experiment { owner_id: "ann", proposal, status, revision: 5 }
 }
 
 fn noon(day: Int) -> Moment { march(day).start_of_day() + 15h }
@@ -19,11 +19,16 @@ fn broken_rule(
   now: Experiment?,
   role: Role = :member,
   day: Int = 1,
+  revision: Int = 6,
 ) -> Text? {
   var before = State {}
   if was is some(previous) { before.experiments.put(1, previous) }
   var after = copy before
-  if now is some(saved) { after.experiments.put(1, saved) } else { after.experiments.remove(1) }
+  match now {
+    some(saved) => after.experiments.put(1, Experiment { ..saved, revision })
+    none => after.experiments.remove(1)
+  }
+
   after.history.put((1, "a"), entry_by(user_id, day: day))
   first_broken(before, after, user_id, role, day: day)
 }
@@ -81,7 +86,7 @@ test "approved experiments never clash" {
   before.experiments.put(1, anns(each(Status.waiting, Status.approved)))
   before.experiments.put(2, orange)
   var after = copy before
-  after.experiments.put(2, Experiment { ..orange, status: :approved })
+  after.experiments.put(2, Experiment { ..orange, status: :approved, revision: 1 })
   after.history.put((2, "a"), entry_by("bo"))
   broken = first_broken(before, after, "bo", :analyst)
   if before.experiments.get(1)?.status == :approved {
@@ -110,6 +115,18 @@ test "a finished or withdrawn experiment never changes" {
   expect broken_rule("ann", anns(:approved), anns(:withdrawn), day: 21) is none
   expect broken_rule("ann", anns(:approved), anns(:withdrawn), day: 22) == rule
   expect broken_rule("ann", anns(:withdrawn), anns(:waiting)) == rule
+}
+
+test "every change to an experiment raises its revision" {
+  rule: Text = "every change to an experiment raises its revision"
+  (user_id, now) = each(
+    ("ann", anns(:waiting, during(green_button(), days(2, 31)))),
+    ("ann", anns(:withdrawn)),
+    ("bo", anns(:approved)),
+    ("bo", anns(:sent_back)),
+  )
+  expect broken_rule(user_id, anns(:waiting), now, role: :analyst, revision: 6) is none
+  expect broken_rule(user_id, anns(:waiting), now, role: :analyst, revision: each(5, 4)) == rule
 }
 
 test "every change to an experiment is in its history" {
