@@ -3,6 +3,8 @@
 // hide here.
 import time { Date }
 import ../share/audience { Customer }
+import ../share/event { Effect, Event }
+import ../share/proposal { Status }
 import ./state { Experiment }
 
 pub fn respects_owner(was: Experiment?, now: Experiment?, user_id: Str) -> Bool {
@@ -54,6 +56,32 @@ pub fn is_still_open(was: Experiment, today: Date) -> Bool {
 pub fn has_later_revision(was: Experiment?, now: Experiment?) -> Bool {
   (some(previous), some(saved)) = (was, now) else return true
   saved.revision > previous.revision
+}
+
+// Whether `event` is what happened to the experiment, and all that happened to it. A comment tells
+// of no change.
+pub fn is_told_by(event: Event, was: Experiment?, now: Experiment?) -> Bool {
+  saved = now else return false
+  previous = was else return event is :proposed and saved.status is :waiting
+  is_only_moved = saved.proposal == previous.proposal and saved.status != previous.status
+  match event {
+    :edited(told) => told.was == previous.proposal
+      and told.now == saved.proposal
+      and saved.proposal != previous.proposal
+      and had_effect(told.effect, previous.status, saved.status)
+    :approved => is_only_moved and saved.status is :approved
+    :sent_back(_) => is_only_moved and saved.status is :sent_back
+    :resubmitted => is_only_moved and saved.status is :waiting
+    :withdrawn => is_only_moved and saved.status is :withdrawn
+    :proposed | :commented(_) => false
+  }
+}
+
+table had_effect(effect: Effect, was: Status, now: Status) -> Bool {
+  :keeps_approval | :approved              | :approved => true
+  :loses_approval | :approved              | :waiting  => true
+  :unapproved     | :waiting or :sent_back | :waiting  => true
+  _               | _                      | _         => false
 }
 
 // Nothing is ever added to a day that has begun. So a customer can't get one value in the morning,

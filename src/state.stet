@@ -124,8 +124,8 @@ pub State is saved_state.Stored {
     kept_revisions = tx.keeps_rule("every change to an experiment raises its revision", is_numbered)
     proved require kept_revisions
 
-    is_recorded = experiments.all_changes(before.experiments, (number, _, _) => {
-      history.count_under(number) > before.history.count_under(number)
+    is_recorded = experiments.all_changes(before.experiments, (number, was, now) => {
+      has_new_entry(before, after, number, event => changes.is_told_by(event, was, now))
     })
 
     kept_record = tx.keeps_rule("every change to an experiment is in its history", is_recorded)
@@ -138,6 +138,15 @@ pub State is saved_state.Stored {
     kept_history =
       tx.keeps_rule("the history is only added to, in the author's own name", is_truthful)
     proved require kept_history
+
+    is_accurate = history.all_changes(before.history, ((number, _), _, added) => {
+      entry = added else return true
+      if entry.event is :commented(_) { return experiments.has(number) }
+      changes.is_told_by(entry.event, before.experiments.get(number), experiments.get(number))
+    })
+
+    kept_accuracy = tx.keeps_rule("the history says only what happened", is_accurate)
+    proved require kept_accuracy
   }
 
   // This also runs at a new release's first start, with an empty `before`.
@@ -159,4 +168,11 @@ pub State is saved_state.Stored {
       rivals.is_harmless(after)
     }
   }
+}
+
+// Whether a change added an entry that `fits` to this experiment's history.
+fn has_new_entry(before: State, after: State, number: Int, fits: fn(Event) -> Bool) -> Bool {
+  not after.history.all_changes(before.history, ((about, _), was, now) => {
+    not (about == number and was is none and now is some(entry) and fits(entry.event))
+  })
 }

@@ -1,5 +1,6 @@
 // These tests break each rule in `State.rules` on purpose. The mutations never do, so nothing else
 // would notice if a rule were weakened or removed.
+import ../share/event { Effect, Revision }
 import ../share/samples { days, during, green_button, march, orange_button }
 
 fn anns(status: Status, proposal: Proposal = green_button()) -> Experiment {
@@ -8,11 +9,30 @@ fn anns(status: Status, proposal: Proposal = green_button()) -> Experiment {
 
 fn noon(day: Int) -> Moment { march(day).start_of_day() + 15h }
 
-fn entry_by(author_id: Str, day: Int = 1) -> Entry {
-  Entry { author_id, at: noon(day), event: :proposed }
+fn entry_by(author_id: Str, day: Int = 1, event: Event = :proposed) -> Entry {
+  Entry { author_id, at: noon(day), event }
 }
 
-// Returns the rule that `user_id` would break by changing experiment 1 from `was` to `now`.
+fn edited(was: Proposal, now: Proposal, effect: Effect) -> Event {
+  :edited(Revision { was, now, effect })
+}
+
+fn true_event(was: Experiment?, now: Experiment?) -> Event {
+  (some(previous), some(saved)) = (was, now) else return :proposed
+  if saved.proposal != previous.proposal {
+    return edited(previous.proposal, saved.proposal, Effect.of(previous.status, saved.status))
+  }
+
+  match saved.status {
+    :waiting => :resubmitted
+    :sent_back => :sent_back("Not yet.")
+    :approved => :approved
+    :withdrawn => :withdrawn
+  }
+}
+
+// Returns the rule that `user_id` would break by changing experiment 1 from `was` to `now`. The
+// change adds `events` to its history, or by default just the true one.
 fn broken_rule(
   user_id: Str,
   was: Experiment?,
@@ -20,6 +40,7 @@ fn broken_rule(
   role: Role = :member,
   day: Int = 1,
   revision: Int = 6,
+  events: List<Event>? = none,
 ) -> Text? {
   var before = State {}
   if was is some(previous) { before.experiments.put(1, previous) }
@@ -29,7 +50,10 @@ fn broken_rule(
     none => after.experiments.remove(1)
   }
 
-  after.history.put((1, "a"), entry_by(user_id, day: day))
+  for i, event in events else [true_event(was, now)] {
+    after.history.put((1, "{i}"), entry_by(user_id, day: day, event: event))
+  }
+
   first_broken(before, after, user_id, role, day: day)
 }
 
@@ -87,7 +111,7 @@ test "approved experiments never clash" {
   before.experiments.put(2, orange)
   var after = copy before
   after.experiments.put(2, Experiment { ..orange, status: :approved, revision: 1 })
-  after.history.put((2, "a"), entry_by("bo"))
+  after.history.put((2, "a"), entry_by("bo", event: :approved))
   broken = first_broken(before, after, "bo", :analyst)
   if before.experiments.get(1)?.status == :approved {
     expect broken == "approved experiments never clash"
@@ -135,6 +159,57 @@ test "every change to an experiment is in its history" {
   after.history.put((2, "a"), entry_by("ann"))
   expect first_broken(State {}, after, "ann", :member)
     == "every change to an experiment is in its history"
+}
+
+// One change of each kind, by someone who may make it, and what the history has to say of it.
+fn changes_and_events() -> List<(Text, Experiment?, Experiment, Event)> {
+  green = green_button()
+  (shorter, longer) = (during(green, days(8, 20)), during(green, days(8, 22)))
+  [
+    ("ann", none, anns(:waiting), :proposed),
+    ("bo", anns(:waiting), anns(:approved), :approved),
+    ("bo", anns(:waiting), anns(:sent_back), :sent_back("Not yet.")),
+    ("ann", anns(:sent_back), anns(:waiting), :resubmitted),
+    ("ann", anns(:approved), anns(:withdrawn), :withdrawn),
+    ("ann", anns(:waiting), anns(:waiting, shorter), edited(green, shorter, :unapproved)),
+    ("ann", anns(:sent_back), anns(:waiting, longer), edited(green, longer, :unapproved)),
+    ("ann", anns(:waiting, shorter), anns(:waiting, longer), edited(shorter, longer, :unapproved)),
+    ("ann", anns(:approved), anns(:approved, shorter), edited(green, shorter, :keeps_approval)),
+    ("ann", anns(:approved), anns(:waiting, longer), edited(green, longer, :loses_approval)),
+  ]
+}
+
+test "a change needs its own entry, and one for any other change won't do in its place or beside it" {
+  for (user_id, was, now, own) in changes_and_events() {
+    expect broken_rule(user_id, was, now, role: :analyst, events: [own]) is none
+    expect broken_rule(user_id, was, now, role: :analyst, events: [own, :commented("Hi")]) is none
+    expect broken_rule(user_id, was, now, role: :analyst, events: [:commented("Hi")])
+      == "every change to an experiment is in its history"
+
+    for (_, _, _, other) in changes_and_events().filter(it => it.3 != own) {
+      expect broken_rule(user_id, was, now, role: :analyst, events: [other])
+        == "every change to an experiment is in its history"
+      expect broken_rule(user_id, was, now, role: :analyst, events: [own, other])
+        == "the history says only what happened"
+    }
+  }
+}
+
+test "an edit can't hide behind a withdrawal or a new request for review" {
+  (status, event) = each((Status.withdrawn, Event.withdrawn), (Status.waiting, Event.resubmitted))
+  longer = anns(status, during(green_button(), days(8, 22)))
+  expect broken_rule("ann", anns(:sent_back), longer, events: [event])
+    == "every change to an experiment is in its history"
+}
+
+test "nothing but a comment is added to the history of an experiment that hasn't changed" {
+  rule: Text = "the history says only what happened"
+  for (user_id, _, saved, event) in changes_and_events() {
+    expect broken_rule(user_id, saved, saved, revision: 5, events: [event]) == rule
+    expect broken_rule(user_id, saved, saved, revision: 5, events: [:commented("Hi")]) is none
+  }
+
+  expect broken_rule("ann", none, none, events: [:commented("Hi")]) == rule
 }
 
 test "the history is only added to, in the author's own name" {
