@@ -18,7 +18,9 @@ The brief is silent on these. Each says what the app does until the owner decide
 6. Only an analyst approves an experiment, never their own, and only before its first day.
 7. An analyst approves just what they were shown.
 8. An experiment that has finished or been withdrawn never changes, and none is ever deleted.
-9. Every change to an experiment is in its history, under the name of whoever made it, and the history is never rewritten.
+9. Every change to an experiment is in its history, under the name of whoever made it, and the history is never rewritten. An entry says what really happened, and an edit's has the experiment as it was before and after.
+10. A proposal has to start after today, whether it's new, edited or returned to the queue.
+11. A running experiment can't be made to end before today. Its first day stays as it is, or moves to after today.
 
 | Who | May see | May do |
 |-|-|-|
@@ -32,8 +34,8 @@ The brief is silent on these. Each says what the app does until the owner decide
 - Values are compared exactly, so "Green" clashes with "green". Two experiments that give the same value don't clash.
 - A clash with an approved experiment blocks approval. One between two proposals is a warning, and whichever is approved first blocks the other.
 - Withdrawn experiments and days that have passed are left out of the clashes that are shown.
-- A proposal has to start after today. If its first day comes with no approval, its owner has to give it new dates.
-- A running experiment can be narrowed, but can't be made to end before today. If it's widened, it needs a first day after today.
+- If a proposal's first day comes with no approval, its owner has to give it new dates.
+- A running experiment can be narrowed. If it's widened, it needs a first day after today.
 - Undoing a narrowing is a widening, and undoing a widening doesn't bring the approval back.
 - Changing only the title or the hypothesis keeps an approval.
 - An analyst who sends an experiment back has to say why. That works on an approved one too, and takes it off the calendar. Its owner returns it to the queue by editing it, or by asking again.

@@ -52,6 +52,22 @@ pub fn is_still_open(was: Experiment, today: Date) -> Bool {
   was.status is not :withdrawn and not has_finished
 }
 
+// This covers each way into the queue: proposing, editing and asking again.
+pub fn is_queued_in_time(now: Experiment?, today: Date) -> Bool {
+  saved = now else return true
+  saved.status is not :waiting or today < saved.proposal.trial.period.first_day
+}
+
+// While it stays approved, neither of its ends is moved into the past. Today has begun, so it can
+// still be made the last day, but not the first.
+pub fn is_not_backdated(was: Experiment?, now: Experiment?, today: Date) -> Bool {
+  (some(previous), some(saved)) = (was, now) else return true
+  if previous.status is not :approved or saved.status is not :approved { return true }
+  period = saved.proposal.trial.period
+  today <= period.last_day
+    and (today < period.first_day or period.first_day == previous.proposal.trial.period.first_day)
+}
+
 // No revision is used twice, so whoever has seen an experiment's latest has seen it as it is.
 pub fn has_later_revision(was: Experiment?, now: Experiment?) -> Bool {
   (some(previous), some(saved)) = (was, now) else return true

@@ -117,6 +117,21 @@ pub State is saved_state.Stored {
     kept_closed = tx.keeps_rule("a finished or withdrawn experiment never changes", only_open)
     proved require kept_closed
 
+    in_time = experiments.all_changes(
+      before.experiments,
+      (_, _, now) => changes.is_queued_in_time(now, today),
+    )
+    kept_notice = tx.keeps_rule("a proposal has to start after today", in_time)
+    proved require kept_notice
+
+    not_backdated = experiments.all_changes(before.experiments, (_, was, now) => {
+      changes.is_not_backdated(was, now, today)
+    })
+
+    kept_past =
+      tx.keeps_rule("a running experiment's days aren't moved into the past", not_backdated)
+    proved require kept_past
+
     is_numbered = experiments.all_changes(before.experiments, (_, was, now) => {
       changes.has_later_revision(was, now)
     })

@@ -141,6 +141,32 @@ test "a finished or withdrawn experiment never changes" {
   expect broken_rule("ann", anns(:withdrawn), anns(:waiting)) == rule
 }
 
+test "a proposal has to start after today, however it comes to be in the queue" {
+  earlier = during(green_button(), days(2, 20))
+  was: Experiment? = each(none, anns(:sent_back), anns(:waiting, earlier), anns(:approved, earlier))
+  expect broken_rule("ann", was, anns(:waiting), day: 7) is none
+  expect broken_rule("ann", was, anns(:waiting), day: each(8, 9))
+    == "a proposal has to start after today"
+}
+
+test "a proposal that has missed its start can still be withdrawn" {
+  expect broken_rule("ann", anns(:waiting), anns(:withdrawn), day: 22) is none
+}
+
+// The green button has been approved for March 8 to 21, and it's March 12.
+fn broken_by_narrowing_to(first: Int, last: Int) -> Text? {
+  narrowed = anns(:approved, during(green_button(), days(first, last)))
+  broken_rule("ann", anns(:approved), narrowed, day: 12)
+}
+
+test "a running experiment's days aren't moved into the past" {
+  rule: Text = "a running experiment's days aren't moved into the past"
+  expect broken_by_narrowing_to(8, 12) is none
+  expect broken_by_narrowing_to(8, 11) == rule
+  expect broken_by_narrowing_to(13, 21) is none
+  expect broken_by_narrowing_to(each(9, 12), 21) == rule
+}
+
 test "every change to an experiment raises its revision" {
   rule: Text = "every change to an experiment raises its revision"
   (user_id, now) = each(
