@@ -26,6 +26,12 @@ pub spec fn catch_nobody(a: Trial, b: Trial) -> Bool {
   }
 }
 
+pub spec fn catch_nobody_from(today: Date, a: Trial, b: Trial) -> Bool {
+  every customer: Customer {
+    every day: Date { day < today or not is_caught(customer, day, a, b) }
+  }
+}
+
 pub fn exists(a: Trial, b: Trial) -> Bool {
   claim result == not catch_nobody(a, b)
 
@@ -41,7 +47,11 @@ pub fn exists(a: Trial, b: Trial) -> Bool {
 // Returns what's still to come of the clash between two trials, counting today.
 pub fn find(a: Trial, b: Trial, today: Date) -> Clash? {
   // The example fits both audiences, on a day when both run.
-  claim if result is some(found) { is_caught(found.customer, found.day(), a, b) }
+  claim if result is some(found) {
+    found.day() >= today and is_caught(found.customer, found.day(), a, b)
+  }
+
+  claim (result is none) == catch_nobody_from(today, a, b)
 
   // The overlap has everyone who would be caught, and nobody else. So no clash is missed.
   claim every customer: Customer {

@@ -3,8 +3,10 @@ import time { Date }
 import server/backend { Now, User }
 import ../share/clash { Clash }
 import ../share/event { Effect }
+import ../share/period
 import ../share/trial { Trial }
 import ./access { Caller }
+import ./changes
 import ./outcome
 import ./state { Experiment, State }
 import ./summary { Summary, lasting_until }
@@ -23,8 +25,63 @@ pub data Outlook {
   is_new_setting: Bool,
 }
 
+// Each conflict is with another saved experiment, and has an example who would get both values.
+pub spec fn are_real(
+  found: [Conflict],
+  db: State,
+  number: Int?,
+  trial: Trial,
+  today: Date,
+) -> Bool {
+  every conflict in found {
+    conflict.rival.is_true_to(db)
+      and is_rival(db, conflict.rival.number, number, trial, today)
+      and conflict.has_example(trial, today)
+  }
+}
+
+// No experiment that clashes with the trial is left out.
+spec fn are_complete(
+  found: [Conflict],
+  db: State,
+  number: Int?,
+  trial: Trial,
+  today: Date,
+) -> Bool {
+  every other: Int {
+    if is_rival(db, other, number, trial, today) {
+      any conflict in found { conflict.rival.number == other }
+    }
+  }
+}
+
+pub spec fn is_rival(db: State, other: Int, number: Int?, trial: Trial, today: Date) -> Bool {
+  other != number
+    and db.experiments.row(other) is some(saved)
+    and saved.status is not :withdrawn
+    and not clash.catch_nobody_from(today, trial, saved.proposal.trial)
+}
+
+spec fn Conflict.has_example(self, trial: Trial, today: Date) -> Bool {
+  @clash.day() >= today
+    and clash.is_caught(@clash.customer, @clash.day(), trial, @rival.proposal.trial)
+}
+
+spec fn Outlook.has_just_the_clashes(self, db: State, number: Int?, today: Date) -> Bool {
+  are_real(@conflicts, db, number, @trial, today)
+    and are_complete(@conflicts, db, number, @trial, today)
+}
+
 // Returns none for an experiment that has finished or been withdrawn.
 export query of(user: User, now: Now, db: State, number: Int) -> Outlook? {
+  claim if succeeds {
+    db.experiments.row(number) is some(saved) and match result {
+      some(shown) => shown.trial == saved.proposal.trial
+        and shown.has_just_the_clashes(db, number, period.today(now))
+      none => not changes.is_still_open(saved, period.today(now))
+    }
+  }
+
   caller = Caller(user.id, user.role, now)
   saved = access.experiment(db, number)
   if saved.stage(caller.today).is_over() { return none }
@@ -33,6 +90,10 @@ export query of(user: User, now: Now, db: State, number: Int) -> Outlook? {
 
 // `number` is the experiment that's being edited, or none for a new one.
 export query preview(user: User, now: Now, db: State, number: Int?, trial: Trial) -> Outlook {
+  claim if succeeds {
+    result.trial == trial and result.has_just_the_clashes(db, number, period.today(now))
+  }
+
   outlook(db, Caller(user.id, user.role, now), number, trial)
 }
 
@@ -57,8 +118,12 @@ pub fn is_new_setting(db: State, number: Int?, trial: Trial) -> Bool {
 // Gives the clashes with approved experiments first.
 pub fn conflicts(trial: Trial, rivals: [Summary], today: Date) -> List<Conflict> {
   // Each example is sent with the rival that it's about.
-  claim every found in result {
-    clash.is_caught(found.clash.customer, found.clash.day(), trial, found.rival.proposal.trial)
+  claim every found in result { rivals.has(found.rival) and found.has_example(trial, today) }
+
+  // No clash goes without one.
+  claim every rival in rivals {
+    clash.catch_nobody_from(today, trial, rival.proposal.trial)
+      or any found in result { found.rival == rival }
   }
 
   var found = List<Conflict>()

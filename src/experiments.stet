@@ -11,6 +11,8 @@ import ./state { Experiment, State }
 import ./summary { Summary, summarize }
 
 export query one(user: User, now: Now, db: State, number: Int) -> Summary {
+  claim if succeeds { result.number == number and result.is_true_to(db) }
+
   summarize(db, Caller(user.id, user.role, now), number, access.experiment(db, number))
 }
 

@@ -3,6 +3,7 @@ import calls { Seen }
 import time { Date }
 import server/backend { Now, Staff, Tx }
 import ../share/event { Comment }
+import ../share/period
 import ./access { Caller, Version }
 import ./clashes { Conflict }
 import ./history
@@ -20,9 +21,26 @@ pub data Case {
   is_new_setting: Bool,
 }
 
+// It shows the saved experiment with true examples, and has none only if there's no clash.
+spec fn Case.is_true_to(self, db: State, today: Date) -> Bool {
+  (number, trial) = (@experiment.number, @experiment.proposal.trial)
+  @experiment.is_true_to(db)
+    and clashes.are_real(@conflicts, db, number, trial, today)
+    and (@conflicts.size > 0
+      or every other: Int { not clashes.is_rival(db, other, number, trial, today) })
+}
+
 pub data Queue { today: Date, ready: List<Case> = [], blocked: List<Case> = [] }
 
 export query queue(staff: Staff, now: Now, db: State) -> Queue {
+  claim if succeeds {
+    every case in result.ready { case.is_true_to(db, period.today(now)) }
+  }
+
+  claim if succeeds {
+    every case in result.blocked { case.is_true_to(db, period.today(now)) }
+  }
+
   caller = Caller(staff.id, staff.role, now)
   upcoming = lasting_until(db, caller, caller.today)
   var found = Queue { today: caller.today }

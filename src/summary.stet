@@ -16,6 +16,14 @@ pub data Summary {
   allowed: List<Action>,
 }
 
+// The revision and the proposal are one saved row's, so a decision on the first is about the
+// second.
+pub spec fn Summary.is_true_to(self, db: State) -> Bool {
+  db.experiments.row(@number) is some(saved)
+    and saved.revision == @revision
+    and saved.proposal == @proposal
+}
+
 pub fn summarize(db: State, caller: Caller, number: Int, saved: Experiment) -> Summary {
   Summary {
     number,
@@ -30,9 +38,30 @@ pub fn summarize(db: State, caller: Caller, number: Int, saved: Experiment) -> S
 
 // Returns the experiments that end on `day` or later and haven't been withdrawn, earliest first.
 pub fn lasting_until(db: State, caller: Caller, day: Date) -> List<Summary> {
-  rows = db.experiments.all_by(it => it.last_day).from(day).to_list()
+  claim every shown in result { shown.is_true_to(db) and lasts_until(db, shown.number, day) }
+  claim every number: Int {
+    if lasts_until(db, number, day) {
+      any shown in result { shown.number == number }
+    }
+  }
+
+  rows = db.experiments.all_by(it => it.last_day).from(day.day_number()).to_list()
+  prove every (_, saved) in rows { saved.status is not :withdrawn }
+  prove every (_, saved) in rows { saved.proposal.trial.period.last_day >= day }
+  prove every number: Int {
+    if lasts_until(db, number, day) {
+      any i in 0..rows.size { rows[i].0 == number }
+    }
+  }
+
   summaries = rows.map(((number, saved)) => summarize(db, caller, number, saved))
   summaries.sorted_by(it => (it.proposal.trial.period.first_day, it.number))
+}
+
+spec fn lasts_until(db: State, number: Int, day: Date) -> Bool {
+  db.experiments.row(number) is some(saved)
+    and saved.status is not :withdrawn
+    and saved.proposal.trial.period.last_day >= day
 }
 
 pub data SettingGroup { key setting: Text, experiments: List<Summary> }
