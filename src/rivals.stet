@@ -55,7 +55,7 @@ pub fn approved(db: State, number: Int, trial: Trial) -> Int? {
 
 // Whether the approved experiments are all free of approved rivals.
 pub fn are_all_clear(db: State) -> Bool {
-  claim if result { is_harmless(db) }
+  claim result == is_harmless(db)
 
   rows = db.experiments.all().to_list()
   for done, (number, saved) in rows {
