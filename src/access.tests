@@ -1,13 +1,16 @@
 import server/access_test { Customer }
-import server/scenarios { anonymous }
+import server/scenarios { Reply, anonymous }
 import server/two_worlds
+import ../share/audience { Plan, Region }
 import ../share/proposal { Proposal }
-import ../share/samples { green_button }
+import ../share/samples { days, during, green_button, march, orange_button }
 import ./account { joined, signed_in }
 import ./main { play }
 import ./people { invited }
 import ./reviews { version }
 import ./experiments { revise_to }
+import ./history
+import ./lookup
 
 // This fails if a user can see or change what's another's, or use what's only for staff. It finds
 // each export by itself. What the app is meant to share is listed here.
@@ -41,6 +44,36 @@ test "only staff can tell what a member's email address is" with scenarios {
   })
 }
 
+// An analyst called Ann, with this address, leaves her name everywhere that a colleague's can be.
+fn ann_takes_part(address: Str, others_number: Int) -> Reply {
+  ann = invited(address, role: :analyst, full_name: "Ann").0
+  own = ann.send(Server.experiments.propose(orange_button()))
+  revise_to(ann, own, during(orange_button(), days(15, 27)))
+  ann.send(Server.reviews.send_back(version(others_number), "Not yet"))
+  ann.post_call(Server.history.comment(others_number, "Ask me why"))
+}
+
+test "nor does an address show in what its owner proposes, decides or writes" with scenarios {
+  set_time_limit(5m)
+
+  // The test would sign in with the scene's own password, so the scene makes a guess for it.
+  two_worlds.run(play, except: ["POST /_calls/account/sign_in"], worlds => {
+    (admin, bo) = (signed_in("admin"), joined("bo"))
+    number = bo.send(Server.experiments.propose(green_button()))
+    _ = worlds.secretly_either(
+      owner: admin,
+      outsiders: [bo, anonymous()],
+      () => ann_takes_part("ann", number),
+      () => ann_takes_part("amy", number),
+    )
+    _ = anonymous().post_call(Server.account.sign_in("ann@example.com", "a-wild-guess"))
+    caught = audience.Customer { plan: :plus, region: :sudeste, account_age: 60 }
+    for outsider in [bo, anonymous()] {
+      _ = outsider.post_call(Server.lookup.for_customer(caught, march(15)))
+    }
+  })
+}
+
 // List what a lower role may use after `except`, so that a route that's added later is refused too.
 const only_for_admins = """
   /_calls/people/* except /_calls/people/list /_calls/people/invite /_calls/people/withdraw
@@ -64,6 +97,15 @@ fn set_up_users(name: Str) -> Customer {
   user.send(Server.experiments.resubmit(version(number, revision: 2)))
   clerk.send(Server.reviews.approve(version(number, revision: 3)))
   revise_to(user, number, Proposal { ..green_button(), title: "Edited by {name}" })
+
+  // The test can't make up an edit to another plan or region, so this sends one for each.
+  for i, region in Region.all {
+    var moved = Proposal { ..green_button(), title: "Moved by {name}" }
+    moved.trial.audience.plans = [Plan.all[i % Plan.all.size]]
+    moved.trial.audience.regions = [region]
+    revise_to(user, number, moved)
+  }
+
   Customer {
     people: [user],
     staff: [copy admin, copy clerk],  // They may see every user's data.
