@@ -1,0 +1,150 @@
+// Draws the steps of a long run. Most are ones that the app should accept, or a run would never
+// reach an experiment that's running, and the rest are just off in who, when or which revision.
+import random { Rng }
+import ../share/audience { AgeRange, Audience, Plan, Region }
+import ../share/period { Period }
+import ../share/proposal { Proposal }
+import ../share/trial { Trial }
+import ./access { Action }
+import ./model { Model, Person, Request, Row }
+
+// `switch_role` makes Gil a member if he's an analyst, and an analyst if he's not.
+pub type Step = ask(Person, Request) | pass(hours: Int) | switch_role | crash
+
+pub const steps_per_run = 150
+
+pub fn step(edit rng: Rng, model: Model) -> Step {
+  match rng.below(100) {
+    0..=15 => :ask(one_of(edit rng, Person.all), :propose(proposal(edit rng, model)))
+    16..=41 => attempt(edit rng, model, :revise)
+    42..=66 => attempt(edit rng, model, :approve)
+    67..=71 => attempt(edit rng, model, :send_back)
+    72..=76 => attempt(edit rng, model, :resubmit)
+    77..=79 => attempt(edit rng, model, :withdraw)
+    80..=82 => :ask(one_of(edit rng, Person.all), :comment(rng.below(model.rows.size + 2), "Hm."))
+    83..=96 => :pass(1 + rng.below(30))
+    97..=98 => :switch_role
+    else => :crash
+  }
+}
+
+// Takes a step in the model alone.
+pub fn follow(edit model: Model, step: Step) {
+  match step {
+    :ask(person, request) => if model.refusals(person, request).is_empty() {
+      model.accept(person, request)
+    }
+    :pass(hours) => model.hours += hours
+    :switch_role => model.analysts = if model.analysts.has(:gil) { [:eva] } else { [:eva, :gil] }
+    :crash => {}
+  }
+}
+
+pub fn one_of<T: Copy + Owned>(edit rng: Rng, choices: [T]) -> T {
+  rng.choice(choices) else panic("there's nothing to choose from")
+}
+
+fn attempt(edit rng: Rng, model: Model, action: Action) -> Step {
+  pairs = model.rows.flat_map(row => Person.all.map(person => (person, row.number)))
+  allowed = pairs.filter(((person, number)) => model.may(person, action, model.rows[number - 1]))
+  (person, number) = rng.choice(if rng.chance(0.75) { allowed } else { pairs })
+    else return :ask(one_of(edit rng, Person.all), :propose(proposal(edit rng, model)))
+
+  row = model.rows[number - 1]
+  revision = if rng.chance(0.15) { 1 + rng.below(row.revision()) } else { row.revision() }
+  if action is not :revise { return :ask(person, :decide(action, number, revision)) }
+  was = row.drafts[revision - 1]
+  :ask(person, :revise(number, was, edited(edit rng, model, was)))
+}
+
+// With so few of everything, trials often overlap, or only just miss each other.
+pub const plans: [Plan] = [:free, :plus, :business]
+pub const regions: [Region] = [:norte, :sul]
+
+fn proposal(edit rng: Rng, model: Model) -> Proposal {
+  youngest = rng.below(3)
+  oldest: Int? = if rng.chance(0.3) { none } else { youngest + rng.below(3) }
+  start = rng.below(6) - 1
+  Proposal {
+    title: one_of(edit rng, ["One", "Two"]),
+    hypothesis: one_of(edit rng, ["", "It will help."]),
+    trial: Trial {
+      setting: one_of(edit rng, ["button", "button", "button", "banner"]),
+      value: one_of(edit rng, ["green", "Green", "orange"]),
+      audience: Audience {
+        plans: rng.sample(plans, 1 + rng.below(3)),
+        regions: rng.sample(regions, 1 + rng.below(2)),
+        ages: AgeRange { youngest, oldest },
+      },
+      period: Period { first_day: model.day(start), last_day: model.day(start + rng.below(6)) },
+    },
+  }
+}
+
+// Changes one part, so that it's often a narrowing, and now and then changes nothing.
+fn edited(edit rng: Rng, model: Model, take was: Proposal) -> Proposal {
+  other = proposal(edit rng, model)
+  days = was.trial.period.first_day.through(was.trial.period.last_day)
+  match rng.below(13) {
+    0 => was.title = other.title
+    1 => was.hypothesis = other.hypothesis
+    2 => was.trial.setting = other.trial.setting
+    3 => was.trial.value = other.trial.value
+    4 => was.trial.audience.plans = other.trial.audience.plans
+    5 => was.trial.audience.regions = other.trial.audience.regions
+    6 => was.trial.audience.ages = other.trial.audience.ages
+    7 | 8 => was.trial.period = other.trial.period
+    9 | 10 => was.trial.period.first_day = one_of(edit rng, days)
+    else => was.trial.period.last_day = one_of(edit rng, days)
+  }
+
+  was
+}
+
+// Names what comes of a request, unless there are several reasons to refuse it.
+fn outcome_of(model: Model, person: Person, request: Request) -> Text? {
+  reasons = model.refusals(person, request)
+  if reasons.size > 1 { return none }
+  ending = reasons.first()?.name else "accepted"
+  match request {
+    :propose(_) => "propose: {ending}"
+    :comment(_, _) => "comment: {ending}"
+    :decide(action, _, _) => "{action.name}: {ending}"
+    :revise(number, _, now) => {
+      row = model.rows[number - 1]
+      "revise when {model.stage(row).name}: {reasons.first()?.name else row.effect_of(now.trial).name}"
+    }
+  }
+}
+
+// A long run would pass just as well if its draws never got anywhere.
+test "a few runs are enough to meet each way that a request can end" {
+  var met = Set<Text>()
+  for seed in 0..8 {
+    var model = Model {}, rng = random.new(seed)
+    for _ in 0..steps_per_run {
+      next = step(edit rng, model)
+      if next is :ask(person, request) and outcome_of(model, person, request) is some(outcome) {
+        met.add(outcome)
+      }
+
+      follow(edit model, next)
+    }
+  }
+
+  wanted: List<Text> = [
+    "propose: accepted", "propose: bad_dates", "comment: accepted", "comment: not_found",
+    "approve: accepted", "approve: blocked", "approve: changed_since", "approve: forbidden",
+    "send_back: accepted", "send_back: changed_since", "send_back: forbidden",
+    "resubmit: accepted", "resubmit: changed_since", "resubmit: forbidden",
+    "withdraw: accepted", "withdraw: changed_since", "withdraw: forbidden",
+    "revise when waiting: unapproved", "revise when waiting: changed_since",
+    "revise when waiting: forbidden", "revise when sent_back: unapproved",
+    "revise when overdue: unapproved", "revise when overdue: bad_dates",
+    "revise when scheduled: keeps_approval", "revise when scheduled: loses_approval",
+    "revise when running: keeps_approval", "revise when running: loses_approval",
+    "revise when running: bad_dates", "revise when finished: forbidden",
+    "revise when withdrawn: forbidden",
+  ]
+  expect wanted.filter(outcome => not met.has(outcome)) == []
+}
