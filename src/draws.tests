@@ -1,12 +1,12 @@
 // Draws the steps of a long run. Most are ones that the app should accept, or a run would never
 // reach an experiment that's running, and the rest are just off in who, when or which revision.
 import random { Rng }
-import ../share/audience { AgeRange, Audience, Plan, Region }
+import ../share/audience { AgeRange, Audience, Customer, Plan, Region }
 import ../share/period { Period }
 import ../share/proposal { Proposal }
 import ../share/trial { Trial }
 import ./access { Action }
-import ./model { Model, Person, Request, Row }
+import ./model { Model, Person, Request, oldest_age }
 
 // `switch_role` makes Gil a member if he's an analyst, and an analyst if he's not.
 pub type Step = ask(Person, Request) | pass(hours: Int) | switch_role | crash
@@ -58,8 +58,16 @@ fn attempt(edit rng: Rng, model: Model, action: Action) -> Step {
 }
 
 // With so few of everything, trials often overlap, or only just miss each other.
-pub const plans: [Plan] = [:free, :plus, :business]
-pub const regions: [Region] = [:norte, :sul]
+const plans: [Plan] = [:free, :plus, :business]
+const regions: [Region] = [:norte, :sul]
+
+pub fn customer(edit rng: Rng) -> Customer {
+  Customer {
+    plan: one_of(edit rng, plans),
+    region: one_of(edit rng, regions),
+    account_age: rng.below(oldest_age + 1),
+  }
+}
 
 fn proposal(edit rng: Rng, model: Model) -> Proposal {
   youngest = rng.below(3)

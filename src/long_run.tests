@@ -1,15 +1,18 @@
 // Four people propose, edit and decide while days pass, and the real server has to do just what the
 // plain model in model.tests does.
 import calls { CallError, Edit }
-import random
+import random { Rng }
 import sim
 import server/scenarios { TestClient, kill, move_clock, start }
 import ./account { signed_in }
-import ./draws { Step, steps_per_run }
+import ./board { Scope }
+import ./calendar
+import ./draws { Step, one_of, steps_per_run }
 import ./experiments
 import ./history
 import ./main { play }
-import ./model { Model, Person, Refusal, Request, reason_for_sending_back }
+import ./model { Model, Person, Refusal, Request, Visit, reason_for_sending_back, visits }
+import ./model_screens { Viewer }
 import ./people { invited }
 import ./reviews { version }
 import ./roles { Role }
@@ -81,21 +84,62 @@ fn Team.take_step(self, model: Model, step: Step) {
   }
 }
 
-test "over a long run, the server accepts and records just what the model does" (seed: sim.Seed)
+fn Team.viewer(self, person: Person) -> Viewer { Viewer { person, client: @clients[Int(person)] } }
+
+// An owner sees the preview of a trial before they save it.
+fn Team.look_before(self, model: Model, step: Step) {
+  match step {
+    :ask(person, :propose(proposal)) => @viewer(person).check_preview(model, none, proposal.trial)
+    :ask(person, :revise(number, _, now)) => {
+      row = model.rows[number - 1]
+      if model.may(person, :revise, row) { @viewer(person).check_preview(model, row, now.trial) }
+    }
+    else => {}
+  }
+}
+
+// Somebody opens each of the screens.
+fn Team.look_around(self, edit rng: Rng, model: Model) {
+  viewer = @viewer(one_of(edit rng, Person.all))
+  viewer.check_board(model, one_of(edit rng, Scope.all))
+  viewer.check_queue(model)
+  if rng.choice(model.rows) is some(row) { viewer.check_experiment(model, row) }
+  viewer.check_calendar(model, model.day(rng.below(11) - 5).year_month(), rng.chance(0.5))
+  viewer.check_lookup(model, draws.customer(edit rng), model.day(rng.below(6) - 1))
+}
+
+// The harm itself, judged by the server's calendar and none of the model's rules. `given` has each
+// value that a customer has had for a setting on a day, at any hour of that day.
+fn Team.check_nobody_gets_two_values(self, edit given: Map<(Text, Visit), Text>) {
+  sheet = @admin.send(Server.calendar.sheet(none, false))
+  for experiment in sheet.lanes.flat_map(lane => lane.experiments) {
+    trial = experiment.proposal.trial
+    for visit in visits(trial).into_list().filter(it => it.1 == sheet.today) {
+      expect given.get_or_insert((trial.setting, visit), trial.value) == trial.value
+    }
+  }
+}
+
+test "over a long run, the server accepts and shows just what the model does" (seed: sim.Seed)
     with scenarios {
   set_time_limit(5m)
   play(() => {
-    var model = Model {}, rng = random.new(seed)
+    var model = Model {}, given = Map<(Text, Visit), Text>()
+    var for_steps = random.new(seed), for_looks = random.stream(seed, 1)
+
+    // A run lasts about two weeks, so this has it cross into April, and end before its sessions do.
+    move_clock(23 * 24h)
+    model.hours += 23 * 24
     team = Team(model)
     for _ in 0..steps_per_run {
-      step = draws.step(edit rng, model)
+      step = draws.step(edit for_steps, model)
+      team.look_before(model, step)
       team.take_step(model, step)
       draws.follow(edit model, step)
+      team.look_around(edit for_looks, model)
+      team.check_nobody_gets_two_values(edit given)
     }
 
-    for row in model.rows {
-      told = team.admin.send(Server.history.of(row.number)).map(it => (it.author, it.event))
-      expect told == row.history.map(((person, event)) => (Text(person.name), event))
-    }
+    for row in model.rows { team.viewer(row.owner).check_experiment(model, row) }
   })
 }
