@@ -2,6 +2,7 @@ import calls { Edit }
 import tasks
 import test_tabs { css }
 import server/scenarios { TestClient, wait }
+import ../share/event { Event }
 import ../share/samples { days, during, green_button, orange_button }
 import ./account { joined, signed_in }
 import ./main { play }
@@ -79,6 +80,26 @@ test "an owner widens while an analyst approves, and the wider one is never left
       })
 
       expect shown(ann, number).proposal == wider and shown(ann, number).stage is :waiting
+    })
+  })
+}
+
+test "of three decisions at once on the same revision, just one is saved, and the history has that one"
+    with scenarios {
+  play(() => {
+    (ann, admin) = (joined("ann"), signed_in("admin"))
+    seen = version(ann.send(Server.experiments.propose(green_button())))
+    events: List<Event> = [:approved, :sent_back("No."), :withdrawn]
+    simulate(only: [], () => {
+      replies = tasks.map_index(3, i => match i {
+        0 => admin.post_call(Server.reviews.approve(seen))
+        1 => admin.post_call(Server.reviews.send_back(seen, "No."))
+        else => ann.post_call(Server.experiments.withdraw(seen))
+      })
+
+      expect replies.count(reply => reply.status() < 300) == 1
+      winner = replies.find_where(reply => reply.status() < 300) else panic("one succeeded")
+      expect ann.send(Server.history.of(1)).map(it => it.event) == [:proposed, events[winner]]
     })
   })
 }
