@@ -3,6 +3,7 @@ import calls { Edit, Seen }
 import time { Date }
 import server/backend { Now, Tx, User }
 import ../share/event { Event, Revision }
+import ../share/period
 import ../share/proposal { Proposal }
 import ./access { Caller, Version }
 import ./history
@@ -40,6 +41,9 @@ export query editable(user: User, now: Now, db: State, number: Int) -> Proposal 
 
 // Returns the new experiment's number.
 export mutation propose(edit db: State, edit tx: Tx, proposal: Proposal) -> Int {
+  claim succeeds == (period.today(old tx.now) < proposal.trial.period.first_day)
+  claim if succeeds { db.experiments.row(result)?.proposal == proposal }
+
   caller = Caller.of(tx)
   outcome.of_saving(none, proposal.trial, caller.today).check()
   number = db.experiments.size() + 1
@@ -54,6 +58,8 @@ export mutation revise(
   number: Int,
   change: Edit<Proposal>,
 ) -> Proposal {
+  claim if succeeds { db.experiments.row(number)?.proposal == result }
+
   caller = Caller.of(tx)
   saved = access.experiment_for(db, caller, number, :revise)
   proposal = change.over(saved.proposal)

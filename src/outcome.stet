@@ -13,6 +13,17 @@ pub data Outcome { status: Status, effect: Effect, problem: CallError? }
 
 // `saved` is none for a new proposal.
 pub fn of_saving(saved: Experiment?, trial: Trial, today: Date) -> Outcome {
+  // Dates that are still ahead are never refused, and nor is a narrowing that leaves the past
+  // alone.
+  claim if today < trial.period.first_day { result.problem is none }
+  claim if saved is some(running)
+      and running.status is :approved
+      and trial.adds_nothing_to(running.proposal.trial)
+      and trial.period.first_day == running.proposal.trial.period.first_day
+      and today <= trial.period.last_day {
+    result.problem is none
+  }
+
   was = saved else return Outcome {
     status: :waiting,
     effect: :unapproved,

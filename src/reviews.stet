@@ -8,6 +8,7 @@ import ./access { Caller, Version }
 import ./clashes { Conflict }
 import ./history
 import ./rivals
+import ./roles { Role }
 import ./state { Experiment, State }
 import ./summary { Summary, lasting_until }
 
@@ -77,6 +78,17 @@ export mutation approve(edit db: State, edit tx: Tx, seen: Seen<Version>) {
       and was.revision == seen.value.revision
       and now.proposal == was.proposal
       and now.status is :approved
+  }
+
+  // And an approval that's fair is never refused.
+  claim if (old db).experiments.row(seen.value.number) is some(was)
+      and was.revision == seen.value.revision
+      and was.status is :waiting
+      and period.today(old tx.now) < was.proposal.trial.period.first_day
+      and old tx.role >= Role.analyst.rank()
+      and old tx.user_id != was.owner_id
+      and rivals.is_unopposed(old db, seen.value.number, was.proposal.trial) {
+    succeeds
   }
 
   claim db.experiments.differs_only_at(old db.experiments, seen.value.number)
