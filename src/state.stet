@@ -79,7 +79,9 @@ pub State is saved_state.Stored {
     is_analyst = tx.role >= Role.analyst.rank()
 
     only_own_name = names.all_changes(before.names, (member_id, _, _) => member_id == tx.user_id)
-    tx.guard_rule("only staff can set someone else's name", only_own_name or is_analyst)
+    kept_names =
+      tx.keeps_rule("only staff can set someone else's name", only_own_name or is_analyst)
+    proved require kept_names
 
     by_owner = experiments.all_changes(before.experiments, (_, was, now) => {
       changes.respects_owner(was, now, tx.user_id)
