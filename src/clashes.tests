@@ -1,6 +1,11 @@
 import test_tabs { BrowserTab, css, role }
 import server/scenarios { becomes_true }
+import ../share/audience { AgeRange }
+import ../share/period { Period }
+import ../share/samples { during, green_button, march, orange_button }
+import ./account { joined }
 import ./company { company }
+import ./experiments { approved }
 import ./main { play }
 import ./reviews { version }
 
@@ -62,6 +67,25 @@ test "an example can be someone who signs up that day" with scenarios, test_tabs
       css(".example p"),
       "They sign up on Mar 22, 2027, and that day they'd get both:",
     )
+  })
+}
+
+test "a clash has an example even on the last day that there is, between the oldest accounts"
+    with scenarios, test_tabs {
+  play(() => {
+    ann = joined("ann")
+    last_day = Date { year: 9999, month: 12, day: 31 }
+    var green = during(green_button(), Period { first_day: march(2), last_day })
+    orange = during(orange_button(), Period { first_day: last_day, last_day })
+    green.trial.audience.ages = AgeRange { youngest: 36_500, oldest: none }
+    _ = approved(ann, green)
+    _ = ann.send(Server.experiments.propose(orange))
+
+    tab = ann.open_tab("/experiments/2")
+    expect tab.texts(css(".clash h3")) == ["Blocked by Green button"]
+    expect tab.has_text(css(".example p"), "so on Dec 31, 9999 it's 36,682 days old")
+    tab.click(css(".look-up"))
+    expect tab.texts(css(".gets")) == ["green"]
   })
 }
 
