@@ -80,6 +80,7 @@ test "only its owner can propose, edit or withdraw an experiment, and nobody can
     (waiting, renamed),
     (waiting, anns(:withdrawn)),
     (anns(:approved), waiting),
+    (anns(:approved), anns(:approved, during(green_button(), days(8, 20)))),
   ]
   for (was, now) in changes {
     expect broken_rule("ann", was, now, role: role) is none
@@ -89,6 +90,12 @@ test "only its owner can propose, edit or withdraw an experiment, and nobody can
   given_away = Experiment { ..waiting, owner_id: "bo" }
   expect broken_rule(each("ann", "bo"), waiting, given_away, role: role) == rule
   expect broken_rule("ann", waiting, none, role: role) == rule
+}
+
+test "an analyst can't slip an edit into a decision" {
+  edited_too = anns(each(Status.approved, Status.sent_back), during(green_button(), days(8, 20)))
+  expect broken_rule("bo", anns(:waiting), edited_too, role: :analyst)
+    == "only its owner can propose, edit or withdraw an experiment"
 }
 
 test "only an analyst reviews, never their own, and approves only in advance" {
@@ -102,6 +109,7 @@ test "only an analyst reviews, never their own, and approves only in advance" {
   expect broken_rule("ann", none, approved, role: :admin) == rule
   expect broken_rule("bo", approved, anns(:sent_back), role: :analyst) is none
   expect broken_rule("bo", approved, anns(:sent_back), role: :member) == rule
+  expect broken_rule("ann", approved, anns(:sent_back), role: :admin) == rule
 }
 
 test "approved experiments never clash" {
@@ -225,6 +233,21 @@ test "an edit can't hide behind a withdrawal or a new request for review" {
   (status, event) = each((Status.withdrawn, Event.withdrawn), (Status.waiting, Event.resubmitted))
   longer = anns(status, during(green_button(), days(8, 22)))
   expect broken_rule("ann", anns(:sent_back), longer, events: [event])
+    == "every change to an experiment is in its history"
+}
+
+test "a withdrawal can't hide behind an edit or a proposal" {
+  rule: Text = "every change to an experiment is in its history"
+  longer = during(green_button(), days(8, 22))
+  as_an_edit = edited(green_button(), longer, each(Effect.all))
+  was = anns(each(Status.waiting, Status.approved))
+  expect broken_rule("ann", was, anns(:withdrawn, longer), events: [as_an_edit]) == rule
+  expect broken_rule("ann", none, anns(:withdrawn), events: [:proposed]) == rule
+}
+
+test "an edit that changed nothing isn't one" {
+  no_edit = edited(green_button(), green_button(), :unapproved)
+  expect broken_rule("ann", anns(:sent_back), anns(:waiting), events: [no_edit])
     == "every change to an experiment is in its history"
 }
 
