@@ -178,10 +178,13 @@ pub State is saved_state.Stored {
 
     // The prover can't follow the search in that closure, so a start checks all the rows this way
     // too.
-    is_start_clear = before.experiments.size() > 0 or rivals.are_all_clear(after)
-    checks.guard_rule("no release starts with approved experiments that clash", is_start_clear)
+    if before.experiments.size() == 0 {
+      checks.guard_rule(
+        "no release starts with approved experiments that clash",
+        rivals.are_all_clear(after),
+      )
+    }
 
-    prove if checks.have_passed() { is_start_clear }
     proved require if rivals.is_harmless(before) and checks.have_passed() {
       rivals.is_harmless(after)
     }
