@@ -13,27 +13,51 @@ Open http://127.0.0.1:8081, sign in as that admin, and invite your colleagues at
 The app only plans. It doesn't switch settings in the product, or send mail about reviews.
 
 ## What's proved
-For every change that the server can make (src/state.stet):
-- No two approved experiments give one customer different values for a setting on the same day. A new release also checks that of the rows it starts with.
+For every change that the server can make, by any route (src/state.stet):
+- No two approved experiments give one customer different values for a setting on the same day.
 - Only its owner proposes, edits or withdraws an experiment. None changes hands or is deleted, and one that has finished or been withdrawn never changes.
 - An edit that's saved keeps its approval if nobody new would get the value on any day, and otherwise loses it.
 - Only an analyst or an admin approves or sends back an experiment, and never their own. An approval comes before the first day, so nothing is added to a day that has begun.
-- Every change to an experiment adds an entry to its history, in the caller's name, and no entry is ever altered.
+- Whatever is proposed, edited without keeping an approval, or returned to the queue starts after today. An experiment that keeps its approval can't be made to end before today, and its first day can only move to after today.
+- Every change to an experiment raises its revision.
+- Every change to an experiment adds an entry to its history, in the caller's name. The entry is of the right kind, and an edit's has the true before and after, and what became of the approval. Apart from comments, no entry tells of something that didn't happen, and none is ever altered.
+- Only an analyst or an admin sets someone else's name.
 
-For any two trials (share/clash.stet):
-- A clash is found exactly when some customer would get both values, today or later, and it covers just those customers and days.
-- Its example customer fits both audiences, on a day when both run.
+For what analysts decide, and what's accepted (src/main.stet, src/reviews.stet, src/experiments.stet, src/outcome.stet):
+- An approval is saved only if the experiment is still at the revision that the request names. An experiment's screen and the queue are sent each revision with its own proposal.
+- A proposal that starts after today is accepted, and saved as it was sent. So is another analyst's approval of the latest revision of one that's in review, hasn't begun and clashes with nothing approved.
+- An edit's dates aren't refused if it starts after today, or if it only narrows an approved experiment, keeps its first day and ends today or later.
 
-The proofs take the word of Stet's store and accounts for what's saved and who is calling.
+For the clashes that are shown (share/clash.stet, src/clashes.stet, src/reviews.stet):
+- A clash between two trials is found exactly when some customer would get both values, today or later, and it covers just those customers and days.
+- An experiment's screen and the form's preview are sent every other saved experiment that clashes with the trial and isn't withdrawn, and no others.
+- Each of those comes with an example customer who fits both audiences, on a day when both run, today or later. So does each clash in the queue, where a proposal that has any is sent at least one.
+
+### Where the proofs stop
+- They take the word of Stet's store and accounts for what's saved and who is calling, and say nothing of a call that panics.
+- They end at the server's reply. The page isn't proved.
+- "Today" is whatever `period.today` says, in the rules and the code alike.
+- The check of an approval's revision is proved for every route that saves with `history.save`, as all do now. One that wrote to the tables itself would escape that one proof.
+- They're about changes, and not about rows from a backup or another release.
+
+## What's checked as it runs
+- Each rule in the first list is also checked at every change, which isn't saved if it breaks one. No change may skip a proof (package.stet).
+- A release checks the rows that another has left, and won't start if two approved experiments clash. That check is proved to be exact, and test/clashing_rows.stet tries it on the built server. Old rows aren't checked against any other rule.
 
 ## What's only tested
-- That a fair proposal, edit or approval is accepted, and that an approval is refused if the experiment has changed since it was shown.
-- Which day it is in Brasília, and what a history entry says.
-- Gathering the experiments whose clashes are shown. The search that guards an approval is proved.
-- The ways out, which are compared with a plain search, and the counts, the calendar and the customer lookup.
-- That a visitor sees nothing, and that only analysts and admins see email addresses.
-- Everything on the page, including the words for an example and the date that their account was opened.
-- Races, crashes and lost replies, in simulation. test/busy_year.py also runs the built server with 1,000 proposals, and checks it against its own count.
+src/long_run.tests has four people propose, edit and decide for about two weeks, while roles change and the server crashes. After each step it compares the server with a plain model of NOTES.md, in src/model.tests. That covers:
+- That every other fair request is accepted, and why each unfair one is refused.
+- The order of a history, that a change adds just one entry, and the words of a comment or a reason.
+- The order of the clashes, which of them block, and who is in the queue.
+- The board and its counts, the calendar, the customer lookup, and what each way out would come to.
+- That nobody gets two values on one day, even at different hours of it.
+
+Other tests cover:
+- Which day it is in Brasília.
+- Which ways out are offered. A postponement is compared with a plain search.
+- That a visitor sees nothing, and that only analysts and admins can tell what someone's email address is.
+- Everything on the page, including that Approve sends the revision that's shown, the words for an example and the date that their account was opened.
+- Races, crashes and lost replies, in simulation, where each race is tried in only about ten orders. test/busy_year.py also runs the built server with 1,000 proposals, and checks it against its own count.
 
 ## Where things are
 - share/ has audiences, periods, trials and clashes, as plain values and functions. Start at share/clash.stet.
