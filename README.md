@@ -30,7 +30,7 @@ For what analysts decide, and what's accepted (src/main.stet, src/reviews.stet, 
 
 For the clashes that are shown (share/clash.stet, src/clashes.stet, src/reviews.stet):
 - A clash between two trials is found exactly when some customer would get both values, today or later, and it covers just those customers and days.
-- An experiment's screen and the form's preview are sent every other saved experiment that clashes with the trial and isn't withdrawn, and no others.
+- The form's preview, and the screen of an experiment that isn't over, are sent every other saved experiment that clashes with the trial and isn't withdrawn, and no others.
 - Each of those comes with an example customer who fits both audiences, on a day when both run, today or later. So does each clash in the queue, where a proposal that has any is sent at least one.
 
 ### Where the proofs stop
