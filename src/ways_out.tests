@@ -75,6 +75,19 @@ test "a way out doesn't undo an edit that was made while it was being confirmed"
   })
 }
 
+test "a way out doesn't throw away an approval that came while it was being confirmed"
+    with scenarios, test_tabs {
+  play(() => {
+    team = company()
+    tab = team.carla.open_tab("/experiments/7")
+    tab.click("Postpone to Apr 5 – Apr 19, 2027")
+    team.eva.send(Server.reviews.approve(version(7)))
+    tab.click("Save the change")
+    expect shown(team.carla, 7).stage is :scheduled
+    expect tab.has_text(css("body"), "changed")
+  })
+}
+
 test "in the editor, a way out fills in the form and saves nothing" with scenarios, test_tabs {
   play(() => {
     bruno = company().bruno
