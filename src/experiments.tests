@@ -1,8 +1,10 @@
 import test_tabs { css }
 import server/scenarios { TestClient, anonymous, becomes_true, kill, start, wait }
-import ../share/samples { days, during, green_button }
+import ../share/samples { days, during, green_button, orange_button }
+import ./access { Action }
 import ./account { joined, signed_in }
 import ./company { company }
+import ./history { act }
 import ./main { play }
 import ./reviews { analyst, version }
 
@@ -184,6 +186,41 @@ test "the editor says whether an approval would be kept, and Save does as it sai
     expect tab.has_text(css(".notices"), "Saving takes it off the calendar")
     tab.click("Save")
     expect tab.texts(css("hgroup .stage")) == ["In review"]
+  })
+}
+
+// Each way that an analyst can move an experiment, with the decision that comes before it, if any.
+const moves: [(Action?, Action)] = [(none, :approve), (none, :send_back), (:approve, :send_back)]
+
+test "however an edit is made, it isn't saved over a decision that its owner hasn't seen"
+    with scenarios, test_tabs {
+  play(() => {
+    (ann, eva) = (joined("ann"), analyst("eva"))
+    number = ann.send(Server.experiments.propose(green_button()))
+    _ = eva.send(Server.experiments.propose(orange_button()))
+    (earlier, unseen) = each(moves)
+    if earlier is some(decision) { act(eva, number, decision) }
+
+    (address, save) = each(("/experiments/1", "Save the change"), ("/experiments/1/edit", "Save"))
+    way_out = each("Narrow to Free", "Postpone to Mar 29 – Apr 11, 2027")
+    tab = ann.open_tab(address)
+    tab.click(way_out)
+
+    // The page may have heard of it or not, but either way its owner has already made up their
+    // mind.
+    tab.set_network(each(:ok, :hold_streams), optional: true)
+    act(eva, number, unseen)
+    wait(5s)
+    decided = shown(ann, number)
+    tab.click(save)
+    expect shown(ann, number) == decided and tab.has_text(css("body"), "changed")
+
+    // Now that they've been told, they can go ahead.
+    tab.set_network(:ok)
+    wait(5s)
+    if tab.count(css("form.proposal")) == 0 { tab.click(way_out) }
+    tab.click(save)
+    expect shown(ann, number).revision == decided.revision + 1
   })
 }
 

@@ -10,7 +10,8 @@ import ./experiments { approved, revise_to, shown }
 import ./main { play }
 import ./reviews { analyst, version }
 
-fn act(member: TestClient, number: Int, action: Action) fails CallError {
+// Does this to the experiment as it now is.
+pub fn act(member: TestClient, number: Int, action: Action) fails CallError {
   experiment = shown(member, number)
   seen = version(number, revision: experiment.revision)
   match action {
