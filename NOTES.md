@@ -35,6 +35,7 @@ The brief is silent on these. Each says what the app does until the owner decide
 - A clash with an approved experiment blocks approval. One between two proposals is a warning, and whichever is approved first blocks the other.
 - Withdrawn experiments and days that have passed are left out of the clashes that are shown.
 - If a proposal's first day comes with no approval, its owner has to give it new dates.
+- If an experiment is approved, is sent back or reaches its first day while its owner is editing it, their next Save is refused and says so, since the edit may now do something else to its approval.
 - A running experiment can be narrowed. If it's widened, it needs a first day after today.
 - Undoing a narrowing is a widening, and undoing a widening doesn't bring the approval back.
 - Changing only the title or the hypothesis keeps an approval.

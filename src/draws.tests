@@ -1,9 +1,9 @@
 // Draws the steps of a long run. Most are ones that the app should accept, or a run would never
-// reach an experiment that's running, and the rest are just off in who, when or which revision.
+// reach an experiment that's running, and the rest are just off in who, when or what they had seen.
 import random { Rng }
 import ../share/audience { AgeRange, Audience, Customer, Plan, Region }
 import ../share/period { Period }
-import ../share/proposal { Proposal }
+import ../share/proposal { Proposal, Stage }
 import ../share/trial { Trial }
 import ./access { Action }
 import ./model { Model, Person, Request, oldest_age }
@@ -54,7 +54,8 @@ fn attempt(edit rng: Rng, model: Model, action: Action) -> Step {
   revision = if rng.chance(0.15) { 1 + rng.below(row.revision()) } else { row.revision() }
   if action is not :revise { return :ask(person, :decide(action, number, revision)) }
   was = row.drafts[revision - 1]
-  :ask(person, :revise(number, was, edited(edit rng, model, was)))
+  stage = if rng.chance(0.05) { one_of(edit rng, Stage.all) } else { model.stage(row) }
+  :ask(person, :revise(number, stage, was, edited(edit rng, model, was)))
 }
 
 // With so few of everything, trials often overlap, or only just miss each other.
@@ -118,7 +119,7 @@ fn outcome_of(model: Model, person: Person, request: Request) -> Text? {
     :propose(_) => "propose: {ending}"
     :comment(_, _) => "comment: {ending}"
     :decide(action, _, _) => "{action.name}: {ending}"
-    :revise(number, _, now) => {
+    :revise(number, _, _, now) => {
       row = model.rows[number - 1]
       "revise when {model.stage(row).name}: {reasons.first()?.name else row.effect_of(now.trial).name}"
     }

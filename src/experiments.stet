@@ -4,7 +4,7 @@ import time { Date }
 import server/backend { Now, Tx, User }
 import ../share/event { Event, Revision }
 import ../share/period
-import ../share/proposal { Proposal }
+import ../share/proposal { Proposal, Stage }
 import ./access { Caller, Version }
 import ./history
 import ./outcome
@@ -35,8 +35,9 @@ export query groundwork(user: User, now: Now, db: State, after: Int?) -> Groundw
 }
 
 // This is refused if the caller couldn't save an edit, so that they don't type one for nothing.
-export query editable(user: User, now: Now, db: State, number: Int) -> Proposal {
-  access.experiment_for(db, Caller(user.id, user.role, now), number, :revise).proposal
+export query editable(user: User, now: Now, db: State, number: Int) -> Summary {
+  caller = Caller(user.id, user.role, now)
+  summarize(db, caller, number, access.experiment_for(db, caller, number, :revise))
 }
 
 // Returns the new experiment's number.
@@ -52,16 +53,27 @@ export mutation propose(edit db: State, edit tx: Tx, proposal: Proposal) -> Int 
   number
 }
 
+// Where an experiment stood when its owner made an edit. What the edit does to its approval depends
+// on that.
+pub data Standing { number: Int, stage: Stage }
+
 export mutation revise(
   edit db: State,
   edit tx: Tx,
-  number: Int,
+  seen: Seen<Standing>,
   change: Edit<Proposal>,
 ) -> Proposal {
-  claim if succeeds { db.experiments.row(number)?.proposal == result }
+  claim if succeeds { db.experiments.row(seen.value.number)?.proposal == result }
 
-  caller = Caller.of(tx)
+  // It's never saved over a decision that its owner hasn't seen.
+  claim if succeeds {
+    (old db).experiments.row(seen.value.number) is some(was)
+      and was.stage(period.today(old tx.now)) == seen.value.stage
+  }
+
+  (number, caller) = (seen.value.number, Caller.of(tx))
   saved = access.experiment_for(db, caller, number, :revise)
+  seen.check_unchanged(Standing { number, stage: saved.stage(caller.today) })
   proposal = change.over(saved.proposal)
   if proposal == saved.proposal { return proposal }
 

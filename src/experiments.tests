@@ -19,9 +19,12 @@ pub fn approved(owner: TestClient, proposal: Proposal) -> Int {
   number
 }
 
+pub fn standing(number: Int, stage: Stage) -> Seen<Standing> { Seen.of(Standing { number, stage }) }
+
 pub fn revise_to(member: TestClient, number: Int, proposal: Proposal) {
-  change = Edit.of(shown(member, number).proposal, proposal)
-  _ = member.send(Server.experiments.revise(number, change))
+  was = shown(member, number)
+  change = Edit.of(was.proposal, proposal)
+  _ = member.send(Server.experiments.revise(standing(number, was.stage), change))
 }
 
 test "a proposal is saved once, even if it's sent again after the server is killed" with scenarios {
@@ -88,7 +91,7 @@ test "an edit from an old screen doesn't undo a newer one" with scenarios {
     number = ann.send(Server.experiments.propose(green_button()))
     revise_to(ann, number, during(green_button(), days(9, 14)))
     late = Edit.of(green_button(), Proposal { ..green_button(), title: "Verde" })
-    expect ann.send(Server.experiments.revise(number, late)) fails _
+    expect ann.send(Server.experiments.revise(standing(number, :waiting), late)) fails _
     expect shown(ann, number).proposal == during(green_button(), days(9, 14))
   })
 }
@@ -208,15 +211,15 @@ test "however an edit is made, it isn't saved over a decision that its owner has
 
     // The page may have heard of it or not, but either way its owner has already made up their
     // mind.
-    tab.set_network(each(:ok, :hold_streams), optional: true)
+    tab.set_network(each(:ok, :offline))
     act(eva, number, unseen)
     wait(5s)
     decided = shown(ann, number)
+    tab.set_network(:ok)
     tab.click(save)
     expect shown(ann, number) == decided and tab.has_text(css("body"), "changed")
 
     // Now that they've been told, they can go ahead.
-    tab.set_network(:ok)
     wait(5s)
     if tab.count(css("form.proposal")) == 0 { tab.click(way_out) }
     tab.click(save)

@@ -8,7 +8,7 @@ import ./account { signed_in }
 import ./board { Scope }
 import ./calendar
 import ./draws { Step, one_of, steps_per_run }
-import ./experiments
+import ./experiments { standing }
 import ./history
 import ./main { play }
 import ./model { Model, Person, Refusal, Request, Visit, reason_for_sending_back, visits }
@@ -33,8 +33,8 @@ fn Team.new(model: Model) -> Team {
 fn send(client: TestClient, request: Request) fails CallError {
   match request {
     :propose(proposal) => _ = client.send(Server.experiments.propose(proposal))
-    :revise(number, was, now) =>
-      _ = client.send(Server.experiments.revise(number, Edit.of(was, now)))
+    :revise(number, stage, was, now) =>
+      _ = client.send(Server.experiments.revise(standing(number, stage), Edit.of(was, now)))
     :comment(number, text) => client.send(Server.history.comment(number, text))
     :decide(action, number, revision) => {
       seen = version(number, revision: revision)
@@ -90,7 +90,7 @@ fn Team.viewer(self, person: Person) -> Viewer { Viewer { person, client: @clien
 fn Team.look_before(self, model: Model, step: Step) {
   match step {
     :ask(person, :propose(proposal)) => @viewer(person).check_preview(model, none, proposal.trial)
-    :ask(person, :revise(number, _, now)) => {
+    :ask(person, :revise(number, _, _, now)) => {
       row = model.rows[number - 1]
       if model.may(person, :revise, row) { @viewer(person).check_preview(model, row, now.trial) }
     }

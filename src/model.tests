@@ -11,10 +11,11 @@ import ./access { Action }
 
 pub type Person = ann | bo | eva | gil
 
-// A decision has the revision that it was made on, and an edit has the proposal that it began from.
+// A decision has the revision that it was made on, and an edit has the stage and the proposal that
+// it began from.
 pub type Request =
   | propose(Proposal)
-  | revise(number: Int, was: Proposal, now: Proposal)
+  | revise(number: Int, stage: Stage, was: Proposal, now: Proposal)
   | decide(action: Action, number: Int, revision: Int)
   | comment(number: Int, text: Text)
 
@@ -138,10 +139,10 @@ pub fn Model.refusals(self, person: Person, request: Request) -> List<Refusal> {
   var reasons = List<Refusal>()
   match request {
     :propose(proposal) => if not @has_fair_dates(none, proposal.trial) { reasons.push(:bad_dates) }
-    :revise(number, was, now) => {
+    :revise(number, stage, was, now) => {
       row = @rows.get(number - 1) else return [:not_found]
       if not @may(person, :revise, row) { reasons.push(:forbidden) }
-      if was != row.proposal { reasons.push(:changed_since) }
+      if stage != @stage(row) or was != row.proposal { reasons.push(:changed_since) }
       if now != row.proposal and not @has_fair_dates(row, now.trial) { reasons.push(:bad_dates) }
     }
     :decide(action, number, revision) => {
@@ -173,7 +174,7 @@ pub fn Model.accept(edit self, person: Person, request: Request) {
 
       @rows[number - 1].record(person, :waiting, :proposed)
     }
-    :revise(number, was, now) => if now != was {
+    :revise(number, _, was, now) => if now != was {
       edit row = @rows[number - 1]
       effect = row.effect_of(now.trial)
       (row.proposal, row.reached) = (now, visits(now.trial))

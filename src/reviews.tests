@@ -8,7 +8,7 @@ import ./account { joined, signed_in }
 import ./main { play }
 import ./people { invited }
 import ./company { company }
-import ./experiments { revise_to, shown }
+import ./experiments { revise_to, shown, standing }
 
 pub fn analyst(name: Str) -> TestClient { invited(name, :analyst).0 }
 
@@ -71,15 +71,23 @@ test "an owner widens while an analyst approves, and the wider one is never left
     number = ann.send(Server.experiments.propose(green_button()))
     wider = during(green_button(), days(8, 31))
     simulate(only: [], () => {
-      _ = tasks.map_index(2, i => {
+      replies = tasks.map_index(2, i => {
         if i == 0 {
           return eva.post_call(Server.reviews.approve(version(number)))
         }
 
-        ann.post_call(Server.experiments.revise(number, Edit.of(green_button(), wider)))
+        change = Edit.of(green_button(), wider)
+        ann.post_call(Server.experiments.revise(standing(number, :waiting), change))
       })
 
-      expect shown(ann, number).proposal == wider and shown(ann, number).stage is :waiting
+      // Whichever comes second is refused, since its sender hadn't seen the first.
+      expect replies.count(reply => reply.status() < 300) == 1
+      after = shown(ann, number)
+      if replies[0].status() < 300 {
+        expect after.proposal == green_button() and after.stage is :scheduled
+      } else {
+        expect after.proposal == wider and after.stage is :waiting
+      }
     })
   })
 }

@@ -3,7 +3,7 @@ import calls { Edit }
 import widgets/dialog
 import ../../share/proposal { Proposal }
 import ../../src/clashes { Outlook }
-import ../../src/experiments
+import ../../src/experiments { Standing }
 import ../../src/history
 import ../../src/summary { Summary }
 import ../../src/ways_out { WayOut }
@@ -30,7 +30,7 @@ view ExperimentScreen(number: Int) at "/experiments/{number}" in Shell {
     </hgroup>
     <Decisions experiment={@experiment} is_blocked={@is_blocked}/>
   </header>
-  <Standing experiment={@experiment} happenings={@happenings}/>
+  <NextStep experiment={@experiment} happenings={@happenings}/>
   <div class="with-side experiment">
     <div class="stack">
       if @outlook is some(outlook) { <Clashes experiment={@experiment} outlook={outlook}/> }
@@ -83,6 +83,8 @@ view Clashes(experiment: Summary, outlook: Outlook) {
 }
 
 view WaysOut(experiment: Summary, ways: List<WayOut>) {
+  live decision = calls.deciding_on(Standing { number: experiment.number, stage: experiment.stage })
+
   fn take_way(way: WayOut) {
     change =
       Edit.of(experiment.proposal, Proposal { ..experiment.proposal, trial: way.remedy.trial })
@@ -91,7 +93,7 @@ view WaysOut(experiment: Summary, ways: List<WayOut>) {
       detail: consequence(way),
       accept: "Save the change",
     ) {
-      _ = await Server.experiments.revise(experiment.number, change)
+      _ = await Server.experiments.revise(@decision.seen, change)
     }
   }
 
@@ -104,7 +106,7 @@ view WaysOut(experiment: Summary, ways: List<WayOut>) {
 }
 
 // Says what has to happen next, if it isn't plain from the badge.
-view Standing(experiment: Summary, happenings: List<history.Happening>) {
+view NextStep(experiment: Summary, happenings: List<history.Happening>) {
   live who = if experiment.is_mine { "you choose" } else { "its owner chooses" }
 
   if experiment.stage is :overdue {

@@ -1,11 +1,12 @@
 // The screens for proposing an experiment and for editing one.
+import calls
 import drafts
 import editing { Draft }
 import router
 import ../../share/audience { AgeRange, Audience, Plan, Region }
 import ../../share/period { Period }
 import ../../share/proposal { Proposal }
-import ../../src/experiments { Groundwork }
+import ../../src/experiments { Groundwork, Standing }
 import ./layout { Shell }
 import ./preview { Preview }
 import ./proposal_fields { ProposalFields }
@@ -65,16 +66,17 @@ fn suggest(edit draft: Draft<Proposal>, groundwork: Groundwork) {
 view EditScreen(number: Int) at "/experiments/{number}/edit" in Shell {
   live saved = await Server.experiments.editable(number)
   live groundwork = await Server.experiments.groundwork(none)
-  var draft = Draft.of(@saved)
+  live decision = calls.deciding_on(Standing { number, stage: @saved.stage })
+  var draft = Draft.of(@saved.proposal)
 
-  <title>"Edit {@saved.title}"</title>
-  <h1>"Edit “{@saved.title}”"</h1>
+  <title>"Edit {@saved.proposal.title}"</title>
+  <h1>"Edit “{@saved.proposal.title}”"</h1>
   <form
     class="proposal"
     edits={edit @draft}
     key={number}
     on.submit={
-      await Server.experiments.revise(number, form)
+      await Server.experiments.revise(@decision.seen, form)
       router.return_to("/experiments/{number}")
     }
   >
