@@ -192,6 +192,17 @@ test "the editor says whether an approval would be kept, and Save does as it sai
   })
 }
 
+test "while the server is down, the editor doesn't say that a widening keeps its approval"
+    with scenarios, test_tabs {
+  play(() => {
+    tab = company().ana.open_tab("/experiments/1/edit")
+    kill()
+    tab.click("Premium")
+    wait(2m)
+    expect not tab.has_text(css(".preview"), "It keeps its approval")
+  })
+}
+
 // Each way that an analyst can move an experiment, with the decision that comes before it, if any.
 const moves: [(Action?, Action)] = [(none, :approve), (none, :send_back), (:approve, :send_back)]
 
