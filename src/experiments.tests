@@ -1,4 +1,4 @@
-import test_tabs { css }
+import test_tabs { BrowserTab, css }
 import server/scenarios { TestClient, anonymous, becomes_true, kill, start, wait }
 import ../share/samples { days, during, green_button, orange_button }
 import ./access { Action }
@@ -200,6 +200,38 @@ test "while the server is down, the editor doesn't say that a widening keeps its
     tab.click("Premium")
     wait(2m)
     expect not tab.has_text(css(".preview"), "It keeps its approval")
+  })
+}
+
+fn findings(tab: BrowserTab) -> List<Text> {
+  tab.texts(css(".preview .notices p, .preview .ways-out li, .preview .clash"))
+}
+
+test "whatever delays the clash check, it shows nothing that's untrue of what's in the form"
+    with scenarios, test_tabs {
+  play(() => {
+    tab = company().ana.open_tab(each("/experiments/1/edit", "/propose?after=1"))
+    delay = each("offline", "down", "slow")
+    match delay {
+      "offline" => tab.set_network(:offline)
+      "down" => kill()
+      else => tab.set_network(:late_reply(20s), only: "clashes/preview")
+    }
+
+    (field, typed) = each(
+      ("Trial value", "orange"),
+      ("Setting", "checkout.default_payment"),
+      ("First day", "2027-03-05"),
+    )
+    tab.type(field, typed)
+    wait(2s)
+    meanwhile = findings(tab)
+
+    tab.set_network(:ok)
+    if delay == "down" { start([]) }
+    wait(1m)
+    answered = findings(tab)
+    expect not answered.is_empty() and meanwhile.filter(it => not answered.has(it)) == []
   })
 }
 
