@@ -14,7 +14,13 @@ pub data Listing { experiment: Summary, clashes: Int, blockers: Int }
 pub data Totals { running: Int, scheduled: Int, in_review: Int, clashes: Int }
 
 // `needing_me` has the caller's experiments that can't be approved until they do something.
-pub data Board { today: Date, totals: Totals, needing_me: List<Listing>, listings: List<Listing> }
+pub data Board {
+  today: Date,
+  totals: Totals,
+  needing_me: List<Listing>,
+  scope: Scope,
+  listings: List<Listing>,
+}
 
 export query overview(user: User, now: Now, db: State, scope: Scope) -> Board {
   caller = Caller(user.id, user.role, now)
@@ -28,6 +34,7 @@ export query overview(user: User, now: Now, db: State, scope: Scope) -> Board {
       clashes: all.sum(it => it.clashes) / 2,  // Each is counted from both of its sides.
     },
     needing_me: all.filter(it => it.experiment.is_mine and is_stuck(it)),
+    scope,
     listings: all.filter(it => is_in(scope, it.experiment, caller.today)),
   }
 }

@@ -1,8 +1,10 @@
 import test_tabs { css }
 import server/scenarios { becomes_true, wait }
+import ../share/samples { green_button }
 import ./account { joined }
 import ./company { company }
 import ./main { play }
+import ./experiments
 
 test "a clash is counted until its last shared day has passed" with scenarios {
   play(() => {
@@ -84,5 +86,17 @@ test "an empty board says how to begin" with scenarios, test_tabs {
     tab = joined("ann").open_tab("/")
     expect tab.texts(css(".stats dd")) == ["0", "0", "0", "0"]
     expect tab.is_visible("Nothing is planned yet. Propose an experiment to get started.")
+  })
+}
+
+test "an owner isn't said to have no experiments before they've been fetched"
+    with scenarios, test_tabs {
+  play(() => {
+    ann = joined("ann")
+    _ = ann.send(Server.experiments.propose(green_button()))
+    tab = ann.open_tab("/?scope=past")
+    tab.set_network(:offline)
+    tab.click("Mine")
+    expect not tab.has_text(css("main"), "You haven't proposed an experiment yet.")
   })
 }

@@ -5,7 +5,7 @@ import ./access { Caller }
 import ./state { State }
 import ./summary { SettingGroup, by_setting, lasting_until }
 
-pub data Sheet { today: Date, month: YearMonth, lanes: List<SettingGroup> }
+pub data Sheet { today: Date, month: YearMonth, with_proposals: Bool, lanes: List<SettingGroup> }
 
 // Gives this month if `month` is none.
 export query sheet(
@@ -22,5 +22,5 @@ export query sheet(
       and (with_proposals or it.stage.is_approved())
   })
 
-  Sheet { today: caller.today, month: shown, lanes: by_setting(booked) }
+  Sheet { today: caller.today, month: shown, with_proposals, lanes: by_setting(booked) }
 }

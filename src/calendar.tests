@@ -60,3 +60,15 @@ test "an experiment is on both months that it touches, even by a day" with scena
     expect (tab.attribute(css(".bar"), "data-tip") else "").contains("Dec 31, 2027 – Jan 1, 2028")
   })
 }
+
+test "a month isn't said to have no proposals before they've been fetched"
+    with scenarios, test_tabs {
+  play(() => {
+    ann = joined("ann")
+    _ = ann.send(Server.experiments.propose(green_button()))
+    tab = ann.open_tab("/calendar")
+    tab.set_network(:offline)
+    tab.click("Show proposals")
+    expect tab.texts(css(".empty")) == ["Nothing has been approved for March 2027."]
+  })
+}

@@ -200,6 +200,7 @@ test "while the server is down, the editor doesn't say that a widening keeps its
     tab.click("Premium")
     wait(2m)
     expect not tab.has_text(css(".preview"), "It keeps its approval")
+    expect tab.has_text(css(".preview"), "This hasn't been checked yet.")
   })
 }
 

@@ -6,7 +6,8 @@ import ./access { Caller }
 import ./state { State }
 import ./summary { SettingGroup, by_setting, lasting_until }
 
-pub data Answer { today: Date, day: Date, settings: List<SettingGroup> }
+// It repeats the question, since it stays on the screen while the next one is being asked.
+pub data Answer { today: Date, customer: Customer, day: Date, settings: List<SettingGroup> }
 
 // Answers for today if `day` is none. There's no answer for an earlier day, since the experiments
 // may have been edited since.
@@ -20,10 +21,10 @@ export query for_customer(
   caller = Caller(user.id, user.role, now)
   asked = day else caller.today
   if asked < caller.today {
-    return Answer { today: caller.today, day: asked, settings: [] }
+    return Answer { today: caller.today, customer, day: asked, settings: [] }
   }
 
   reaching =
     lasting_until(db, caller, asked).filter(it => it.proposal.trial.reaches(customer, asked))
-  Answer { today: caller.today, day: asked, settings: by_setting(reaching) }
+  Answer { today: caller.today, customer, day: asked, settings: by_setting(reaching) }
 }

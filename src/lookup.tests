@@ -1,5 +1,5 @@
 import test_tabs { css }
-import server/scenarios
+import server/scenarios { wait }
 import ./company { company }
 import ./main { play }
 
@@ -29,5 +29,19 @@ test "a lookup starts on today, and has no answer for the past" with scenarios, 
     tab.type("Day", "2027-03-04")
     expect tab.count(css(".gets")) == 0
       and tab.has_text(css("main"), "Choose today or a later day.")
+  })
+}
+
+test "an answer says whom it's about, even while the next one is on its way"
+    with scenarios, test_tabs {
+  play(() => {
+    tab = company().ana.open_tab("/customer?plan=free&region=sudeste&age=3&day=2027-03-10")
+    tab.set_network(:offline)
+    (field, typed) = each(("Plan", "Premium"), ("Region", "Sul"), ("Account age, in days", "400"))
+    tab.type(field, typed)
+    wait(2s)
+    expect tab.texts(css("main h2"))
+      == ["On Wednesday, March 10, 2027, for a Free account in the Sudeste that's 3 days old"]
+    expect tab.texts(css(".gets")).first() == "green"
   })
 }

@@ -36,7 +36,7 @@ view BoardScreen(edit scope: Scope = :current) at "/" in Shell {
     view label(tab) { {scope_label(tab)} }
   </tabs.Tabs>
   <tabs.Panel id="scope">
-    <BoardTable listings={@overview.listings} scope={@scope} key={@scope}/>
+    <BoardTable listings={@overview.listings} scope={@overview.scope} key={@overview.scope}/>
   </tabs.Panel>
 }
 

@@ -48,7 +48,7 @@ view CalendarScreen(
   </header>
   if @sheet.lanes.is_empty() {
     <p class="empty">
-      if @proposals {
+      if @sheet.with_proposals {
         "Nothing is planned for {@name}."
       } else {
         "Nothing has been approved for {@name}."
@@ -56,7 +56,7 @@ view CalendarScreen(
     </p>
   } else {
     <Timeline sheet={@sheet}/>
-    if @proposals {
+    if @sheet.with_proposals {
       <p class="muted">"A dashed bar is a proposal, which reaches nobody unless it's approved."</p>
     }
   }

@@ -41,7 +41,7 @@ view LookupScreen(
     <Field label="Account age, in days" inputmode="numeric" value={edit @age}/>
     <Field label="Day" type="date" value={@day else @answer.today} on.change={@day = value}/>
   </div>
-  <h2>"On {locale.date(@answer.day, :full)}, with an account that's {words.days(@age)} old"</h2>
+  <h2>{question(@answer)}</h2>
   if @answer.day < @answer.today {
     <p class="empty">
       "Choose today or a later day. Experiments get edited, so only their histories say what happened before."
@@ -52,6 +52,11 @@ view LookupScreen(
   <ul class="served">
     for group in @answer.settings { <Served group={group}/> }
   </ul>
+}
+
+fn question(answer: Answer) -> Text {
+  Customer { plan, region, account_age } = answer.customer
+  "On {locale.date(answer.day, :full)}, for a {plan.label} account in the {region.label} that's {words.days(account_age)} old"
 }
 
 view Served(group: SettingGroup) {

@@ -26,10 +26,26 @@ pub view Preview(number: Int?, edit draft: Draft<Proposal>) {
 view Check(number: Int?, title: Str, trial: Trial, on.choose: Trial) {
   live latest = Server.clashes.preview(number, trial)
   live kept = calls.keep_previous(@latest)
+  var is_overdue = false
+
+  // The last answer stays for a moment, so that typing doesn't make it flicker. Any longer, and it
+  // would be taken for the answer about what's in the form now.
+  task watch_the_wait {
+    restart on @latest is none
+
+    @is_overdue = false
+    if @latest is not none { return }
+    await sleep(1s)
+    @is_overdue = true
+  }
+
+  if @is_overdue {
+    <p class="empty" role="status">"This hasn't been checked yet. Waiting for the server…"</p>
+  }
 
   // A way out of an earlier check is ignored, since it would undo what's been typed since.
   <div class="stack" aria-busy={@kept.is_stale}>
-    if @kept.value is some(outlook) {
+    if not @is_overdue and @kept.value is some(outlook) {
       <Notices outlook={outlook}/>
       if not outlook.ways_out.is_empty() {
         <WaysOutList
