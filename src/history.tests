@@ -131,6 +131,18 @@ test "an edit of everything lists every difference" with scenarios, test_tabs {
   })
 }
 
+test "unticking a plan and ticking it again isn't an edit" with scenarios, test_tabs {
+  play(() => {
+    team = company()
+    tab = team.ana.open_tab("/experiments/9/edit")
+    tab.click("Plus")
+    tab.click("Plus")
+    tab.click("Save")
+    expect tab.texts(css(".deed")) == ["Ana Souza proposed it", "Eva Rocha sent it back"]
+    expect shown(team.ana, 9).stage is :sent_back
+  })
+}
+
 test "a comment is saved once whatever the network does, and colleagues see it"
     with scenarios, test_tabs {
   play(() => {
