@@ -11,6 +11,14 @@ pub type Hypothesis = Text
 
 pub data Proposal { title: Title, hypothesis: Hypothesis, trial: Trial }
 
+// Unlike `==`, this ignores the order in which plans and regions were ticked.
+pub fn Proposal.is_same_as(self, other: Proposal) -> Bool {
+  @title == other.title
+    and @hypothesis == other.hypothesis
+    and @trial.is_within(other.trial)
+    and other.trial.is_within(@trial)
+}
+
 pub type Status = waiting | sent_back | approved | withdrawn
 
 // A status as it looks on a given day. An overdue proposal's first day came with no approval.

@@ -83,7 +83,7 @@ pub fn is_told_by(event: Event, was: Experiment?, now: Experiment?) -> Bool {
   match event {
     :edited(told) => told.was == previous.proposal
       and told.now == saved.proposal
-      and saved.proposal != previous.proposal
+      and not saved.proposal.is_same_as(previous.proposal)
       and had_effect(told.effect, previous.status, saved.status)
     :approved => is_only_moved and saved.status is :approved
     :sent_back(_) => is_only_moved and saved.status is :sent_back

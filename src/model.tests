@@ -64,6 +64,12 @@ fn Row.is_narrowed_by(self, trial: Trial) -> Bool {
   visits(trial).into_list().all(visit => @reached.has(visit))
 }
 
+fn Row.is_changed_by(self, proposal: Proposal) -> Bool {
+  (proposal.title, proposal.hypothesis) != (@proposal.title, @proposal.hypothesis)
+    or not @is_narrowed_by(proposal.trial)
+    or visits(proposal.trial).size != @reached.size
+}
+
 pub fn Row.effect_of(self, trial: Trial) -> Effect {
   if @status is not :approved { return :unapproved }
   if @is_narrowed_by(trial) { :keeps_approval } else { :loses_approval }
@@ -143,7 +149,7 @@ pub fn Model.refusals(self, person: Person, request: Request) -> List<Refusal> {
       row = @rows.get(number - 1) else return [:not_found]
       if not @may(person, :revise, row) { reasons.push(:forbidden) }
       if stage != @stage(row) or was != row.proposal { reasons.push(:changed_since) }
-      if now != row.proposal and not @has_fair_dates(row, now.trial) { reasons.push(:bad_dates) }
+      if row.is_changed_by(now) and not @has_fair_dates(row, now.trial) { reasons.push(:bad_dates) }
     }
     :decide(action, number, revision) => {
       row = @rows.get(number - 1) else return [:not_found]
@@ -174,7 +180,7 @@ pub fn Model.accept(edit self, person: Person, request: Request) {
 
       @rows[number - 1].record(person, :waiting, :proposed)
     }
-    :revise(number, _, was, now) => if now != was {
+    :revise(number, _, was, now) => if @rows[number - 1].is_changed_by(now) {
       edit row = @rows[number - 1]
       effect = row.effect_of(now.trial)
       (row.proposal, row.reached) = (now, visits(now.trial))

@@ -246,8 +246,11 @@ test "a withdrawal can't hide behind an edit or a proposal" {
 }
 
 test "an edit that changed nothing isn't one" {
-  no_edit = edited(green_button(), green_button(), :unapproved)
-  expect broken_rule("ann", anns(:sent_back), anns(:waiting), events: [no_edit])
+  var same = green_button()
+  same.trial.audience.plans = each([:free, :plus], [:plus, :free], [:free, :plus, :free])
+  same.trial.audience.regions = each([:nordeste, :sudeste], [:sudeste, :nordeste])
+  no_edit = edited(green_button(), same, :unapproved)
+  expect broken_rule("ann", anns(:sent_back), anns(:waiting, same), events: [no_edit])
     == "every change to an experiment is in its history"
 }
 
