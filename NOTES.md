@@ -38,6 +38,7 @@ The brief is silent on these. Each says what the app does until the owner decide
 - If an experiment is approved, is sent back or reaches its first day while its owner is editing it, their next Save is refused and says so, since the edit may now do something else to its approval.
 - A running experiment can be narrowed. If it's widened, it needs a first day after today.
 - Undoing a narrowing is a widening, and undoing a widening doesn't bring the approval back.
+- A save that changes nothing, or only the order in which boxes were ticked, isn't an edit.
 - Changing only the title or the hypothesis keeps an approval.
 - An analyst who sends an experiment back has to say why. That works on an approved one too, and takes it off the calendar. Its owner returns it to the queue by editing it, or by asking again.
 - The calendar shows experiments as they stand now. What one was before an edit is in its history.

@@ -20,7 +20,7 @@ For every change that the server can make, by any route (src/state.stet):
 - Only an analyst or an admin approves or sends back an experiment, and never their own. An approval comes before the first day, so nothing is added to a day that has begun.
 - Whatever is proposed, edited without keeping an approval, or returned to the queue starts after today. An experiment that keeps its approval can't be made to end before today, and its first day can only move to after today.
 - Every change to an experiment raises its revision.
-- Every change to an experiment adds an entry to its history, in the caller's name. The entry is of the right kind, and an edit's has the true before and after, and what became of the approval. Apart from comments, no entry tells of something that didn't happen, and none is ever altered.
+- Every change to an experiment adds an entry to its history, in the caller's name. The entry is of the right kind, and an edit's has the true before and after, which really differ, and what became of the approval. Apart from comments, no entry tells of something that didn't happen, and none is ever altered.
 - Only an analyst or an admin sets someone else's name.
 
 For what analysts decide, and what's accepted (src/main.stet, src/reviews.stet, src/experiments.stet, src/outcome.stet):

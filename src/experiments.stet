@@ -75,7 +75,7 @@ export mutation revise(
   saved = access.experiment_for(db, caller, number, :revise)
   seen.check_unchanged(Standing { number, stage: saved.stage(caller.today) })
   proposal = change.over(saved.proposal)
-  if proposal == saved.proposal { return proposal }
+  if proposal.is_same_as(saved.proposal) { return saved.proposal }
 
   planned = outcome.of_saving(saved, proposal.trial, caller.today)
   planned.check()
