@@ -1,5 +1,5 @@
 import test_tabs { BrowserTab, css }
-import server/scenarios { TestClient, anonymous, becomes_true, kill, start, wait }
+import server/scenarios { TestClient, anonymous, becomes_true, kill, move_clock, start, wait }
 import ../share/samples { days, during, green_button, orange_button }
 import ./access { Action }
 import ./account { joined, signed_in }
@@ -268,6 +268,20 @@ test "however an edit is made, it isn't saved over a decision that its owner has
     if tab.count(css("form.proposal")) == 0 { tab.click(way_out) }
     tab.click(save)
     expect shown(ann, number).revision == decided.revision + 1
+  })
+}
+
+test "what's typed in the editor can still be read if the experiment ends meanwhile"
+    with scenarios, test_tabs {
+  play(() => {
+    ann = joined("ann")
+    number = approved(ann, during(green_button(), days(2, 2)))
+    tab = ann.open_tab("/experiments/1/edit")
+    tab.type("Hypothesis (optional)", "Green says that it's safe to go on.")
+    if each(true, false) { act(ann, number, :withdraw) } else { move_clock(48h) }
+    wait(5s)
+    expect tab.count(css("form.proposal")) == 0
+    expect tab.screen().contains("Green says that it's safe to go on.")
   })
 }
 

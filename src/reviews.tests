@@ -1,10 +1,11 @@
 import calls { Edit }
 import tasks
 import test_tabs { css }
-import server/scenarios { TestClient, wait }
+import server/scenarios { TestClient, move_clock, wait }
 import ../share/event { Event }
 import ../share/samples { days, during, green_button, orange_button }
 import ./account { joined, signed_in }
+import ./history { act }
 import ./main { play }
 import ./people { invited }
 import ./company { company }
@@ -196,5 +197,28 @@ test "a card with many clashes shows the blocking one first, and links to the re
     expect tab.texts(css(".blocked .verdict .status"))
       == ["Blocked by", "Also clashes with", "Also clashes with"]
     expect tab.is_visible("See all 4 clashes")
+  })
+}
+
+const long_reason = "Legal has to see these two steps first, since they skip the terms."
+
+test "whatever happens to a proposal, a reason that's being typed can still be read"
+    with scenarios, test_tabs {
+  play(() => {
+    (team, admin) = (company(), signed_in("admin"))
+    tab = team.eva.open_tab(each("/review", "/experiments/8"))
+    tab.click("Send back Two-step welcome")
+    tab.type("What should Ana Souza change?", long_reason)
+    match each("blocked", "edited", "approved", "sent back", "withdrawn", "overdue") {
+      "blocked" => act(admin, 7, :approve)
+      "edited" => act(team.ana, 8, :revise)
+      "approved" => act(admin, 8, :approve)
+      "sent back" => act(admin, 8, :send_back)
+      "withdrawn" => act(team.ana, 8, :withdraw)
+      else => move_clock(17 * 24h)
+    }
+
+    wait(5s)
+    expect tab.screen().contains(long_reason)
   })
 }
