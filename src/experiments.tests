@@ -153,6 +153,7 @@ test "each mistake in a proposal is explained, and what was typed stays" with sc
       ("Title", " ", "Enter a title"),
       ("Setting", "Onboarding Steps", "Use up to 60 lowercase letters"),
       ("Trial value", "2 ", "with no space at either end"),
+      ("Trial value", "2\u{a0}", "with no space at either end"),
       ("First day", "2027-03-05", "Choose a first day after today"),
       ("Last day", "2027-03-21", "The last day can't be before the first."),
       ("Youngest account, in days", "4", "The oldest account can't be younger than the youngest."),
