@@ -51,6 +51,30 @@ test "a proposal has to start after today" with scenarios {
   })
 }
 
+fn with_value(value: Str) -> Proposal {
+  var proposal = green_button()
+  proposal.trial.value = value
+  proposal
+}
+
+test "no kind of space can begin or end a value, though any can be inside one" with scenarios {
+  play(() => {
+    ann = joined("ann")
+    number = ann.send(Server.experiments.propose(green_button()))
+    for code in 0x80..=0xffff {
+      space = "{Char.of(code) else continue}"
+      if not space.is_blank() { continue }
+      for padded in [space, "{space}green", "green{space}"] {
+        expect ann.send(Server.experiments.propose(with_value(padded))) fails e
+          and e.field == "trial.value"
+        expect revise_to(ann, number, with_value(padded)) fails e and e.field == "trial.value"
+      }
+
+      revise_to(ann, number, with_value("R${space}9,90 à vista ❤️"))
+    }
+  })
+}
+
 test "only its owner can edit an experiment, and not even an admin" with scenarios {
   play(() => {
     number = joined("ann").send(Server.experiments.propose(green_button()))
