@@ -32,6 +32,7 @@ The brief is silent on these. Each says what the app does until the owner decide
 ## Other rules
 - Days are Brasília's, wherever the reader is. A range of days or of ages includes both of its ends.
 - Values are compared exactly, so "Green" clashes with "green". Two experiments that give the same value don't clash.
+- A value can't go to review with a space of any kind at either end, even one that doesn't show.
 - A clash with an approved experiment blocks approval. One between two proposals is a warning, and whichever is approved first blocks the other.
 - Withdrawn experiments and days that have passed are left out of the clashes that are shown.
 - If a proposal's first day comes with no approval, its owner has to give it new dates.

@@ -26,8 +26,8 @@ For every change that the server can make, by any route (src/state.stet):
 For what analysts decide, and what's accepted (src/main.stet, src/reviews.stet, src/experiments.stet, src/outcome.stet):
 - An approval is saved only if the experiment is still at the revision that the request names. An experiment's screen and the queue are sent each revision with its own proposal.
 - An edit is saved only if the experiment is still at the stage that the request names, such as In review or Approved.
-- A proposal that starts after today is accepted, and saved as it was sent. So is another analyst's approval of the latest revision of one that's in review, hasn't begun and clashes with nothing approved.
-- An edit's dates aren't refused if it starts after today, or if it only narrows an approved experiment, keeps its first day and ends today or later.
+- A proposal that starts after today, with no space at either end of its value, is accepted, and saved as it was sent. So is another analyst's approval of the latest revision of one that's in review, hasn't begun and clashes with nothing approved.
+- Nothing is found wrong with an edit's trial if it has such a value and starts after today, or if it only narrows an approved experiment, keeps its first day and ends today or later.
 
 For the clashes that are shown (share/clash.stet, src/clashes.stet, src/reviews.stet):
 - A clash between two trials is found exactly when some customer would get both values, today or later, and it covers just those customers and days.

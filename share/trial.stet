@@ -1,5 +1,6 @@
 // What an experiment does to customers. Clashes and approvals depend on this and nothing else.
 import time { Date }
+import unicode
 import ./audience { Audience, Customer }
 import ./period { Period }
 
@@ -11,6 +12,10 @@ pub type SettingKey = Text
 pub type TrialValue = Text
   where 1 <= it.char_count() <= 80 and it.trim() == it,
     "Enter a value of up to 80 characters, with no space at either end."
+
+// This knows the spaces outside ASCII too, such as the no-break one that comes with pasted text. It
+// isn't in TrialValue's `where`, since a value that has been saved with one must stay readable.
+pub fn is_padded(value: Str) -> Bool { unicode.trim_where(value, c => "{c}".is_blank()) != value }
 
 pub data Trial { setting: SettingKey, value: TrialValue, audience: Audience, period: Period }
 

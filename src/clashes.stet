@@ -21,7 +21,7 @@ pub data Outlook {
   conflicts: List<Conflict>,
   ways_out: List<WayOut>,
   effect: Effect,
-  date_problem: Text?,
+  problem: Text?,
   is_new_setting: Bool,
 }
 
@@ -106,7 +106,7 @@ fn outlook(db: State, caller: Caller, number: Int?, trial: Trial) -> Outlook {
     conflicts: conflicts(trial, others, caller.today),
     ways_out: ways_out.find(saved, trial, others, caller.today),
     effect: planned.effect,
-    date_problem: planned.problem?.message,
+    problem: planned.problem?.message,
     is_new_setting: is_new_setting(db, number, trial),
   }
 }

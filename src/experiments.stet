@@ -5,6 +5,7 @@ import server/backend { Now, Tx, User }
 import ../share/event { Event, Revision }
 import ../share/period
 import ../share/proposal { Proposal, Stage }
+import ../share/trial { is_padded }
 import ./access { Caller, Version }
 import ./history
 import ./outcome
@@ -42,7 +43,9 @@ export query editable(user: User, now: Now, db: State, number: Int) -> Summary {
 
 // Returns the new experiment's number.
 export mutation propose(edit db: State, edit tx: Tx, proposal: Proposal) -> Int {
-  claim succeeds == (period.today(old tx.now) < proposal.trial.period.first_day)
+  claim succeeds
+    == (period.today(old tx.now) < proposal.trial.period.first_day
+      and not is_padded(proposal.trial.value))
   claim if succeeds { db.experiments.row(result)?.proposal == proposal }
 
   caller = Caller.of(tx)

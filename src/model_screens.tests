@@ -92,7 +92,7 @@ pub fn Viewer.check_preview(self, model: Model, saved: Row?, trial: Trial) {
 fn Viewer.check_outlook(self, model: Model, saved: Row?, trial: Trial, shown: Outlook) {
   expect shown.trial == trial
   expect shown.effect == (saved.map(row => row.effect_of(trial)) else :unapproved)
-  expect (shown.date_problem is none) == model.has_fair_dates(saved, trial)
+  expect (shown.problem is none) == model.has_fair_dates(saved, trial)
   expect shown.is_new_setting == is_new_setting(model, saved?.number, trial)
   @check_conflicts(model, trial, shown.conflicts, blockers_first(model, saved?.number, trial))
 

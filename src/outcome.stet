@@ -5,17 +5,17 @@ import time { Date }
 import ../share/event { Effect }
 import ../share/period { Period }
 import ../share/proposal { Status }
-import ../share/trial { Trial }
+import ../share/trial { Trial, is_padded }
 import ./state { Experiment }
 
-// `problem` is why the dates can't be saved, if they can't.
+// `problem` is why the trial can't be saved, if it can't.
 pub data Outcome { status: Status, effect: Effect, problem: CallError? }
 
 // `saved` is none for a new proposal.
 pub fn of_saving(saved: Experiment?, trial: Trial, today: Date) -> Outcome {
-  // Dates that are still ahead are never refused, and nor is a narrowing that leaves the past
-  // alone.
-  claim if today < trial.period.first_day { result.problem is none }
+  // A tidy value for days that are still ahead is never refused, and nor is a narrowing that leaves
+  // the past alone.
+  claim if today < trial.period.first_day and not is_padded(trial.value) { result.problem is none }
   claim if saved is some(running)
       and running.status is :approved
       and trial.adds_nothing_to(running.proposal.trial)
@@ -27,14 +27,14 @@ pub fn of_saving(saved: Experiment?, trial: Trial, today: Date) -> Outcome {
   was = saved else return Outcome {
     status: :waiting,
     effect: :unapproved,
-    problem: too_soon_to_review(trial.period, today),
+    problem: unfit_for_review(trial, today),
   }
 
   status = was.status.after_edit(was.proposal.trial, trial)
   problem = if status is :approved {
     moves_the_past(was.proposal.trial.period, trial.period, today)
   } else {
-    too_soon_to_review(trial.period, today)
+    unfit_for_review(trial, today)
   }
 
   Outcome { status, effect: Effect.of(was.status, status), problem }
@@ -44,8 +44,15 @@ pub fn Outcome.check(self) {
   if @problem is some(refusal) { fail refusal }
 }
 
-fn too_soon_to_review(period: Period, today: Date) -> CallError? {
-  if today < period.first_day { return none }
+fn unfit_for_review(trial: Trial, today: Date) -> CallError? {
+  if is_padded(trial.value) {
+    return calls.invalid(
+      "Type the value again, with no space at either end. It has one now, which may not show.",
+      field: "trial.value",
+    )
+  }
+
+  if today < trial.period.first_day { return none }
   calls.invalid(
     "Choose a first day after today, so that an analyst can review this before it starts.",
     field: "trial.period.first_day",

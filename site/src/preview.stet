@@ -71,7 +71,7 @@ view Notices(outlook: Outlook) {
         "This goes beyond what was approved. Saving takes it off the calendar until an analyst approves it again."
       </p>
     }
-    if outlook.date_problem is some(problem) { <p class="alert danger">{problem}</p> }
+    if outlook.problem is some(problem) { <p class="alert danger">{problem}</p> }
     if outlook.is_new_setting {
       <p class="alert">
         "No other experiment has used {outlook.trial.setting}. Check its spelling, since a slip would hide clashes."
