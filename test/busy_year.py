@@ -165,5 +165,6 @@ def main(folder):
         server.wait()
 
 
-with tempfile.TemporaryDirectory() as scratch:
-    main(scratch)
+if __name__ == "__main__":
+    with tempfile.TemporaryDirectory() as scratch:
+        main(scratch)

@@ -1,0 +1,43 @@
+#!/usr/bin/env python3
+"""Has members write all that the built server will take, and then opens their colleagues' screens.
+
+The server gives up on a call that needs too much time or memory, and that fails this script.
+"""
+import datetime, sys, tempfile, urllib.error
+
+sys.dont_write_bytecode = True
+from busy_year import PLANS, REGIONS, invite_owner, signed_in, start
+
+LONGEST_TEXT = "😀" * 1000
+
+
+def proposal(value):
+    day = str(datetime.date.today() + datetime.timedelta(7))
+    trial = {
+        "setting": "home.banner",
+        "value": value,
+        "audience": {"plans": PLANS, "regions": REGIONS, "ages": {"youngest": 0, "oldest": None}},
+        "period": {"first_day": day, "last_day": day},
+    }
+    return {"title": value, "hypothesis": LONGEST_TEXT, "trial": trial}
+
+
+def bury_in_comments(analyst, folder):
+    number = analyst.call("experiments/propose", proposal=proposal("the analyst's"))
+    member = invite_owner(analyst, folder)
+    try:
+        for _ in range(40_000):
+            member.call("history/comment", number=number, text=LONGEST_TEXT)
+    except urllib.error.HTTPError as refusal:
+        assert refusal.code == 403, refusal
+    analyst.timed_call("history/of", number=number)
+
+
+for scenario in [bury_in_comments]:
+    with tempfile.TemporaryDirectory() as scratch:
+        server = start(scratch)
+        try:
+            scenario(signed_in("eva@example.com"), scratch)
+        finally:
+            server.kill()
+            server.wait()
