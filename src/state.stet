@@ -40,6 +40,24 @@ pub ExperimentIndexes is store.Indexes<Int, Experiment> {
 
 pub data Entry { author_id: Text, at: Moment, event: Event }
 
+// Nothing can be deleted, so this keeps one account's runaway script from filling the board before
+// anyone can disable it.
+pub const most_writings_a_day = 1_000
+
+// Decisions and withdrawals don't count, so that someone can always clear up.
+pub fn is_writing(event: Event) -> Bool { event is :proposed | :edited(_) | :commented(_) }
+
+// The key is the author's id and the day's number.
+pub data HistoryIndexes { writings: store.Index<(Text, Int)> }
+
+pub HistoryIndexes is store.Indexes<(Int, Text), Entry> {
+  fn add_keys(edit self, _key: (Int, Text), entry: Entry) {
+    if is_writing(entry.event) {
+      @writings.add((entry.author_id, period.today(entry.at).day_number()))
+    }
+  }
+}
+
 // No table is private, since everyone who is signed in may see every row.
 pub type State {
   // By user id. Show these to others, and not email addresses.
@@ -47,10 +65,14 @@ pub type State {
   // By number, from 1.
   pub experiments: store.Table<Int, Experiment, store.InMemory, ExperimentIndexes> = store.Table(),
   // By the experiment's number, and then an id that sorts after earlier ones.
-  pub history: store.Table<(Int, Text), Entry> = store.Table(),
+  pub history: store.Table<(Int, Text), Entry, store.InMemory, HistoryIndexes> = store.Table(),
 }
 
 pub State is store.Tables
+
+pub fn State.writings_by(self, user_id: Text, day: Date) -> Int {
+  @history.count_by(it => it.writings, (user_id, day.day_number()))
+}
 
 pub const database = saved_state.Database<State>.new()
 
@@ -165,6 +187,14 @@ pub State is saved_state.Stored {
 
     kept_accuracy = tx.keeps_rule("the history says only what happened", is_accurate)
     proved require kept_accuracy
+
+    is_moderate = history.all_changes(before.history, (_, _, added) => {
+      entry = added else return true
+      not is_writing(entry.event) or after.writings_by(tx.user_id, today) <= most_writings_a_day
+    })
+
+    kept_allowance = tx.keeps_rule("nobody writes more than a day's allowance", is_moderate)
+    proved require kept_allowance
   }
 
   // This also runs at a new release's first start, with an empty `before`.

@@ -278,3 +278,30 @@ test "the history is only added to, in the author's own name" {
   expect first_broken(before, after, "ann", :admin)
     == "the history is only added to, in the author's own name"
 }
+
+test "nobody writes more than a day's allowance" {
+  (author, day, earlier, counts) = each(
+    ("ann", 2, Event.commented("Hi"), true),
+    ("ann", 2, Event.proposed, true),
+    ("ann", 2, edited(green_button(), orange_button(), :unapproved), true),
+    ("ann", 2, Event.approved, false),
+    ("ann", 1, Event.commented("Hi"), false),
+    ("bo", 2, Event.commented("Hi"), false),
+  )
+
+  var before = State {}
+  before.experiments.put(1, anns(:waiting))
+  already = each(999, 1_000)
+  for i in 0..already {
+    before.history.put((1, "{i}"), entry_by(author, day: day, event: earlier))
+  }
+
+  var after = copy before
+  after.history.put((1, "new"), entry_by("ann", day: 2, event: :commented("Hi")))
+  broken = first_broken(before, after, "ann", :member, day: 2)
+  if counts and already == 1_000 {
+    expect broken == "nobody writes more than a day's allowance"
+  } else {
+    expect broken is none
+  }
+}
