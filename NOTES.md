@@ -8,6 +8,7 @@ The brief is silent on these. Each says what the app does until the owner decide
 - **May an experiment be approved on its first day?** No. Otherwise one could be stopped at noon and its rival approved at one, and a customer would get both values that day.
 - **Does a widened experiment go on as it was while it waits?** No. It leaves the calendar at once. To carry on past the last day without a gap, its owner proposes a follow-up.
 - **Is there a list of the product's settings?** No. A setting is named by its key, such as `checkout.button_color`. The app suggests the keys in use and points out a new one, but can't know that it's misspelled.
+- **How much may one person write?** Up to 1,000 proposals, edits and comments a day. Nothing can be deleted, so someone who kept that up for weeks without being disabled could still make the board or a history too large to open. Ruling that out would take a lifetime limit, or a way for admins to remove things.
 
 ## Rules that always hold
 1. Two approved experiments never give one customer different values for a setting on the same day.
@@ -21,6 +22,7 @@ The brief is silent on these. Each says what the app does until the owner decide
 9. Every change to an experiment is in its history, under the name of whoever made it, and the history is never rewritten. An entry says what really happened, and an edit's has the experiment as it was before and after.
 10. A proposal has to start after today, whether it's new, edited or returned to the queue.
 11. A running experiment can't be made to end before today. Its first day stays as it is, or moves to after today.
+12. Nobody makes more than 1,000 proposals, edits and comments in a day. Decisions and withdrawals don't count.
 
 | Who | May see | May do |
 |-|-|-|

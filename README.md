@@ -21,12 +21,13 @@ For every change that the server can make, by any route (src/state.stet):
 - Whatever is proposed, edited without keeping an approval, or returned to the queue starts after today. An experiment that keeps its approval can't be made to end before today, and its first day can only move to after today.
 - Every change to an experiment raises its revision.
 - Every change to an experiment adds an entry to its history, in the caller's name. The entry is of the right kind, and an edit's has the true before and after, which really differ, and what became of the approval. Apart from comments, no entry tells of something that didn't happen, and none is ever altered.
+- Nobody makes more than 1,000 proposals, edits and comments in a day.
 - Only an analyst or an admin sets someone else's name.
 
 For what analysts decide, and what's accepted (src/main.stet, src/reviews.stet, src/experiments.stet, src/outcome.stet):
 - An approval is saved only if the experiment is still at the revision that the request names. An experiment's screen and the queue are sent each revision with its own proposal.
 - An edit is saved only if the experiment is still at the stage that the request names, such as In review or Approved.
-- A proposal that starts after today, with no space at either end of its value, is accepted, and saved as it was sent. So is another analyst's approval of the latest revision of one that's in review, hasn't begun and clashes with nothing approved.
+- A proposal that starts after today, with no space at either end of its value, is accepted if its owner is under the day's limit, and saved as it was sent. So is another analyst's approval of the latest revision of one that's in review, hasn't begun and clashes with nothing approved.
 - Nothing is found wrong with an edit's trial if it has such a value and starts after today, or if it only narrows an approved experiment, keeps its first day and ends today or later.
 
 For the clashes that are shown (share/clash.stet, src/clashes.stet, src/reviews.stet):

@@ -9,7 +9,7 @@ import ../share/trial { is_padded }
 import ./access { Caller, Version }
 import ./history
 import ./outcome
-import ./state { Experiment, State }
+import ./state { Experiment, State, most_writings_a_day }
 import ./summary { Summary, summarize }
 
 export query one(user: User, now: Now, db: State, number: Int) -> Summary {
@@ -45,7 +45,8 @@ export query editable(user: User, now: Now, db: State, number: Int) -> Summary {
 export mutation propose(edit db: State, edit tx: Tx, proposal: Proposal) -> Int {
   claim succeeds
     == (period.today(old tx.now) < proposal.trial.period.first_day
-      and not is_padded(proposal.trial.value))
+      and not is_padded(proposal.trial.value)
+      and (old db).writings_by(old tx.user_id, period.today(old tx.now)) < most_writings_a_day)
   claim if succeeds { db.experiments.row(result)?.proposal == proposal }
 
   caller = Caller.of(tx)

@@ -1,9 +1,11 @@
 // Each experiment's history, which has its comments too.
+import calls
 import server/backend { Tx, User }
 import ../share/event { Comment, Event }
+import ../share/period
 import ./access
 import ./account
-import ./state { Entry, Experiment, State }
+import ./state { Entry, Experiment, State, is_writing, most_writings_a_day }
 
 pub data Happening { key id: Text, author: Text, at: Moment, event: Event }
 
@@ -28,5 +30,11 @@ pub fn save(edit db: State, edit tx: Tx, number: Int, take changed: Experiment, 
 }
 
 fn add(edit db: State, edit tx: Tx, number: Int, take event: Event) {
+  if is_writing(event) and db.writings_by(tx.user_id, period.today(tx.now)) >= most_writings_a_day {
+    fail calls.forbidden(
+      "You've made {most_writings_a_day.with_commas()} proposals, edits and comments today, which is the most for a day."
+    )
+  }
+
   db.history.insert((number, tx.new_id()), Entry { author_id: tx.user_id, at: tx.now, event })
 }

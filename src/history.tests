@@ -1,4 +1,5 @@
 import calls { CallError }
+import tasks
 import test_tabs { css }
 import server/scenarios { TestClient, becomes_true, wait }
 import ../share/event { Revision }
@@ -82,6 +83,27 @@ test "at every stage, each person is offered just what the server then allows" w
         expect act(member, number, action) fails e and e.kind is :forbidden
       }
     }
+  })
+}
+
+test "someone who has written their fill can still withdraw, and can write again the next day"
+    with scenarios {
+  set_time_limit(2m)
+  play(() => {
+    (ann, bo) = (joined("ann"), joined("bo"))
+    number = ann.send(Server.experiments.propose(green_button()))
+    commenting = Server.history.comment(number, "Again")
+    for _ in 2..1_000 { ann.send(commenting) }
+    expect tasks.map_index(3, _ => ann.post_call(commenting).status()).sorted() == [200, 403, 403]
+
+    expect ann.send(Server.experiments.propose(orange_button())) fails e
+      and e.message.contains("1,000 proposals, edits and comments today")
+    expect act(ann, number, :revise) fails e and e.kind is :forbidden
+    expect shown(ann, number).proposal == green_button()
+    bo.send(commenting)
+    act(ann, number, :withdraw)
+    wait(18h)  // It's just after midnight in Brasília.
+    ann.send(commenting)
   })
 }
 
