@@ -66,11 +66,16 @@ def signed_in(email):
     return person
 
 
-def invite_owner(admin, folder):
-    admin.call("people/invite", name="Ana", email="ana@example.com", role="member")
-    link = wait_for(lambda: re.search(r"/reset#([\w.-]+)", open(f"{folder}/log").read()), "no mail")
-    Person().call("reset/set_password", code=link[1], password=PASSWORD)
-    return signed_in("ana@example.com")
+def mailed_codes(folder):
+    return re.findall(r"/reset#([\w.-]+)", open(f"{folder}/log").read())
+
+
+def invite_owner(admin, folder, name="ana"):
+    earlier = len(mailed_codes(folder))
+    admin.call("people/invite", name=name, email=f"{name}@example.com", role="member")
+    code = wait_for(lambda: mailed_codes(folder)[earlier:], "no mail")[0]
+    Person().call("reset/set_password", code=code, password=PASSWORD)
+    return signed_in(f"{name}@example.com")
 
 
 def random_trial(draw):

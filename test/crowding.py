@@ -33,7 +33,15 @@ def bury_in_comments(analyst, folder):
     analyst.timed_call("history/of", number=number)
 
 
-for scenario in [bury_in_comments]:
+def crowd_one_setting(analyst, folder):
+    for name in ["ana", "bruno", "carla", "davi", "elisa"]:
+        member = invite_owner(analyst, folder, name)
+        for i in range(1000):
+            member.call("experiments/propose", proposal=proposal(f"{name} {i}"))
+    assert analyst.timed_call("reviews/ready_count") == 5000
+
+
+for scenario in [bury_in_comments, crowd_one_setting]:
     with tempfile.TemporaryDirectory() as scratch:
         server = start(scratch)
         try:
