@@ -3,7 +3,7 @@
 
 The server gives up on a call that needs too much time or memory, and that fails this script.
 """
-import datetime, sys, tempfile, urllib.error
+import datetime, sys, tempfile, time, urllib.error
 
 sys.dont_write_bytecode = True
 from busy_year import PLANS, REGIONS, invite_owner, signed_in, start
@@ -38,7 +38,30 @@ def crowd_one_setting(analyst, folder):
         member = invite_owner(analyst, folder, name)
         for i in range(1000):
             member.call("experiments/propose", proposal=proposal(f"{name} {i}"))
-    assert analyst.timed_call("reviews/ready_count") == 5000
+
+    def seconds(export, **arguments):
+        began = time.monotonic()
+        analyst.call(export, **arguments)
+        return time.monotonic() - began
+
+    # The board compares every pair, and no screen needs more than that. Going by its time allows
+    # for a slow machine.
+    allowed = 5 * seconds("board/overview", scope="current") + 1
+    trial = proposal("another")["trial"]
+    day = trial["period"]["first_day"]
+    customer = {"plan": "free", "region": "sul", "account_age": 0}
+    for export, arguments in [
+        ("reviews/queue", {}),
+        ("reviews/ready_count", {}),
+        ("clashes/of", {"number": 1}),
+        ("clashes/preview", {"number": None, "trial": trial}),
+        ("calendar/sheet", {"month": day[:7], "with_proposals": True}),
+        ("lookup/for_customer", {"customer": customer, "day": day}),
+        ("experiments/groundwork", {"after": None}),
+    ]:
+        took = seconds(export, **arguments)
+        assert took <= allowed, f"{export} took {took:.1f} s, and is allowed {allowed:.1f} s"
+    assert analyst.call("reviews/ready_count") == 5000
 
 
 for scenario in [bury_in_comments, crowd_one_setting]:
