@@ -103,7 +103,7 @@ fn outlook(db: State, caller: Caller, number: Int?, trial: Trial) -> Outlook {
   others = lasting_until(db, caller, caller.today).filter(it => it.number != number)
   Outlook {
     trial,
-    conflicts: conflicts(trial, others, caller.today),
+    conflicts: conflicts(trial, blockers_first(others), caller.today),
     ways_out: ways_out.find(saved, trial, others, caller.today),
     effect: planned.effect,
     problem: planned.problem?.message,
@@ -112,27 +112,45 @@ fn outlook(db: State, caller: Caller, number: Int?, trial: Trial) -> Outlook {
 }
 
 pub fn is_new_setting(db: State, number: Int?, trial: Trial) -> Bool {
-  db.experiments.all_with_key(it => it.setting, trial.setting).keys().all(other => other == number)
+  users = db.experiments.all_with_key(it => it.setting, trial.setting).limit(2)
+  users.keys().all(other => other == number)
 }
 
-// Gives the clashes with approved experiments first.
-pub fn conflicts(trial: Trial, rivals: [Summary], today: Date) -> List<Conflict> {
+pub fn blockers_first(rivals: [Summary]) -> List<Summary> {
+  claim every rival in rivals { result.has(rival) }
+  claim every rival in result { rivals.has(rival) }
+
+  rivals.sorted_by(it => not it.stage.is_approved())
+}
+
+// Gives the clashes in the rivals' order. Each has a copy of its rival, so ask for no more than
+// will be shown.
+pub fn conflicts(
+  trial: Trial,
+  rivals: [Summary],
+  today: Date,
+  at_most: Int? = none,
+) -> List<Conflict> {
   // Each example is sent with the rival that it's about.
   claim every found in result { rivals.has(found.rival) and found.has_example(trial, today) }
 
-  // No clash goes without one.
-  claim every rival in rivals {
+  // No clash goes without one, unless there's no room for it.
+  claim result.size == at_most or every rival in rivals {
     clash.catch_nobody_from(today, trial, rival.proposal.trial)
       or any found in result { found.rival == rival }
   }
 
   var found = List<Conflict>()
   for rival in rivals {
+    if found.size == at_most { return found }
     if clash.find(trial, rival.proposal.trial, today) is some(between) {
       found.push(Conflict { rival, clash: between })
     }
   }
 
-  found.sort_by(it => not it.rival.stage.is_approved())
   found
+}
+
+pub fn count(trial: Trial, rivals: [Summary], today: Date) -> Int {
+  rivals.count(rival => clash.find(trial, rival.proposal.trial, today) is not none)
 }

@@ -31,6 +31,20 @@ spec fn Case.is_true_to(self, db: State, today: Date) -> Bool {
       or every other: Int { not clashes.is_rival(db, other, number, trial, today) })
 }
 
+// `others` has the approved experiments first, so a blocker is always among the few that are shown.
+fn Case.new(db: State, experiment: Summary, others: [Summary], today: Date) -> Case {
+  proved require experiment.is_true_to(db) and summary.are_those_lasting(others, db, today)
+  claim result.is_true_to(db, today)
+
+  trial = experiment.proposal.trial
+  Case {
+    experiment,
+    conflicts: clashes.conflicts(trial, others, today, at_most: examples_per_case),
+    clash_count: clashes.count(trial, others, today),
+    is_new_setting: clashes.is_new_setting(db, experiment.number, trial),
+  }
+}
+
 pub data Queue { today: Date, ready: List<Case> = [], blocked: List<Case> = [] }
 
 export query queue(staff: Staff, now: Now, db: State) -> Queue {
@@ -44,19 +58,12 @@ export query queue(staff: Staff, now: Now, db: State) -> Queue {
 
   caller = Caller(staff.id, staff.role, now)
   upcoming = lasting_until(db, caller, caller.today)
+  others = clashes.blockers_first(upcoming)
   var found = Queue { today: caller.today }
   for experiment in upcoming {
     if not experiment.allowed.has(:approve) { continue }
-    trial = experiment.proposal.trial
-    conflicts = clashes.conflicts(trial, upcoming, caller.today)
-    is_blocked = conflicts.any(it => it.rival.stage.is_approved())
-    case = Case {
-      experiment,
-      conflicts: conflicts[..min(conflicts.size, examples_per_case)],
-      clash_count: conflicts.size,
-      is_new_setting: clashes.is_new_setting(db, experiment.number, trial),
-    }
-
+    case = Case(db, experiment, others, caller.today)
+    is_blocked = case.conflicts.any(it => it.rival.stage.is_approved())
     if is_blocked { found.blocked.push(case) } else { found.ready.push(case) }
   }
 
@@ -65,8 +72,10 @@ export query queue(staff: Staff, now: Now, db: State) -> Queue {
 
 export query ready_count(staff: Staff, now: Now, db: State) -> Int {
   caller = Caller(staff.id, staff.role, now)
-  lasting_until(db, caller, caller.today).count(it => {
-    it.allowed.has(:approve) and rivals.approved(db, it.number, it.proposal.trial) is none
+  upcoming = lasting_until(db, caller, caller.today)
+  approved = upcoming.filter(it => it.stage.is_approved())
+  upcoming.count(it => {
+    it.allowed.has(:approve) and clashes.count(it.proposal.trial, approved, caller.today) == 0
   })
 }
 

@@ -38,12 +38,7 @@ pub fn summarize(db: State, caller: Caller, number: Int, saved: Experiment) -> S
 
 // Returns the experiments that end on `day` or later and haven't been withdrawn, earliest first.
 pub fn lasting_until(db: State, caller: Caller, day: Date) -> List<Summary> {
-  claim every shown in result { shown.is_true_to(db) and lasts_until(db, shown.number, day) }
-  claim every number: Int {
-    if lasts_until(db, number, day) {
-      any shown in result { shown.number == number }
-    }
-  }
+  claim are_those_lasting(result, db, day)
 
   rows = db.experiments.all_by(it => it.last_day).from(day.day_number()).to_list()
   prove every (_, saved) in rows { saved.status is not :withdrawn }
@@ -56,6 +51,15 @@ pub fn lasting_until(db: State, caller: Caller, day: Date) -> List<Summary> {
 
   summaries = rows.map(((number, saved)) => summarize(db, caller, number, saved))
   summaries.sorted_by(it => (it.proposal.trial.period.first_day, it.number))
+}
+
+pub spec fn are_those_lasting(found: [Summary], db: State, day: Date) -> Bool {
+  every shown in found { shown.is_true_to(db) and lasts_until(db, shown.number, day) }
+    and every number: Int {
+      if lasts_until(db, number, day) {
+        any shown in found { shown.number == number }
+      }
+    }
 }
 
 spec fn lasts_until(db: State, number: Int, day: Date) -> Bool {
