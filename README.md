@@ -39,7 +39,7 @@ For the clashes that are shown (share/clash.stet, src/clashes.stet, src/reviews.
 - They take the word of Stet's store and accounts for what's saved and who is calling, and say nothing of a call that panics.
 - They end at the server's reply. The page isn't proved.
 - "Today" is whatever `period.today` says, in the rules and the code alike.
-- The check of an approval's revision is proved for every route that saves with `history.save`, as all do now. One that wrote to the tables itself would escape that one proof.
+- The check of an approval's revision is proved for every call of `State.save`. The compiler lets no other file write the experiments, but a second writer in src/state.stet would escape that one proof.
 - They're about changes, and not about rows from a backup or another release.
 
 ## What's checked as it runs

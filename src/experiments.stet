@@ -7,7 +7,6 @@ import ../share/period
 import ../share/proposal { Proposal, Stage }
 import ../share/trial { is_padded }
 import ./access { Caller, Version }
-import ./history
 import ./outcome
 import ./state { Experiment, State, most_writings_a_day }
 import ./summary { Summary, summarize }
@@ -53,7 +52,7 @@ export mutation propose(edit db: State, edit tx: Tx, proposal: Proposal) -> Int 
   outcome.of_saving(none, proposal.trial, caller.today).check()
   number = db.experiments.size() + 1
   if db.experiments.has(number) { panic("none is ever deleted, so the next number is free") }
-  history.save(edit db, edit tx, number, Experiment { owner_id: caller.id, proposal }, :proposed)
+  db.save(edit tx, number, Experiment { owner_id: caller.id, proposal }, :proposed)
   number
 }
 
@@ -84,13 +83,7 @@ export mutation revise(
   planned = outcome.of_saving(saved, proposal.trial, caller.today)
   planned.check()
   event = Event.edited(Revision { was: saved.proposal, now: proposal, effect: planned.effect })
-  history.save(
-    edit db,
-    edit tx,
-    number,
-    Experiment { ..saved, proposal, status: planned.status },
-    event,
-  )
+  db.save(edit tx, number, Experiment { ..saved, proposal, status: planned.status }, event)
   proposal
 }
 
@@ -98,11 +91,11 @@ export mutation revise(
 export mutation resubmit(edit db: State, edit tx: Tx, seen: Seen<Version>) {
   saved = access.seen_experiment(db, Caller.of(tx), seen, :resubmit)
   waiting = Experiment { ..saved, status: :waiting }
-  history.save(edit db, edit tx, seen.value.number, waiting, :resubmitted)
+  db.save(edit tx, seen.value.number, waiting, :resubmitted)
 }
 
 export mutation withdraw(edit db: State, edit tx: Tx, seen: Seen<Version>) {
   saved = access.seen_experiment(db, Caller.of(tx), seen, :withdraw)
   withdrawn = Experiment { ..saved, status: :withdrawn }
-  history.save(edit db, edit tx, seen.value.number, withdrawn, :withdrawn)
+  db.save(edit tx, seen.value.number, withdrawn, :withdrawn)
 }

@@ -12,13 +12,12 @@ import server/earlier_pages
 import server/http
 import server/saved_state
 import ./access
-import ./history
 import ./people
 import ./routes
-import ./state { database }
+import ./state { State, database }
 
 // Whichever route saves an approval, it has first checked the revision that the analyst saw.
-claim before history.save(db, _, number, changed, _) {
+claim before State.save(db, _, number, changed, _) {
   if changed.status is :approved and db.experiments.row(number)?.status != :approved {
     any access.seen_experiment(_, _, seen, _) returned _ {
       seen.value.number == number and db.experiments.row(number)?.revision == seen.value.revision

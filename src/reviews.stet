@@ -6,7 +6,6 @@ import ../share/event { Comment }
 import ../share/period
 import ./access { Caller, Version }
 import ./clashes { Conflict }
-import ./history
 import ./rivals
 import ./roles { Role }
 import ./state { Experiment, State }
@@ -109,12 +108,12 @@ export mutation approve(edit db: State, edit tx: Tx, seen: Seen<Version>) {
     fail calls.invalid("It clashes with “{title}”, which has been approved.")
   }
 
-  history.save(edit db, edit tx, number, Experiment { ..saved, status: :approved }, :approved)
+  db.save(edit tx, number, Experiment { ..saved, status: :approved }, :approved)
 }
 
 // This also takes an approved experiment off the calendar, as when its owner has left.
 export mutation send_back(edit db: State, edit tx: Tx, seen: Seen<Version>, reason: Comment) {
   saved = access.seen_experiment(db, Caller.of(tx), seen, :send_back)
   sent_back = Experiment { ..saved, status: :sent_back }
-  history.save(edit db, edit tx, seen.value.number, sent_back, :sent_back(reason))
+  db.save(edit tx, seen.value.number, sent_back, :sent_back(reason))
 }

@@ -19,8 +19,6 @@ pub spec fn is_harmless(db: State) -> Bool {
   }
 }
 
-pub proof fn new_state_is_harmless() { claim is_harmless(State {}) }
-
 pub spec fn is_unopposed(db: State, number: Int, trial: Trial) -> Bool {
   every other: Int {
     if other != number and db.experiments.row(other) is some(rival) { leaves_room(rival, trial) }

@@ -1,10 +1,11 @@
 // What the server saves, and the rules that it follows. Rows are held in memory, and each change is
 // synced to a log on disk before the reply is sent.
+import calls
 import time { Date }
 import server/members
-import server/saved_state
+import server/saved_state { Tx }
 import server/store
-import ../share/event { Event }
+import ../share/event { Comment, Event }
 import ../share/period
 import ../share/proposal { Proposal, Stage, Status }
 import ./changes
@@ -45,7 +46,7 @@ pub data Entry { author_id: Text, at: Moment, event: Event }
 pub const most_writings_a_day = 1_000
 
 // Decisions and withdrawals don't count, so that someone can always clear up.
-pub fn is_writing(event: Event) -> Bool { event is :proposed | :edited(_) | :commented(_) }
+fn is_writing(event: Event) -> Bool { event is :proposed | :edited(_) | :commented(_) }
 
 // The key is the author's id and the day's number.
 pub data HistoryIndexes { writings: store.Index<(Text, Int)> }
@@ -58,20 +59,50 @@ pub HistoryIndexes is store.Indexes<(Int, Text), Entry> {
   }
 }
 
-// No table is private, since everyone who is signed in may see every row.
+// No table is private, since everyone who is signed in may see every row. Only this file can
+// write the experiments and their history, so the claim in main.stet covers every route.
 pub type State {
   // By user id. Show these to others, and not email addresses.
   pub names: store.Table<Text, UserName> = store.Table(),
   // By number, from 1.
-  pub experiments: store.Table<Int, Experiment, store.InMemory, ExperimentIndexes> = store.Table(),
+  pub readonly experiments: store.Table<Int, Experiment, store.InMemory, ExperimentIndexes> =
+    store.Table(),
   // By the experiment's number, and then an id that sorts after earlier ones.
-  pub history: store.Table<(Int, Text), Entry, store.InMemory, HistoryIndexes> = store.Table(),
+  pub readonly history: store.Table<(Int, Text), Entry, store.InMemory, HistoryIndexes> =
+    store.Table(),
 }
 
 pub State is store.Tables
 
 pub fn State.writings_by(self, user_id: Text, day: Date) -> Int {
   @history.count_by(it => it.writings, (user_id, day.day_number()))
+}
+
+// Every change to an experiment is saved here, together with what happened.
+pub fn State.save(
+  edit self,
+  edit tx: Tx,
+  number: Int,
+  take changed: Experiment,
+  take event: Event,
+) {
+  changed.revision += 1
+  @experiments.put(number, changed)
+  @add_entry(edit tx, number, event)
+}
+
+pub fn State.add_comment(edit self, edit tx: Tx, number: Int, text: Comment) {
+  @add_entry(edit tx, number, :commented(text))
+}
+
+fn State.add_entry(edit self, edit tx: Tx, number: Int, take event: Event) {
+  if is_writing(event) and @writings_by(tx.user_id, period.today(tx.now)) >= most_writings_a_day {
+    fail calls.forbidden(
+      "You've made {most_writings_a_day.with_commas()} proposals, edits and comments today, which is the most for a day."
+    )
+  }
+
+  @history.insert((number, tx.new_id()), Entry { author_id: tx.user_id, at: tx.now, event })
 }
 
 pub const database = saved_state.Database<State>.new()
@@ -94,7 +125,7 @@ pub State is saved_state.Stored {
 
   // This runs after every change, whichever mutation, job or sign-up made it. If a rule is broken,
   // nothing is saved.
-  fn rules(before: State, after: State, edit tx: saved_state.Tx) {
+  fn rules(before: State, after: State, edit tx: Tx) {
     State { names, experiments, history } = after
 
     today = period.today(tx.now)
@@ -220,6 +251,8 @@ pub State is saved_state.Stored {
     }
   }
 }
+
+pub proof fn new_state_is_harmless() { claim rivals.is_harmless(State {}) }
 
 // Whether a change added an entry that `fits` to this experiment's history.
 fn has_new_entry(before: State, after: State, number: Int, fits: fn(Event) -> Bool) -> Bool {

@@ -7,6 +7,13 @@ fn anns(status: Status, proposal: Proposal = green_button()) -> Experiment {
   Experiment { owner_id: "ann", proposal, status, revision: 5 }
 }
 
+// Only this module can write the tables.
+pub fn with_experiments(rows: Map<Int, Experiment>) -> State {
+  var db = State {}
+  for number, row in rows { db.experiments.put(number, row) }
+  db
+}
+
 fn noon(day: Int) -> Moment { march(day).start_of_day() + 15h }
 
 fn entry_by(author_id: Str, day: Int = 1, event: Event = :proposed) -> Entry {
