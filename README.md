@@ -26,19 +26,19 @@ For every change that the server can make, by any route (src/state.stet):
 
 For what analysts decide, and what's accepted (src/main.stet, src/reviews.stet, src/experiments.stet, src/outcome.stet):
 - An approval is saved only if the experiment is still at the revision that the request names. An experiment's screen and the queue are sent each revision with its own proposal.
-- An edit is saved only if the experiment is still at the stage that the request names, such as In review or Approved.
+- An edit is saved only if the experiment is still at the stage that the request names, such as In review or Approved. Once one is accepted, the experiment has the words, setting, value, customers and days that were sent.
 - A proposal that starts after today, with no space at either end of its value, is accepted if its owner is under the day's limit, and saved as it was sent. So is another analyst's approval of the latest revision of one that's in review, hasn't begun and clashes with nothing approved.
-- Nothing is found wrong with an edit's trial if it has such a value and starts after today, or if it only narrows an approved experiment, keeps its first day and ends today or later.
+- The check of an edit's value and dates passes if the value is such a one and it starts after today, or if it only narrows an approved experiment, keeps its first day and ends today or later. That nothing else refuses a fair edit is only tested.
 
 For the clashes that are shown (share/clash.stet, src/clashes.stet, src/reviews.stet):
 - A clash between two trials is found exactly when some customer would get both values, today or later, and it covers just those customers and days.
-- The form's preview, and the screen of an experiment that isn't over, are sent every other saved experiment that clashes with the trial and isn't withdrawn, and no others.
-- Each of those comes with an example customer who fits both audiences, on a day when both run, today or later. So does each clash in the queue, where a proposal that has any is sent at least one.
+- The form's preview, and the screen of an experiment that isn't over, are sent every other saved experiment that clashes with the trial and isn't withdrawn, and no others. Neither request is refused, unless it names an experiment that doesn't exist.
+- Each of those comes with an example customer who fits both audiences, on a day when both run, today or later, and with just the customers and days that the two share. So does each clash in the queue, where a proposal that has any is sent at least one.
 
 ### Where the proofs stop
 - They take the word of Stet's store and accounts for what's saved and who is calling, and say nothing of a call that panics.
 - They end at the server's reply. The page isn't proved.
-- "Today" is whatever `period.today` says, in the rules and the code alike.
+- "Today" is whatever `period.today` says, in the rules and the code alike. The same goes for an experiment's stage, what counts as a space, and the count of what someone has written today, which are only tested.
 - The check of an approval's revision is proved for every call of `State.save`. The compiler lets no other file write the experiments, but a second writer in src/state.stet would escape that one proof.
 - They're about changes, and not about rows from a backup or another release.
 

@@ -62,9 +62,11 @@ pub spec fn is_rival(db: State, other: Int, number: Int?, trial: Trial, today: D
     and not clash.catch_nobody_from(today, trial, saved.proposal.trial)
 }
 
+// The last line brings in `find`'s claims, which say who else is caught.
 spec fn Conflict.has_example(self, trial: Trial, today: Date) -> Bool {
   @clash.day() >= today
     and clash.is_caught(@clash.customer, @clash.day(), trial, @rival.proposal.trial)
+    and clash.find(trial, @rival.proposal.trial, today) == @clash
 }
 
 spec fn Outlook.has_just_the_clashes(self, db: State, number: Int?, today: Date) -> Bool {
@@ -74,6 +76,7 @@ spec fn Outlook.has_just_the_clashes(self, db: State, number: Int?, today: Date)
 
 // Returns none for an experiment that has finished or been withdrawn.
 export query of(user: User, now: Now, db: State, number: Int) -> Outlook? {
+  claim succeeds == db.experiments.has(number)
   claim if succeeds {
     db.experiments.row(number) is some(saved) and match result {
       some(shown) => shown.trial == saved.proposal.trial
@@ -90,6 +93,7 @@ export query of(user: User, now: Now, db: State, number: Int) -> Outlook? {
 
 // `number` is the experiment that's being edited, or none for a new one.
 export query preview(user: User, now: Now, db: State, number: Int?, trial: Trial) -> Outlook {
+  claim succeeds == (number is not some(edited) or db.experiments.has(edited))
   claim if succeeds {
     result.trial == trial and result.has_just_the_clashes(db, number, period.today(now))
   }

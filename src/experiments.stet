@@ -68,6 +68,16 @@ export mutation revise(
 ) -> Proposal {
   claim if succeeds { db.experiments.row(seen.value.number)?.proposal == result }
 
+  // What's saved means just what was sent, so no edit is dropped in silence.
+  claim if succeeds {
+    any Edit<Proposal>.over(sent, _, _) returned wanted {
+      sent == change
+        and (result.title, result.hypothesis) == (wanted.title, wanted.hypothesis)
+        and result.trial.adds_nothing_to(wanted.trial)
+        and wanted.trial.adds_nothing_to(result.trial)
+    }
+  }
+
   // It's never saved over a decision that its owner hasn't seen.
   claim if succeeds {
     (old db).experiments.row(seen.value.number) is some(was)
