@@ -5,9 +5,14 @@ The brief is silent on these. Each says what the app does until the owner decide
 
 - **Which plans are there?** Free, Plus, Premium and Business. The regions are Brazil's five.
 - **Is an account's age fixed when an experiment begins?** No. It's counted in days, afresh on each day, so customers grow into and out of an audience. If the product's app keeps someone in an experiment once they've entered, this board would miss some clashes.
+- **Can a customer's plan or region change during a day?** The board assumes not. Someone who moves from Free to Plus at noon could get one approved experiment's value and then another's, unless the product's app fixes their plan and region for the day. It has to count days by Brasília's clock too, even in Manaus or Acre.
 - **May an experiment be approved on its first day?** No. Otherwise one could be stopped at noon and its rival approved at one, and a customer would get both values that day.
 - **Does a widened experiment go on as it was while it waits?** No. It leaves the calendar at once. To carry on past the last day without a gap, its owner proposes a follow-up.
+- **Should the calendar keep the days that an experiment has run?** It doesn't. If a running one is withdrawn, sent back, widened or made to start later, it stops at once, and only its history has those days. Starting later counts as a narrowing, so it keeps the approval, and is offered as a way out.
 - **Is there a list of the product's settings?** No. A setting is named by its key, such as `checkout.button_color`. The app suggests the keys in use and points out a new one, but can't know that it's misspelled.
+- **Are values that look alike the same?** No. Another capital, a doubled space or an accent that's encoded another way makes another value. That can show a clash that nobody can see the reason for, but never hides one.
+- **Who clears up after someone who has left?** Nobody can edit or withdraw their experiments. An analyst can send one back, but it's still shown as a clash until its last day.
+- **Is an account a person?** The board assumes so. An analyst could invite a second address of their own, under any name, and approve what it proposes. Letting only admins invite would stop that. Names needn't differ, and every admin who comes from ADMIN_EMAIL is called Admin.
 - **How much may one person write?** Up to 1,000 proposals, edits and comments a day. Nothing can be deleted, so someone who kept that up for weeks without being disabled could still make the board or a history too large to open. Ruling that out would take a lifetime limit, or a way for admins to remove things.
 
 ## Rules that always hold
@@ -46,6 +51,7 @@ The brief is silent on these. Each says what the app does until the owner decide
 - An analyst who sends an experiment back has to say why. That works on an approved one too, and takes it off the calendar. Its owner returns it to the queue by editing it, or by asking again.
 - The calendar shows experiments as they stand now. What one was before an edit is in its history.
 - A proposal that's never approved moves to the board's Past tab after its last day. Its owner can still give it new dates.
+- If the form's clash check takes over a second, its last answer is hidden until the new one comes.
 - At most six ways out are offered, with those that leave the fewest blocking clashes first. An example's name and town are made up.
 - A customer can be looked up for today or later, but not for a day that has passed.
 - Anyone can comment, even on an experiment that's over. A comment can't be edited or removed.

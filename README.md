@@ -56,10 +56,12 @@ src/long_run.tests has four people propose, edit and decide for about two weeks,
 
 Other tests cover:
 - Which day it is in Brasília.
+- That no kind of space can begin or end a value that goes to review.
 - Which ways out are offered. A postponement is compared with a plain search.
 - That a visitor sees nothing, and that only analysts and admins can tell what someone's email address is.
-- Everything on the page, including that Approve sends the revision that's shown, the words for an example and the date that their account was opened.
+- Everything on the page, including that Approve sends the revision that's shown and Save the stage, that an answer isn't shown as if it were about what's been typed since, the words for an example and the date that their account was opened.
 - Races, crashes and lost replies, in simulation, where each race is tried in only about ten orders. test/busy_year.py also runs the built server with 1,000 proposals, and checks it against its own count.
+- That the screens still open after one member has commented all they can, or with 5,000 proposals on one setting (test/crowding.py). The work for the board and the queue grows with the square of the number of open proposals.
 
 ## Where things are
 - share/ has audiences, periods, trials and clashes, as plain values and functions. Start at share/clash.stet.
