@@ -28,7 +28,7 @@ For what analysts decide, and what's accepted (src/main.stet, src/reviews.stet, 
 - An approval is saved only if the experiment is still at the revision that the request names. An experiment's screen and the queue are sent each revision with its own proposal.
 - An edit is saved only if the experiment is still at the stage that the request names, such as In review or Approved. Once one is accepted, the experiment has the words, setting, value, customers and days that were sent.
 - A proposal that starts after today, with no space at either end of its value, is accepted if its owner is under the day's limit, and saved as it was sent. So is another analyst's approval of the latest revision of one that's in review, hasn't begun and clashes with nothing approved.
-- The check of an edit's value and dates passes if the value is such a one and it starts after today, or if it only narrows an approved experiment, keeps its first day and ends today or later. That nothing else refuses a fair edit is only tested.
+- The check of an edit's value and dates passes if it starts after today with no space at either end of its value, or if it only narrows an approved experiment, keeps its first day and ends today or later. That nothing else refuses a fair edit is only tested.
 
 For the clashes that are shown (share/clash.stet, src/clashes.stet, src/reviews.stet):
 - A clash between two trials is found exactly when some customer would get both values, today or later, and it covers just those customers and days.
