@@ -235,6 +235,7 @@ fn findings(tab: BrowserTab) -> List<Text> {
 
 test "whatever delays the clash check, it shows nothing that's untrue of what's in the form"
     with scenarios, test_tabs {
+  set_time_limit(2m)
   play(() => {
     tab = company().ana.open_tab(each("/experiments/1/edit", "/propose?after=1"))
     delay = each("offline", "down", "slow")
