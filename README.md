@@ -1,6 +1,6 @@
 # Launch Review
 
-A review board for product experiments. An owner proposes a trial value for one setting, with its dates and an audience of plans, regions of Brazil and account ages. The app finds the experiments that would give the same customers another value, describes one customer who would be caught between them, and offers ways to narrow or postpone. An analyst approves experiments onto a shared calendar. NOTES.md has the rules, and the open questions.
+A review board for product experiments. An owner proposes a trial value for one setting, with its dates and an audience of plans, regions of Brazil and account ages. The app finds the experiments that would give the same customers another value, describes one customer who would be caught between them, and offers ways to narrow or postpone. An analyst approves experiments onto a shared calendar. NOTES.md has the rules.
 
     ADMIN_EMAIL=you@example.com ADMIN_PASSWORD=… stet run --watch
 
@@ -11,6 +11,12 @@ Open http://127.0.0.1:8081, sign in as that admin, and invite your colleagues at
     stet accept                       # after a saved type changes
 
 The app only plans. It doesn't switch settings in the product, or send mail about reviews.
+
+## Connecting the product
+The main rule is that no two approved experiments give one customer different values for a setting on the same day. It only holds for real customers if the product does all of these:
+- **It counts days by Brasília's clock,** even in Manaus or Acre.
+- **It fixes a customer's plan and region for each day.** Otherwise someone who moves from Free to Plus at noon could get one experiment's value and then another's.
+- **It works out the audience afresh daily.** If it kept customers in an experiment after their accounts had grown too old for it, the board would miss some clashes.
 
 ## What's proved
 For every change that the server can make, by any route (src/state.stet):
