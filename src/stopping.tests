@@ -1,11 +1,13 @@
 // Nobody stops a running experiment from the page without first being told that it will stop. In
 // the company, number 4 is Carla's "Pix first", which is running from March 2 to 31.
 import test_tabs { BrowserTab, css }
-import server/scenarios { wait }
-import ../share/samples { days, during }
+import server/scenarios { TestClient, wait }
+import ../share/samples { days, during, green_button, orange_button }
+import ./account { joined }
 import ./company { Company, company }
-import ./experiments { shown }
+import ./experiments { approved, shown }
 import ./main { play }
+import ./calendar
 
 const warning =
   "It's running. This stops it today, and the days that it has run leave the calendar."
@@ -104,5 +106,75 @@ test "Send back has the warning only for an experiment that's running" with scen
     tab.visit("/experiments/1")
     tab.click("Send back Green button")
     expect tab.texts(css("dialog .warning")) == [loses_approval]
+  })
+}
+
+// ## Every way to stop one
+
+// Ann's green button is approved for March 4 to 21, and her orange one clashes with it from the
+// 15th to the 18th. It's March 3, or March 5 if the green one has begun.
+fn owner_of_green(has_begun: Bool) -> TestClient {
+  ann = joined("ann")
+  _ = approved(ann, during(green_button(), days(4, 21)))
+  _ = ann.send(Server.experiments.propose(during(orange_button(), days(15, 18))))
+  wait(if has_begun { 4 * 24h } else { 2 * 24h })
+  ann
+}
+
+// The harm itself, judged by the calendar and none of the rules.
+fn is_on_the_calendar_today(member: TestClient) -> Bool {
+  sheet = member.send(Server.calendar.sheet(none, false))
+  sheet.lanes.any(lane => lane.experiments.any(it => it.proposal.trial.period.has(sheet.today)))
+}
+
+// Whether pressing this button stops the experiment.
+fn is_stopped_by(tab: BrowserTab, button: Str, member: TestClient) -> Bool {
+  was_running = is_on_the_calendar_today(member)
+  tab.click(button)
+  was_running and not is_on_the_calendar_today(member)
+}
+
+test "whatever is typed, the editor warns just when Save would stop it, even if the check is slow"
+    with scenarios, test_tabs {
+  set_time_limit(3m)
+  play(() => {
+    (has_begun, is_slow) = each((false, false), (true, false), (true, true))
+    ann = owner_of_green(has_begun)
+    tab = ann.open_tab("/experiments/1/edit")
+    (field, typed) = each(
+      ("Oldest account, in days", "30"),
+      ("Last day", "2027-03-28"),
+      ("Trial value", "green\u{a0}"),
+      ("Title", " "),
+    )
+    tab.type(field, typed)
+    if is_slow {
+      tab.set_network(:late_reply(20s), only: "clashes/preview", optional: true)
+    }
+
+    tab.type("First day", "2027-03-0{each(3, 4, 5, 6)}")
+    was_warned = is_warned(tab, ".notices")
+    expect is_stopped_by(tab, "Save", ann) == was_warned
+  })
+}
+
+test "every way out warns on its button, and again before it's saved, just when it would stop it"
+    with scenarios, test_tabs {
+  set_time_limit(3m)
+  play(() => {
+    ann = owner_of_green(each(false, true))
+    typed: (Str, Str)? = each(none, ("First day", "2027-03-10"), ("Last day", "2027-03-28"))
+    tab = ann.open_tab(if typed is none { "/experiments/1" } else { "/experiments/1/edit" })
+    if typed is some((field, day)) { tab.type(field, day) }
+
+    i = each(0..6)
+    (ways, buttons) = (tab.texts(css(".ways-out b")), tab.texts(css(".ways-out li")))
+    expect not ways.is_empty()
+    if i >= ways.size { return }
+    tab.click(ways[i])
+    (place, save) = if typed is none { ("dialog", "Save the change") } else { (".notices", "Save") }
+    was_warned = is_warned(tab, place)
+    expect buttons[i].contains(warning) == was_warned
+    expect is_stopped_by(tab, save, ann) == was_warned
   })
 }
