@@ -157,13 +157,16 @@ form.proposal {
 .preview .empty { border: 1px dashed var(--border); border-radius: var(--radius) }
 .notices { --gap: .5rem }
 .notices:empty { display: none }
+/* Enter in any field saves, so this warning stays in sight, even where the check is below them. */
+.notices.stopping { position: sticky; inset-block: 4rem; z-index: 1 }
 .pair { display: grid; grid-template-columns: 1fr 1fr; gap: .75rem; align-items: start }
 .pair input { width: 100%; min-width: 0 }
 fieldset.choices { display: flex; flex-flow: row wrap; gap: .375rem 1rem }
 #setting { width: 100%; margin-top: .375rem; font-family: var(--font-mono, monospace) }
 
 @media (max-width: 56rem) {
-  form.proposal { grid-template: "fields" "preview" "buttons" / minmax(0, 1fr) }
+  form.proposal { display: flex; flex-direction: column; align-items: stretch }
+  .proposal .preview { display: contents }
 }
 
 /* The review queue */

@@ -5,6 +5,7 @@ import server/backend { Now, Tx, User }
 import ../share/event { Event, Revision }
 import ../share/period
 import ../share/proposal { Proposal, Stage }
+import ../share/stopping
 import ../share/trial { is_padded }
 import ./access { Caller, Version }
 import ./outcome
@@ -82,6 +83,15 @@ export mutation revise(
   claim if succeeds {
     (old db).experiments.row(seen.value.number) is some(was)
       and was.stage(period.today(old tx.now)) == seen.value.stage
+  }
+
+  // It stops a running experiment just when the page warns that it will.
+  claim if succeeds {
+    (old db).experiments.row(seen.value.number) is some(was)
+      and db.experiments.row(seen.value.number) is some(now)
+      and stopping.once_saved(seen.value.stage, was.proposal.trial, result.trial)
+        == (was.stage(period.today(old tx.now)) is :running
+          and now.stage(period.today(old tx.now)) is not :running)
   }
 
   (number, caller) = (seen.value.number, Caller.of(tx))

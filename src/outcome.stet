@@ -5,6 +5,7 @@ import time { Date }
 import ../share/event { Effect }
 import ../share/period { Period }
 import ../share/proposal { Status }
+import ../share/stopping
 import ../share/trial { Trial, is_padded }
 import ./state { Experiment }
 
@@ -22,6 +23,13 @@ pub fn of_saving(saved: Experiment?, trial: Trial, today: Date) -> Outcome {
       and trial.period.first_day == running.proposal.trial.period.first_day
       and today <= trial.period.last_day {
     result.problem is none
+  }
+
+  // The editor warns of every stop that would be accepted here, and of none that would be refused.
+  claim if saved is some(edited) {
+    stopping.if_sent(edited.stage(today), edited.proposal.trial, trial, today)
+      == (result.problem is none
+        and stopping.once_saved(edited.stage(today), edited.proposal.trial, trial))
   }
 
   was = saved else return Outcome {

@@ -58,6 +58,20 @@ test "a later first day that's typed by hand has the warning, and is saved with 
   })
 }
 
+test "on a phone, the editor's warning is in sight from the first day and from Save"
+    with scenarios, test_tabs {
+  play(() => {
+    tab = company_with_card_first().carla.open_tab("/experiments/4/edit")
+    tab.resize(390, 800)
+    tab.type("First day", "2027-03-10")
+    for control in ["First day", "Save"] {
+      tab.focus(control)
+      box = tab.bounding_box(css(".stopping"))
+      expect 0.0 <= box.y and box.y + box.height <= 800.0
+    }
+  })
+}
+
 test "a narrowing that keeps the first day has no warning, and goes on running"
     with scenarios, test_tabs {
   play(() => {
@@ -154,6 +168,7 @@ test "whatever is typed, the editor warns just when Save would stop it, even if 
 
     tab.type("First day", "2027-03-0{each(3, 4, 5, 6)}")
     was_warned = is_warned(tab, ".notices")
+    if is_slow { wait(30s) }  // The form isn't sent while its check is loading.
     expect is_stopped_by(tab, "Save", ann) == was_warned
   })
 }

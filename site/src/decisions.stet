@@ -8,6 +8,7 @@ import ../../src/access { Version }
 import ../../src/experiments
 import ../../src/reviews
 import ../../src/summary { Summary }
+import ./words
 
 // Each decision is on the revision that's shown. If that has changed, it's refused once and says
 // so.
@@ -95,6 +96,7 @@ view SendBackDialog(experiment: Summary, on.send: Comment, on.close) {
   <dialog.Dialog aria-label="Send back" on.close={on.close()}>
     <form on.submit={await send(form)}>
       <h2>"Send back “{experiment.proposal.title}”"</h2>
+      if experiment.stage is :running { <p class="alert warning">{words.stop_warning}</p> }
       if experiment.stage.is_approved() {
         <p class="alert warning">"This takes away its approval, and it comes off the calendar."</p>
       }

@@ -12,7 +12,7 @@ import ./decisions { Decisions }
 import ./history_list { HistoryList }
 import ./layout { Shell }
 import ./parts { Facts, StageBadge }
-import ./ways_out_list { WaysOutList, consequence, describe }
+import ./ways_out_list { WaysOutList, consequence, describe, stops }
 
 view ExperimentScreen(number: Int) at "/experiments/{number}" in Shell {
   live experiment = await Server.experiments.one(number)
@@ -90,8 +90,9 @@ view WaysOut(experiment: Summary, ways: List<WayOut>) {
       Edit.of(experiment.proposal, Proposal { ..experiment.proposal, trial: way.remedy.trial })
     if await dialog.confirm(
       "{describe(way.remedy)}?",
-      detail: consequence(way),
+      detail: consequence(way, experiment),
       accept: "Save the change",
+      is_destructive: stops(way, experiment),
     ) {
       _ = await Server.experiments.revise(@decision.seen, change)
     }
@@ -101,7 +102,7 @@ view WaysOut(experiment: Summary, ways: List<WayOut>) {
     <h2>
       if experiment.stage.is_approved() { "If you'd like to make room" } else { "Ways out" }
     </h2>
-    <WaysOutList ways={ways} on.choose={await take_way(value)}/>
+    <WaysOutList saved={experiment} ways={ways} on.choose={await take_way(value)}/>
   </div>
 }
 

@@ -1,20 +1,32 @@
 // Checks a proposal while it's being typed.
 import calls
 import editing { Draft }
+import time { Date }
 import ../../share/proposal { Proposal }
+import ../../share/stopping
 import ../../share/trial { Trial }
 import ../../src/clashes { Outlook }
+import ../../src/summary { Summary }
 import ./clash_card { ClashCard }
 import ./ways_out_list { WaysOutList }
+import ./words
 
-// `number` is none for a new proposal.
-pub view Preview(number: Int?, edit draft: Draft<Proposal>) {
+// `saved` is none for a new proposal.
+pub view Preview(saved: Summary?, today: Date, edit draft: Draft<Proposal>) {
   live title = if @draft.title.text().is_blank() { "this experiment" } else { @draft.title.text() }
+  live would_stop = saved is some(it)
+    and @draft.value() is some(typed)
+    and stopping.if_sent(it.stage, it.proposal.trial, typed.trial, today)
 
   <aside class="stack preview" aria-label="Clash check">
     <h2>"Clash check"</h2>
+    if @would_stop {
+      <div class="stack notices stopping" role="alert">
+        <p class="alert warning">{words.stop_warning}</p>
+      </div>
+    }
     if @draft.trial.value() is some(trial) {
-      <Check number={number} title={@title} trial={trial} on.choose={@draft.trial.set(value)}/>
+      <Check saved={saved} title={@title} trial={trial} on.choose={@draft.trial.set(value)}/>
     } else {
       <p class="empty">
         "Once there's a setting, a value, dates and an audience, any clashes show up here."
@@ -23,8 +35,8 @@ pub view Preview(number: Int?, edit draft: Draft<Proposal>) {
   </aside>
 }
 
-view Check(number: Int?, title: Str, trial: Trial, on.choose: Trial) {
-  live latest = Server.clashes.preview(number, trial)
+view Check(saved: Summary?, title: Str, trial: Trial, on.choose: Trial) {
+  live latest = Server.clashes.preview(saved?.number, trial)
   live kept = calls.keep_previous(@latest)
   var is_overdue = false
 
@@ -49,6 +61,7 @@ view Check(number: Int?, title: Str, trial: Trial, on.choose: Trial) {
       <Notices outlook={outlook}/>
       if not outlook.ways_out.is_empty() {
         <WaysOutList
+          saved={saved}
           ways={outlook.ways_out}
           on.choose={if outlook.trial == trial { on.choose(value.remedy.trial) }}
         />

@@ -29,7 +29,7 @@ view ProposeScreen(after: Int? = none) at "/propose" in Shell {
     }
   >
     <ProposalFields draft={edit @draft} settings={@groundwork.settings}/>
-    <Preview number={none} draft={edit @draft}/>
+    <Preview saved={none} today={@groundwork.today} draft={edit @draft}/>
     <footer>
       <drafts.Autosave name="proposal {after else 0}"/>
       <button
@@ -81,7 +81,7 @@ view EditScreen(number: Int) at "/experiments/{number}/edit" in Shell {
     }
   >
     <ProposalFields draft={edit @draft} settings={@groundwork.settings}/>
-    <Preview number={number} draft={edit @draft}/>
+    <Preview saved={@saved} today={@groundwork.today} draft={edit @draft}/>
     <footer>
       <button type="button" on.click={router.return_to("/experiments/{number}")}>"Cancel"</button>
       <button class="primary">"Save"</button>

@@ -1,12 +1,15 @@
 // The ways out of a trial's clashes, each as a button.
 import icons { Icon }
 import locale
+import ../../share/stopping
 import ../../share/trial { Trial }
 import ../../src/remedies { Remedy }
+import ../../src/summary { Summary }
 import ../../src/ways_out { WayOut }
 import ./words
 
-pub view WaysOutList(ways: List<WayOut>, on.choose: WayOut) {
+// `saved` is none for a new proposal.
+pub view WaysOutList(saved: Summary?, ways: List<WayOut>, on.choose: WayOut) {
   <ul class="ways-out" aria-label="Ways out">
     for way in ways key describe(way.remedy) {
       <li>
@@ -23,7 +26,7 @@ pub view WaysOutList(ways: List<WayOut>, on.choose: WayOut) {
           />
           <span>
             <b>{describe(way.remedy)}</b>
-            <small class={tone(way)}>{consequence(way)}</small>
+            <small class={tone(way, saved)}>{consequence(way, saved)}</small>
           </span>
         </button>
       </li>
@@ -31,8 +34,12 @@ pub view WaysOutList(ways: List<WayOut>, on.choose: WayOut) {
   </ul>
 }
 
-fn tone(way: WayOut) -> Literal {
-  if way.effect is :loses_approval { return "warning" }
+pub fn stops(way: WayOut, saved: read Summary?) -> Bool {
+  saved is some(it) and stopping.once_saved(it.stage, it.proposal.trial, way.remedy.trial)
+}
+
+fn tone(way: WayOut, saved: read Summary?) -> Literal {
+  if stops(way, saved) or way.effect is :loses_approval { return "warning" }
   if way.clashes == 0 { "success" } else { "muted" }
 }
 
@@ -48,7 +55,11 @@ pub fn describe(remedy: Remedy) -> Text {
   }
 }
 
-pub fn consequence(way: WayOut) -> Text {
+pub fn consequence(way: WayOut, saved: read Summary?) -> Text {
+  if stops(way, saved) { "{words.stop_warning} {outcome(way)}" } else { outcome(way) }
+}
+
+fn outcome(way: WayOut) -> Text {
   left = way.clashes.with_noun("clash", "clashes")
   clashes: Text = if way.clashes == 0 {
     "Leaves no clashes"

@@ -1,8 +1,11 @@
-// How audiences and dates are put into words.
+// How audiences, dates and warnings are put into words.
 import locale
 import time { Date }
 import ../../share/audience { AgeRange, Audience, Plan, Region }
 import ../../share/period { Period }
+
+pub const stop_warning =
+  "It's running. This stops it today, and the days that it has run leave the calendar."
 
 pub fn plans(chosen: [Plan]) -> Text {
   labels = Plan.all.filter(plan => chosen.has(plan)).map(plan => Text(plan.label))
