@@ -1,9 +1,9 @@
 // Nobody stops a running experiment from the page without first being told that it will stop. In
 // the company, number 4 is Carla's "Pix first", which is running from March 2 to 31.
 import test_tabs { BrowserTab, css }
-import server/scenarios { TestClient, wait }
+import server/scenarios { TestClient, becomes_true, move_clock, wait }
 import ../share/samples { days, during, green_button, orange_button }
-import ./account { joined }
+import ./account { joined, signed_in }
 import ./company { Company, company }
 import ./experiments { approved, shown }
 import ./main { play }
@@ -191,5 +191,42 @@ test "every way out warns on its button, and again before it's saved, just when 
     was_warned = is_warned(tab, place)
     expect buttons[i].contains(warning) == was_warned
     expect is_stopped_by(tab, save, ann) == was_warned
+  })
+}
+
+test "if it begins while someone is making up their mind, they're warned before they can stop it"
+    with scenarios, test_tabs {
+  set_time_limit(2m)
+  play(() => {
+    ann = owner_of_green(false)
+    postpone = "Postpone to Mar 19 – Apr 5, 2027"
+    (person, address, opener, button, told) = each(
+      (signed_in("admin"), "/experiments/1", "Send back Green button", "Send it back", warning),
+      (ann, "/experiments/1", "Withdraw", "Withdraw it", "It comes off the calendar at once"),
+      (ann, "/experiments/1", postpone, "Save the change", warning),
+      (ann, "/experiments/1/edit", postpone, "Save", warning),
+    )
+    tab = person.open_tab(address)
+    tab.click(opener)
+    if button == "Send it back" { tab.type("What should ann change?", "Not yet.") }
+
+    // The page may have heard of the new day, or not, or in everything but its clashes.
+    match each("heard", "offline", "slow") {
+      "offline" => tab.set_network(:offline)
+      "slow" => tab.set_network(:late_reply(20s), only: "clashes/", optional: true)
+      else => {}
+    }
+
+    move_clock(24h)
+    wait(5s)
+    tab.set_network(:ok)
+    expect not is_stopped_by(tab, button, ann)
+    expect becomes_true(30s, () => tab.has_text(css("body"), "changed"))
+
+    // Now that they've been told, they can go ahead.
+    wait(30s)
+    if not tab.is_visible(button) { tab.click(opener) }
+    expect tab.has_text(css("dialog, .notices"), told)
+    expect is_stopped_by(tab, button, ann)
   })
 }
