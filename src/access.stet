@@ -62,8 +62,8 @@ pub fn experiment_for(db: State, caller: Caller, number: Int, action: Action) ->
   saved
 }
 
-// An experiment as it was when someone decided on it.
-pub data Version { number: Int, revision: Int }
+// An experiment as it was when someone decided on it. It begins to run with no new revision.
+pub data Version { number: Int, revision: Int, is_running: Bool = false }
 
 // The same for a decision, which is also refused if the experiment has changed since it was shown.
 pub fn seen_experiment(
@@ -72,6 +72,11 @@ pub fn seen_experiment(
   seen: Seen<Version>,
   action: Action,
 ) -> Experiment {
+  // Nobody decides on a running experiment unless they were shown that it's running.
+  claim if succeeds {
+    seen.value.is_running == (result.stage(caller.today) is :running)
+  }
+
   number = seen.value.number
   saved = experiment_for(db, caller, number, action)
   seen.check_unchanged(Version { number, revision: saved.revision })

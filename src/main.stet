@@ -25,6 +25,16 @@ claim before State.save(db, _, number, changed, _) {
   }
 }
 
+// Whichever route sends an experiment back or withdraws it, it has first checked what was shown of
+// it. So `seen_experiment`'s claim covers every decision that can stop one.
+claim before State.save(db, _, number, changed, _) {
+  if changed.status is :sent_back | :withdrawn {
+    any access.seen_experiment(_, _, seen, _) returned checked {
+      seen.value.number == number and db.experiments.row(number) == checked
+    }
+  }
+}
+
 fn main() {
   system.private_file_modes()  // so that this machine's other users can't read what it saves
   host = settings.host("HOST") else "127.0.0.1"

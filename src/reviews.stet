@@ -91,6 +91,7 @@ export mutation approve(edit db: State, edit tx: Tx, seen: Seen<Version>) {
   // And an approval that's fair is never refused.
   claim if (old db).experiments.row(seen.value.number) is some(was)
       and was.revision == seen.value.revision
+      and not seen.value.is_running
       and was.status is :waiting
       and period.today(old tx.now) < was.proposal.trial.period.first_day
       and old tx.role >= Role.analyst.rank()

@@ -102,7 +102,7 @@ view WaysOut(experiment: Summary, ways: List<WayOut>) {
     <h2>
       if experiment.stage.is_approved() { "If you'd like to make room" } else { "Ways out" }
     </h2>
-    <WaysOutList saved={experiment} ways={ways} on.choose={await take_way(value)}/>
+    <WaysOutList saved={copy experiment} ways={ways} on.choose={await take_way(value)}/>
   </div>
 }
 
