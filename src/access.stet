@@ -79,6 +79,7 @@ pub fn seen_experiment(
 
   number = seen.value.number
   saved = experiment_for(db, caller, number, action)
-  seen.check_unchanged(Version { number, revision: saved.revision })
+  is_running = saved.stage(caller.today) is :running
+  seen.check_unchanged(Version { number, revision: saved.revision, is_running })
   saved
 }

@@ -52,9 +52,12 @@ fn attempt(edit rng: Rng, model: Model, action: Action) -> Step {
 
   row = model.rows[number - 1]
   revision = if rng.chance(0.15) { 1 + rng.below(row.revision()) } else { row.revision() }
-  if action is not :revise { return :ask(person, :decide(action, number, revision)) }
-  was = row.drafts[revision - 1]
   stage = if rng.chance(0.05) { one_of(edit rng, Stage.all) } else { model.stage(row) }
+  if action is not :revise {
+    return :ask(person, :decide(action, number, revision, stage is :running))
+  }
+
+  was = row.drafts[revision - 1]
   :ask(person, :revise(number, stage, was, edited(edit rng, model, was)))
 }
 
@@ -118,7 +121,7 @@ fn outcome_of(model: Model, person: Person, request: Request) -> Text? {
   match request {
     :propose(_) => "propose: {ending}"
     :comment(_, _) => "comment: {ending}"
-    :decide(action, _, _) => "{action.name}: {ending}"
+    :decide(action, _, _, _) => "{action.name}: {ending}"
     :revise(number, _, _, now) => {
       row = model.rows[number - 1]
       "revise when {model.stage(row).name}: {reasons.first()?.name else row.effect_of(now.trial).name}"

@@ -14,7 +14,7 @@ import ./reviews { analyst, version }
 // Does this to the experiment as it now is.
 pub fn act(member: TestClient, number: Int, action: Action) fails CallError {
   experiment = shown(member, number)
-  seen = version(number, revision: experiment.revision)
+  seen = version(number, revision: experiment.revision, is_running: experiment.stage is :running)
   match action {
     :revise => revise_to(member, number, during(experiment.proposal, days(20, 21)))
     :withdraw => member.send(Server.experiments.withdraw(seen))

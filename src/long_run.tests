@@ -36,8 +36,8 @@ fn send(client: TestClient, request: Request) fails CallError {
     :revise(number, stage, was, now) =>
       _ = client.send(Server.experiments.revise(standing(number, stage), Edit.of(was, now)))
     :comment(number, text) => client.send(Server.history.comment(number, text))
-    :decide(action, number, revision) => {
-      seen = version(number, revision: revision)
+    :decide(action, number, revision, is_running) => {
+      seen = version(number, revision: revision, is_running: is_running)
       match action {
         :approve => client.send(Server.reviews.approve(seen))
         :send_back => client.send(Server.reviews.send_back(seen, reason_for_sending_back))

@@ -11,12 +11,12 @@ import ./access { Action }
 
 pub type Person = ann | bo | eva | gil
 
-// A decision has the revision that it was made on, and an edit has the stage and the proposal that
-// it began from.
+// A decision has the revision that it was made on, and whether that was shown as running. An edit
+// has the stage and the proposal that it began from.
 pub type Request =
   | propose(Proposal)
   | revise(number: Int, stage: Stage, was: Proposal, now: Proposal)
-  | decide(action: Action, number: Int, revision: Int)
+  | decide(action: Action, number: Int, revision: Int, is_running: Bool)
   | comment(number: Int, text: Text)
 
 pub type Refusal = not_found | forbidden | changed_since | bad_dates | blocked
@@ -151,10 +151,13 @@ pub fn Model.refusals(self, person: Person, request: Request) -> List<Refusal> {
       if stage != @stage(row) or was != row.proposal { reasons.push(:changed_since) }
       if row.is_changed_by(now) and not @has_fair_dates(row, now.trial) { reasons.push(:bad_dates) }
     }
-    :decide(action, number, revision) => {
+    :decide(action, number, revision, is_running) => {
       row = @rows.get(number - 1) else return [:not_found]
       if not @may(person, action, row) { reasons.push(:forbidden) }
-      if revision != row.revision() { reasons.push(:changed_since) }
+      if revision != row.revision() or is_running != (@stage(row) is :running) {
+        reasons.push(:changed_since)
+      }
+
       if action is :approve and @is_blocked(row) { reasons.push(:blocked) }
     }
     :comment(number, _) => if @rows.get(number - 1) is none { reasons.push(:not_found) }
@@ -187,7 +190,7 @@ pub fn Model.accept(edit self, person: Person, request: Request) {
       status: Status = if effect is :keeps_approval { :approved } else { :waiting }
       row.record(person, status, :edited(Revision { was, now, effect }))
     }
-    :decide(action, number, _) => {
+    :decide(action, number, _, _) => {
       edit row = @rows[number - 1]
       match action {
         :approve => row.record(person, :approved, :approved)

@@ -13,8 +13,8 @@ import ./experiments { revise_to, shown, standing }
 
 pub fn analyst(name: Str) -> TestClient { invited(name, :analyst).0 }
 
-pub fn version(number: Int, revision: Int = 1) -> Seen<Version> {
-  Seen.of(Version { number, revision })
+pub fn version(number: Int, revision: Int = 1, is_running: Bool = false) -> Seen<Version> {
+  Seen.of(Version { number, revision, is_running })
 }
 
 test "only an analyst can approve, and not their own experiment" with scenarios {

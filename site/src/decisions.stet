@@ -10,11 +10,15 @@ import ../../src/reviews
 import ../../src/summary { Summary }
 import ./words
 
-// Each decision is on the revision that's shown. If that has changed, it's refused once and says
-// so.
+// Each decision is on the revision that's shown. If that has changed, or the experiment has begun
+// to run, it's refused once and says so.
 pub view Decisions(experiment: Summary, is_blocked: Bool) {
-  live decision =
-    calls.deciding_on(Version { number: experiment.number, revision: experiment.revision })
+  live decision = calls.deciding_on(Version {
+    number: experiment.number,
+    revision: experiment.revision,
+    is_running: experiment.stage is :running,
+  })
+
   live title = experiment.proposal.title
   var is_sending_back = false
 
