@@ -102,6 +102,7 @@ fn Viewer.check_outlook(self, model: Model, saved: Row?, trial: Trial, shown: Ou
     expect (way.blockers, way.clashes) == (approved_count(left), left.size)
     expect way.effect == (saved.map(row => row.effect_of(way.remedy.trial)) else :unapproved)
     expect model.has_fair_dates(saved, way.remedy.trial)
+    if way.remedy.change is :first_day { expect saved.map(row => model.stage(row)) != :running }
   }
 }
 

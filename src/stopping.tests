@@ -30,9 +30,10 @@ test "postponing a running experiment has the warning on its button and in its c
   play(() => {
     tab = company_with_card_first().carla.open_tab("/experiments/4")
     (sooner, postpone) = ("End sooner, on Mar 7, 2027", "Postpone to Apr 15 – May 14, 2027")
-    offered = tab.texts(css(".ways-out li"))
-    expect offered.has("{sooner} Leaves no clashes. It keeps its approval.")
-    expect offered.has("{postpone} {warning} Leaves no clashes. It needs a new approval.")
+    expect tab.texts(css(".ways-out li")) == [
+      "{sooner} Leaves no clashes. It keeps its approval.",
+      "{postpone} {warning} Leaves no clashes. It needs a new approval.",
+    ]
 
     tab.click(sooner)
     expect tab.has_text(css("dialog"), "It keeps its approval.") and not is_warned(tab, "dialog")
@@ -41,6 +42,19 @@ test "postponing a running experiment has the warning on its button and in its c
     expect tab.has_text(css("dialog"), "It needs a new approval.") and is_warned(tab, "dialog")
     tab.click("Save the change")
     expect tab.texts(css("hgroup .stage")) == ["In review"]
+  })
+}
+
+test "the editor doesn't offer to start a running experiment later, whatever its first day says"
+    with scenarios, test_tabs {
+  play(() => {
+    team = company_with_card_first()
+    tab = team.carla.open_tab("/experiments/4/edit")
+    tab.type("First day", each("2027-03-02", "2027-03-10"))
+    offered = tab.texts(css(".ways-out b"))
+    expect offered.any(it => it.starts_with("Postpone"))
+    expect not offered.any(it => it.starts_with("Start later"))
+    expect team.bruno.open_tab("/experiments/2").is_visible("Start later, on Mar 22, 2027")
   })
 }
 

@@ -21,9 +21,12 @@ pub fn find(saved: Experiment?, trial: Trial, others: [Summary], today: Date) ->
   approved = rivals.filter(it => it.stage.is_approved()).map(it => it.proposal.trial)
   at_present = (count_clashes(trial, approved, today), count_clashes(trial, all, today))
   is_late = outcome.of_saving(saved, trial, today).problem is not none
+  is_running = saved?.stage(today) == :running
 
   var ways = List<WayOut>()
   for remedy in candidates(trial, all, approved, today) {
+    // For one that's running, "start later" would really mean "stop now".
+    if is_running and remedy.change is :first_day { continue }
     planned = outcome.of_saving(saved, remedy.trial, today)
     (blockers, clashes) =
       (count_clashes(remedy.trial, approved, today), count_clashes(remedy.trial, all, today))

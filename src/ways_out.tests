@@ -53,6 +53,19 @@ test "only the owner is offered a way out, and is told what it does to their app
   })
 }
 
+test "an approved experiment is offered a later start until its first day"
+    with scenarios, test_tabs {
+  play(() => {
+    ann = joined("ann")
+    _ = approved(ann, during(orange_button(), days(2, 28)))
+    _ = ann.send(Server.experiments.propose(green_button()))
+    expect offered(ann.open_tab("/experiments/1"))
+      .has("Start later, on Mar 22, 2027 Leaves no clashes. It keeps its approval.")
+    wait(24h)
+    expect not ann.open_tab("/experiments/1").is_visible("Start later, on Mar 22, 2027")
+  })
+}
+
 test "a proposal that missed its start can be postponed to tomorrow" with scenarios, test_tabs {
   play(() => {
     tab = company().bruno.open_tab("/experiments/10")
