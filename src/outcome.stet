@@ -35,14 +35,14 @@ pub fn of_saving(saved: Experiment?, trial: Trial, today: Date) -> Outcome {
   was = saved else return Outcome {
     status: :waiting,
     effect: :unapproved,
-    problem: unfit_for_review(trial, today),
+    problem: unfit_for_review(trial, today, is_running: false),
   }
 
   status = was.status.after_edit(was.proposal.trial, trial)
   problem = if status is :approved {
     moves_the_past(was.proposal.trial.period, trial.period, today)
   } else {
-    unfit_for_review(trial, today)
+    unfit_for_review(trial, today, is_running: was.stage(today) is :running)
   }
 
   Outcome { status, effect: Effect.of(was.status, status), problem }
@@ -52,7 +52,7 @@ pub fn Outcome.check(self) {
   if @problem is some(refusal) { fail refusal }
 }
 
-fn unfit_for_review(trial: Trial, today: Date) -> CallError? {
+fn unfit_for_review(trial: Trial, today: Date, is_running: Bool) -> CallError? {
   if is_padded(trial.value) {
     return calls.invalid(
       "Type the value again, with no space at either end. It has one now, which may not show.",
@@ -61,10 +61,14 @@ fn unfit_for_review(trial: Trial, today: Date) -> CallError? {
   }
 
   if today < trial.period.first_day { return none }
-  calls.invalid(
-    "Choose a first day after today, so that an analyst can review this before it starts.",
-    field: "trial.period.first_day",
-  )
+  advice = "Choose a first day after today, so that an analyst can review this before it starts."
+  message: Text = if is_running {
+    "This can't be saved. {advice} Or propose a follow-up, which lets it carry on without a break."
+  } else {
+    advice
+  }
+
+  calls.invalid(message, field: "trial.period.first_day")
 }
 
 // For an approved experiment, which may be running.

@@ -103,12 +103,15 @@ test "a widening that can't be saved has no warning, but the ways out that would
   play(() => {
     tab = company().carla.open_tab("/experiments/4/edit")
     tab.type("Last day", "2027-04-07")
-    expect tab.has_text(css(".notices .danger"), "Choose a first day after today")
+    refusal: Text = "This can't be saved. Choose a first day after today, so that an analyst can review this before it starts. Or propose a follow-up, which lets it carry on without a break."
+    expect tab.texts(css(".notices .danger")) == [refusal]
     expect not is_warned(tab, ".notices")
     offered = tab.texts(css(".ways-out li"))
     expect offered.filter(it => it.starts_with("Postpone")).map(it => it.contains(warning))
       == [true, true]
     expect offered.has("End sooner, on Mar 31, 2027 Leaves no clashes. It keeps its approval.")
+    tab.click("Save")
+    expect tab.texts(css(".field-error")) == [refusal]
   })
 }
 
