@@ -1,5 +1,5 @@
 import test_tabs { BrowserTab, css }
-import server/scenarios { wait }
+import server/scenarios { move_clock, wait }
 import ../share/samples { days, during, green_button, orange_button }
 import ./account { joined }
 import ./company { company }
@@ -61,7 +61,7 @@ test "an approved experiment is offered a later start until its first day"
     _ = ann.send(Server.experiments.propose(green_button()))
     expect offered(ann.open_tab("/experiments/1"))
       .has("Start later, on Mar 22, 2027 Leaves no clashes. It keeps its approval.")
-    wait(24h)
+    move_clock(24h)
     expect not ann.open_tab("/experiments/1").is_visible("Start later, on Mar 22, 2027")
   })
 }
