@@ -9,6 +9,8 @@ limits src/main.stet
   may edit ($DATA or data) including $MORE_DATA
   // A change that called this would be left out of the proofs in src/state.stet.
   nobody may use saved_state.Tx.skip_proof
+  // These would let someone in without the check on invitations in src/main.stet.
+  nobody may use password_reset.invite_by_hand, password_reset.queue_code, members.add_account
 
 // The sites that the page may load from or send to. It checks each address against this as it runs (stet doc NEEDS, Pages).
 limits site

@@ -76,8 +76,7 @@ test "nor does an address show in what its owner proposes, decides or writes" wi
 
 // List what a lower role may use after `except`, so that a route that's added later is refused too.
 const only_for_admins = """
-  /_calls/people/* except /_calls/people/list /_calls/people/invite /_calls/people/withdraw
-  /_calls/people/set_disabled
+  /_calls/people/* except /_calls/people/list /_calls/people/withdraw /_calls/people/set_disabled
   """
 
 const only_for_members = """

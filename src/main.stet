@@ -10,6 +10,7 @@ import server/compression
 import server/config
 import server/earlier_pages
 import server/http
+import server/password_reset
 import server/saved_state
 import ./access
 import ./people
@@ -34,6 +35,9 @@ claim before State.save(db, _, number, changed, _) {
     }
   }
 }
+
+// Every invitation is made by one function, which claims that its caller is an admin.
+claim never uses password_reset.invite except [people.Invitation.save]
 
 fn main() {
   system.private_file_modes()  // so that this machine's other users can't read what it saves

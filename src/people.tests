@@ -1,6 +1,7 @@
-import test_tabs { open_tab }
-import server/scenarios { TestClient, anonymous, checkpoint }
+import test_tabs { css, open_tab }
+import server/scenarios { TestClient, anonymous, checkpoint, wait }
 import ./account { mailed_code, signed_in }
+import ./company { company }
 import ./main { play }
 import ./people
 import ./reset
@@ -47,6 +48,46 @@ test "an analyst can't give a role, or change their equals or an admin" with sce
     for person in ann.send(Server.people.list()) {
       expect ann.send(Server.people.set_disabled(person.id, true)) fails e and e.kind is :forbidden
     }
+  })
+}
+
+test "only an admin invites someone, or invites them again" with scenarios {
+  play(() => {
+    (team, admin) = (company(), signed_in("admin"))
+    inviting = Server.people.invite("Bruno Lima", "eva2@example.com", :member)
+    (listed, at_first) = (admin.send(Server.people.list()), checkpoint())
+    for other in [team.eva, team.bruno] {
+      expect other.send(inviting) fails e and e.kind is :forbidden
+    }
+
+    wait(1m)
+    expect at_first.outgoing_calls("MAIL").is_empty() and admin.send(Server.people.list()) == listed
+
+    admin.send(Server.people.invite("Eva Reis", "eva2@example.com", :member))
+    code = mailed_code("eva2", at_first)
+    (relisted, later) = (admin.send(Server.people.list()), checkpoint())
+    expect team.eva.send(inviting) fails e and e.kind is :forbidden
+    wait(1m)
+    expect later.outgoing_calls("MAIL").is_empty() and admin.send(Server.people.list()) == relisted
+
+    anonymous().send(Server.reset.set_password(code, "a-password"))
+    expect signed_in("eva2").send(Server.account.my_name()) == "Eva Reis"
+  })
+}
+
+test "an analyst has no form for inviting, and can still disable, enable and delete an invitation"
+    with scenarios, test_tabs {
+  play(() => {
+    team = company()
+    signed_in("admin").send(Server.people.invite("Davi", "davi@example.com", :member))
+    tab = team.eva.open_tab("/people")
+    expect tab.count(css("main form")) == 0 and not tab.is_visible("Invite someone")
+    tab.click("Disable bruno@example.com")
+    expect team.bruno.send(Server.account.my_name()) fails e and e.kind is :signed_out
+    tab.click("Enable bruno@example.com")
+    expect signed_in("bruno").send(Server.account.my_name()) == "Bruno Lima"
+    tab.click("Delete davi@example.com")
+    expect not tab.has_text(css(".people"), "Davi")
   })
 }
 

@@ -23,15 +23,15 @@ view PeopleScreen() at "/people" in Shell {
       <h1>"People"</h1><p>"Everyone proposes experiments. Analysts and admins also review them."</p>
     </hgroup>
   </header>
-  <div class="with-side">
+  <div class.with-side={@is_admin}>
     <ul class="list people">
       for person in @everyone { <PersonRow person={person} is_admin={@is_admin}/> }
     </ul>
-    <aside><InviteForm is_admin={@is_admin}/></aside>
+    if @is_admin { <aside><InviteForm/></aside> }
   </div>
 }
 
-view InviteForm(is_admin: Bool) {
+view InviteForm() {
   <form
     class="card"
     on.submit={
@@ -46,14 +46,12 @@ view InviteForm(is_admin: Bool) {
     <label>
       "Their role"
       <select name="role">
-        for role in Role.all.filter(it => is_admin or it is :member) key role {
+        for role in Role.all key role {
           <option value={role}>{role_label(role)}</option>
         }
       </select>
     </label>
-    if is_admin {
-      <p class="muted">"An admin can demote or disable any other admin, including you."</p>
-    }
+    <p class="muted">"An admin can demote or disable any other admin, including you."</p>
     <button class="primary">"Invite"</button>
   </form>
 }
