@@ -6,6 +6,7 @@ import ./main { play }
 import ./people
 import ./reset
 import ./roles { Role }
+import ./history
 
 // Returns someone whom the admin has invited, and their account's id.
 pub fn invited(name: Str, role: Role = :member, full_name: Str? = none) -> (TestClient, Text) {
@@ -88,6 +89,37 @@ test "an analyst has no form for inviting, and can still disable, enable and del
     expect signed_in("bruno").send(Server.account.my_name()) == "Bruno Lima"
     tab.click("Delete davi@example.com")
     expect not tab.has_text(css(".people"), "Davi")
+  })
+}
+
+test "whatever is done to someone's account, the history keeps their name" with scenarios {
+  play(() => {
+    (team, admin) = (company(), signed_in("admin"))
+    name = each("carla", "eva")  // One has only written, and one has only decided.
+    id = id_of(admin, name)
+    for step in ["disable", "enable", "make analyst", "make member", "invite again", "delete"] {
+      reply = match step {
+        "disable" => admin.post_call(Server.people.set_disabled(id, true))
+        "enable" => admin.post_call(Server.people.set_disabled(id, false))
+        "make analyst" => admin.post_call(Server.people.set_role(id, :analyst))
+        "make member" => admin.post_call(Server.people.set_role(id, :member))
+        "invite again" =>
+          admin.post_call(Server.people.invite("Someone else", "{name}@example.com", :member))
+        else => admin.post_call(Server.people.withdraw(id))
+      }
+
+      expect (reply.status() < 300) == (step is not "invite again" | "delete")
+      expect team.ana.send(Server.history.of(4)).map(it => (it.author, it.event))
+        == [("Carla Mendes", :proposed), ("Eva Rocha", :approved)]
+    }
+  })
+}
+
+test "an invitation's name can be corrected until it's accepted" with scenarios {
+  play(() => {
+    signed_in("admin").send(Server.people.invite("Ana Suza", "ana@example.com", :member))
+    wait(1m)
+    expect invited("ana", full_name: "Ana Souza").0.send(Server.account.my_name()) == "Ana Souza"
   })
 }
 
