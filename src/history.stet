@@ -9,6 +9,12 @@ pub data Happening { key id: Text, author: Text, at: Moment, event: Event }
 
 // Gives the oldest first.
 export query of(_user: User, db: State, number: Int) -> List<Happening> {
+  // Each entry is shown with its author's saved name, which `State.rules` keeps as it is.
+  claim succeeds and every shown in result {
+    db.history.row((number, shown.id)) is some(entry)
+      and shown.author == (db.names.row(entry.author_id) else "")
+  }
+
   db.history.all().under(number).map(row => {
     Entry { author_id, at, event } = row.value()
     Happening { id: row.key().1, author: account.name_of(db, author_id), at, event }

@@ -48,11 +48,12 @@ pub const most_writings_a_day = 1_000
 // Decisions and withdrawals don't count, so that someone can always clear up.
 fn is_writing(event: Event) -> Bool { event is :proposed | :edited(_) | :commented(_) }
 
-// The key is the author's id and the day's number.
-pub data HistoryIndexes { writings: store.Index<(Text, Int)> }
+// A key of `writings` is the author's id and the day's number.
+pub data HistoryIndexes { writings: store.Index<(Text, Int)>, author: store.Index<Text> }
 
 pub HistoryIndexes is store.Indexes<(Int, Text), Entry> {
   fn add_keys(edit self, _key: (Int, Text), entry: Entry) {
+    @author.add(entry.author_id)
     if is_writing(entry.event) {
       @writings.add((entry.author_id, period.today(entry.at).day_number()))
     }
@@ -76,6 +77,10 @@ pub State is store.Tables
 
 pub fn State.writings_by(self, user_id: Text, day: Date) -> Int {
   @history.count_by(it => it.writings, (user_id, day.day_number()))
+}
+
+fn State.is_in_a_history(self, user_id: Text) -> Bool {
+  @history.count_by(it => it.author, user_id) > 0
 }
 
 // Every change to an experiment is saved here, together with what happened.
@@ -135,6 +140,12 @@ pub State is saved_state.Stored {
     kept_names =
       tx.keeps_rule("only staff can set someone else's name", only_own_name or is_analyst)
     proved require kept_names
+
+    // An entry has only its author's id, and is shown with the name that's saved here.
+    not_authors =
+      names.all_changes(before.names, (member_id, _, _) => not after.is_in_a_history(member_id))
+    kept_authors = tx.keeps_rule("the name on a history entry never changes", not_authors)
+    proved require kept_authors
 
     by_owner = experiments.all_changes(before.experiments, (_, was, now) => {
       changes.respects_owner(was, now, tx.user_id)

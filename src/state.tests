@@ -78,6 +78,28 @@ test "only staff can set someone else's name" {
   expect first_broken(State {}, named, "bo", :analyst) is none
 }
 
+test "the name on a history entry never changes" {
+  var before = State {}
+  was: Text? = each("Ann", none)
+  if was is some(name) { before.names.put("ann", name) }
+  author = each("ann", "bo")
+  before.history.put((1, "a"), entry_by(author, event: each(Event.proposed, Event.approved)))
+
+  var after = copy before
+  if was is none or each(true, false) {
+    after.names.put("ann", "Amy")
+  } else {
+    after.names.remove("ann")
+  }
+
+  broken = first_broken(before, after, each("ann", "cy"), :admin)
+  if author == "ann" {
+    expect broken == "the name on a history entry never changes"
+  } else {
+    expect broken is none
+  }
+}
+
 test "only its owner can propose, edit or withdraw an experiment, and nobody can delete one" {
   rule: Text = "only its owner can propose, edit or withdraw an experiment"
   (waiting, role) = (anns(:waiting), each(Role.member, Role.admin))
