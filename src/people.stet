@@ -22,7 +22,10 @@ pub fn add_first_admin() {
     "ADMIN_PASSWORD",
     database,
     Role.admin.rank(),
-    (draft, admin) => { draft.state.names.insert(admin.id, "Admin") },
+    (draft, admin) => {
+      draft.state.check_is_newcomer(admin.id)
+      draft.state.names.insert(admin.id, "Admin")
+    },
   )
 }
 
@@ -67,6 +70,7 @@ Invitation is backend.Change {
     roles.check_at_least(staff.role, :admin)
     member = password_reset.invite(edit tx, @email, members.as_staff(staff), database)
     members.set_role(edit tx, member.id, @role.rank(), members.as_staff(staff), database)
+    db.check_is_newcomer(member.id)
     db.names.put(member.id, @name)
   }
 }
@@ -74,6 +78,7 @@ Invitation is backend.Change {
 // Removes someone who hasn't accepted, which ends their link and frees their address.
 export mutation withdraw(staff: Staff, edit db: State, edit tx: Tx, id: Text) {
   members.withdraw_invitation(edit tx, id, members.as_staff(staff), database)
+  db.check_is_newcomer(id)
   db.names.remove(id)
 }
 

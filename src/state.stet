@@ -83,6 +83,12 @@ fn State.is_in_a_history(self, user_id: Text) -> Bool {
   @history.count_by(it => it.author, user_id) > 0
 }
 
+// Names are only written for accounts that are new or still invited. A proof doesn't know that
+// those have never signed in, so call this first.
+pub fn State.check_is_newcomer(self, user_id: Text) {
+  if @is_in_a_history(user_id) { panic("someone who has never signed in is in no history") }
+}
+
 // Every change to an experiment is saved here, together with what happened.
 pub fn State.save(
   edit self,
