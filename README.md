@@ -7,10 +7,12 @@ A review board for product experiments. An owner proposes a trial value for one 
 Open http://127.0.0.1:8081, sign in as that admin, and invite your colleagues at People. `stet run` prints each invitation's link in place of mailing it, and so does the built server with SMTP=log. It takes two people to try it, since nobody approves their own experiment. With no admin the server starts, but nobody can get in. Running and testing need Node 22.15 or later.
 
     stet prove --thorough
-    stet test --thorough --scripts    # the scripts need Chromium and Python 3
+    stet test --thorough --scripts    # needs Chromium and Python 3
     stet accept                       # after a saved type changes
 
 The app only plans. It doesn't switch settings in the product, or send mail about reviews.
+
+Only admins invite, and they're trusted. An admin could invite a second address of their own, under any name, and approve what it proposes.
 
 ## Connecting the product
 The main rule is that no two approved experiments give one customer different values for a setting on the same day. It only holds for real customers if the product does all of these:
@@ -29,10 +31,14 @@ For every change that the server can make, by any route (src/state.stet):
 - Every change to an experiment adds an entry to its history, in the caller's name. The entry is of the right kind, and an edit's has the true before and after, which really differ, and what became of the approval. Apart from comments, no entry tells of something that didn't happen, and none is ever altered.
 - Nobody makes more than 1,000 proposals, edits and comments in a day.
 - Only an analyst or an admin sets someone else's name.
+- Nobody's name is changed or removed once they're in a history, and each entry is sent with its author's name (src/history.stet).
 
-For what analysts decide, and what's accepted (src/main.stet, src/reviews.stet, src/experiments.stet, src/outcome.stet):
+For what's decided, and what's accepted (src/main.stet, src/access.stet, src/people.stet, src/reviews.stet, src/experiments.stet, src/outcome.stet):
+- Only an admin invites someone, or invites them again. That an admin's invitation works is only tested.
 - An approval is saved only if the experiment is still at the revision that the request names. An experiment's screen and the queue are sent each revision with its own proposal.
 - An edit is saved only if the experiment is still at the stage that the request names, such as In review or Approved. Once one is accepted, the experiment has the words, setting, value, customers and days that were sent.
+- A running experiment is sent back or withdrawn only if the request says that it was shown as running.
+- The test that the page warns by (share/stopping.stet) is true of a saved edit exactly when that stops a running experiment. The editor's is also false if the edit's value or dates would be refused. That the page then shows the warning is only tested.
 - A proposal that starts after today, with no space at either end of its value, is accepted if its owner is under the day's limit, and saved as it was sent. So is another analyst's approval of the latest revision of one that's in review, hasn't begun and clashes with nothing approved.
 - The check of an edit's value and dates passes if it starts after today with no space at either end of its value, or if it only narrows an approved experiment, keeps its first day and ends today or later. That nothing else refuses a fair edit is only tested.
 
@@ -45,11 +51,12 @@ For the clashes that are shown (share/clash.stet, src/clashes.stet, src/reviews.
 - They take the word of Stet's store and accounts for what's saved and who is calling, and say nothing of a call that panics.
 - They end at the server's reply. The page isn't proved.
 - "Today" is whatever `period.today` says, in the rules and the code alike. The same goes for an experiment's stage, what counts as a space, and the count of what someone has written today, which are only tested.
-- The check of an approval's revision is proved for every call of `State.save`. The compiler lets no other file write the experiments, but a second writer in src/state.stet would escape that one proof.
+- The checks of what was shown before an approval, a sending back or a withdrawal are proved for every call of `State.save`. The compiler lets no other file write the experiments, but a second writer in src/state.stet would escape those proofs. The claims about edits are about `revise`, the only route that makes one.
 - They're about changes, and not about rows from a backup or another release.
 
 ## What's checked as it runs
 - Each rule in the first list is also checked at every change, which isn't saved if it breaks one. No change may skip a proof (package.stet).
+- A name is only written for a new or invited account. That such an account is in no history is checked on every call, and the proof about names rests on that.
 - A release checks the rows that another has left, and won't start if two approved experiments clash. That check is proved to be exact, and test/clashing_rows.stet tries it on the built server. Old rows aren't checked against any other rule.
 
 ## What's only tested
@@ -63,6 +70,8 @@ src/long_run.tests has four people propose, edit and decide for about two weeks,
 Other tests cover:
 - Which day it is in Brasília.
 - That no kind of space can begin or end a value that goes to review.
+- That the page warns just when an edit, a way out or Send back would stop a running experiment, even if it begins while the screen is open (src/stopping.tests).
+- That nobody can join without an invitation.
 - Which ways out are offered. A postponement is compared with a plain search.
 - That a visitor sees nothing, and that only analysts and admins can tell what someone's email address is.
 - Everything on the page, including that Approve sends the revision that's shown and Save the stage, that an answer isn't shown as if it were about what's been typed since, the words for an example and the date that their account was opened.
