@@ -5,10 +5,10 @@ None.
 
 ## Rules that always hold
 1. Two approved experiments never give one customer different values for a setting on the same day.
-2. Every example customer fits both audiences, on a day when both experiments run. No clash goes without an example.
+2. Every example customer is really caught between both experiments, bucket included, on a day when both run. No clash is missed, or goes without an example.
 3. Only its owner can edit or withdraw an experiment, and it never changes hands.
-4. Narrowing an experiment keeps its approval.
-5. Widening an experiment needs a new approval. So does another setting or value, or any day that it didn't have before.
+4. Narrowing an experiment keeps its approval. That includes shrinking either range of buckets, or dropping the control.
+5. Widening an experiment needs a new approval. So does another setting or value, any day that it didn't have before, or putting anyone in a group that they weren't in, even from its other group.
 6. Only an analyst approves an experiment, never their own, and only before its first day. Otherwise one could be stopped at noon and its rival approved at one, and a customer would get both values that day.
 7. An analyst approves just what they were shown.
 8. An experiment that has finished or been withdrawn never changes, and none is ever deleted.
@@ -18,6 +18,7 @@ None.
 12. Nobody makes more than 1,000 proposals, edits and comments in a day. Decisions and withdrawals don't count.
 13. Nobody stops a running experiment from the page without first being told that it will stop.
 14. Only an admin can invite someone, or invite them again.
+15. A customer in an approved experiment's control group gets no approved trial value for that setting on that day.
 
 | Who | May see | May do |
 |-|-|-|
@@ -29,9 +30,15 @@ None.
 ## Other rules
 - The plans are Free, Plus, Premium and Business. The regions are Brazil's five.
 - An account's age is counted in days, afresh on each day, so customers grow into and out of an audience.
+- Each customer is in a bucket from 0 to 99. An experiment's trial group is its audience in its trial buckets, and gets its value. Its control group, if it has one, is its audience in its control buckets, and is promised the usual value on the same days.
+- A range of buckets that's backward, lacks an end or goes outside 0 to 99 is refused at its field, and so is a control that overlaps its own trial. In the form, a control with both ends blank is no control, but the trial can't be left blank.
+- An experiment that was saved or proposed with no buckets has trial 0–99 and no control. The form starts with those, or with the original's for a follow-up.
+- Buckets and each group's share are shown wherever an audience is. The board and the calendar leave them out for trial 0–99.
 - There's no list of the product's settings. A setting is named by its key, such as `checkout.button_color`. The app suggests the keys in use and points out a new one, but can't know that it's misspelled.
-- Days are Brasília's, wherever the reader is. A range of days or of ages includes both of its ends.
-- Values are compared exactly, so "Green" clashes with "green", and so does a doubled space or an accent that's encoded another way. That can show a clash that nobody can see the reason for, but never hides one. Two experiments that give the same value don't clash.
+- Days are Brasília's, wherever the reader is. A range of days, ages or buckets includes both of its ends.
+- Values are compared exactly, so "Green" clashes with "green", and so does a doubled space or an accent that's encoded another way. That can show a clash that nobody can see the reason for, but never hides one.
+- Two experiments on one setting clash if, on some day, a customer is in both trial groups and the values differ, or is in one's control group and the other's trial group, whatever the values are. Sharing a control group is no clash. No trial value counts as the usual one, not even the word "usual".
+- A pair has one clash card, which names just the buckets that are caught. Its example is in the lowest of them.
 - A value can't go to review with a space of any kind at either end, even one that doesn't show.
 - A clash with an approved experiment blocks approval. One between two proposals is a warning, and whichever is approved first blocks the other.
 - Withdrawn experiments and days that have passed are left out of the clashes that are shown.
@@ -51,7 +58,9 @@ None.
 - A proposal that's never approved moves to the board's Past tab after its last day. Its owner can still give it new dates.
 - If the form's clash check takes over a second, its last answer is hidden until the new one comes.
 - At most six ways out are offered, with those that leave the fewest blocking clashes first. An example's name and town are made up.
-- A customer can be looked up for today or later, but not for a day that has passed.
+- One way out narrows the buckets, for each rival. Each range keeps its longest unbroken stretch that isn't caught with that rival, the lowest on a tie. It isn't offered if either range would be left empty.
+- Another slides both ranges by the same amount, to the lowest buckets that leave no clash, or failing that no blocking clash. It isn't offered for a running experiment, and it comes before a postponement that does as well.
+- A customer can be looked up for today or later, but not for a day that has passed. The lookup starts at bucket 0, and lists an experiment only if they're in one of its groups. A control group alone means the usual value.
 - Anyone can comment, even on an experiment that's over. A comment can't be edited or removed.
 - Nobody can edit or withdraw the experiments of someone who has left. An analyst can send one back. A leaver's proposal blocks nothing, but is shown as a clash until its last day.
 - An account is taken to be a person. Names needn't differ, and every admin who comes from ADMIN_EMAIL is called Admin.
