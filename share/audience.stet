@@ -1,4 +1,5 @@
 // Customers, and the groups of them that an experiment can aim at.
+import ./buckets { Bucket }
 
 pub table Plan | label: Str {
   free         | "Free"
@@ -16,7 +17,7 @@ pub table Region | label: Str {
 }
 
 // A customer on one day. `account_age` is in days, and is 0 on the day that they sign up.
-pub data Customer { plan: Plan, region: Region, account_age: Size }
+pub data Customer { plan: Plan, region: Region, account_age: Size, bucket: Bucket = 0 }
 
 // A form shows the message that follows each `where`.
 pub type AccountAge = Int where 0 <= it <= 36_500, "Enter a number of days from 0 to 36,500."
@@ -28,6 +29,7 @@ pub data AgeRange { youngest: AccountAge, oldest: AccountAge? }
 pub type Plans = List<Plan> where 1 <= it.size <= Plan.all.size, "Choose at least one plan."
 pub type Regions = List<Region> where 1 <= it.size <= Region.all.size, "Choose at least one region."
 
+// An audience has customers in every bucket.
 pub data Audience { plans: Plans, regions: Regions, ages: AgeRange }
 
 pub fn AgeRange.has(self, age: Int) -> Bool { @youngest <= age <= (@oldest else age) }
@@ -61,11 +63,12 @@ pub fn Audience.shared_with(self, other: Audience) -> Audience? {
 }
 
 // Picks a customer from the middle of the range of ages, who is more typical than one at its edge.
-pub fn Audience.typical_customer(self) -> Customer {
-  claim @has(result)
+pub fn Audience.typical_customer(self, bucket: Bucket) -> Customer {
+  claim @has(result) and result.bucket == bucket
 
   oldest = @ages.oldest else (@ages.youngest + 365)
-  Customer { plan: @plans[0], region: @regions[0], account_age: (@ages.youngest + oldest) / 2 }
+  account_age = (@ages.youngest + oldest) / 2
+  Customer { plan: @plans[0], region: @regions[0], account_age, bucket }
 }
 
 // Returns a customer who is in this audience and not in `other`, or none if there's nobody.

@@ -66,6 +66,6 @@ pub fn find(a: Trial, b: Trial, today: Date) -> Clash? {
   if a.setting != b.setting or a.value == b.value { return none }
   period = try (try a.period.shared_with(b.period)).rest_from(today)
   audience = try a.audience.shared_with(b.audience)
-  customer = audience.typical_customer()
+  customer = audience.typical_customer(0)
   Clash { overlap: Overlap { audience, period }, customer }
 }

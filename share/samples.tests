@@ -1,6 +1,7 @@
 // Experiments for tests to start from. A scene begins on Monday, March 1, 2027.
 import time { Date }
 import ./audience { AccountAge, AgeRange, Audience, Customer, Plan, Plans, Region, Regions }
+import ./buckets { Bucket, BucketRange, Group, Split }
 import ./period { Period }
 import ./proposal { Proposal }
 import ./trial { Trial }
@@ -13,6 +14,17 @@ pub fn days(first: Int, last: Int) -> Period {
 
 pub fn during(take proposal: Proposal, period: Period) -> Proposal {
   proposal.trial.period = period
+  proposal
+}
+
+pub fn bucket_range(ends: (Int, Int)) -> BucketRange { BucketRange { first: ends.0, last: ends.1 } }
+
+pub fn split(trial: (Int, Int), control: (Int, Int)? = none) -> Split {
+  Split { trial: bucket_range(trial), control: control.map(ends => bucket_range(ends)) }
+}
+
+pub fn in_buckets(take proposal: Proposal, buckets: Split) -> Proposal {
+  proposal.trial.buckets = buckets
   proposal
 }
 

@@ -1,5 +1,5 @@
 import ./audience { Plan, Plans }
-import ./samples { Sketch, days, everyone_reached, green_button }
+import ./samples { Sketch, days, everyone_reached, green_button, split }
 
 fn narrows_green(change: fn(edit Trial)) -> Bool {
   var edited = green_button().trial
@@ -22,6 +22,30 @@ test "adding anything isn't, even if more is taken away" {
   expect not narrows_green(trial => trial.period = days(20, 22))
   expect not narrows_green(trial => trial.value = "lime")
   expect not narrows_green(trial => trial.setting = "cart.button_color")
+}
+
+test "a change of buckets is a narrowing just when no bucket joins a group" {
+  ranges = [(0, 0), (0, 1), (0, 2), (1, 1), (1, 2), (2, 2), (2, 99), (99, 99), (0, 99)]
+  var splits = ranges.map(trial => split(trial))
+  for trial in ranges {
+    for control in ranges {
+      if control.1 < trial.0 or trial.1 < control.0 { splits.push(split(trial, control: control)) }
+    }
+  }
+
+  for was in splits {
+    for now in splits {
+      var is_any_new = false
+      for bucket in 0..=99 {
+        if now.group_of(bucket) is some(group) and was.group_of(bucket) != group {
+          is_any_new = true
+        }
+      }
+
+      original = Trial { ..green_button().trial, buckets: was }
+      expect Trial { ..original, buckets: now }.is_within(original) != is_any_new
+    }
+  }
 }
 
 test "a trial is within another just when a search finds nobody new" (

@@ -3,12 +3,13 @@ import server/scenarios { Reply, anonymous }
 import server/two_worlds
 import ../share/audience { Plan, Region }
 import ../share/proposal { Proposal }
-import ../share/samples { days, during, green_button, march, orange_button }
+import ../share/samples { days, during, green_button, in_buckets, march, orange_button, split }
 import ./account { joined, signed_in }
 import ./main { play }
 import ./people { invited }
 import ./reviews { version }
 import ./experiments { revise_to }
+import ./clashes
 import ./history
 import ./lookup
 
@@ -104,6 +105,12 @@ fn set_up_users(name: Str) -> Customer {
     moved.trial.audience.regions = [region]
     revise_to(user, number, moved)
   }
+
+  // Nor can it make up a control that's clear of its trial.
+  controlled = in_buckets(orange_button(), split((0, 9), control: (10, 19)))
+  _ = user.send(Server.clashes.preview(none, controlled.trial))
+  second = user.send(Server.experiments.propose(controlled))
+  revise_to(user, second, in_buckets(controlled, split((0, 9), control: (20, 29))))
 
   Customer {
     people: [user],

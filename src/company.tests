@@ -16,9 +16,10 @@
 import time { Date }
 import server/scenarios { TestClient, wait }
 import ../share/audience { AccountAge, AgeRange, Audience, Plan, Plans, Region, Regions }
+import ../share/buckets { Split }
 import ../share/period { Period }
 import ../share/proposal { Proposal }
-import ../share/samples { days, green_button, march, orange_button }
+import ../share/samples { days, green_button, in_buckets, march, orange_button, split }
 import ../share/trial { Trial }
 import ./experiments
 import ./people { invited }
@@ -41,7 +42,12 @@ pub fn company() -> Company {
   Company { ana, bruno, carla, eva }
 }
 
-fn proposals() -> List<Proposal> {
+pub fn layout(title: Str, value: Str, buckets: Split) -> Proposal {
+  everyone = audience(Plan.all, Region.all, 0, none)
+  in_buckets(sample(title, "home.layout", value, everyone, days(8, 14)), buckets)
+}
+
+pub fn proposals() -> List<Proposal> {
   everyone = audience(Plan.all, Region.all, 0, none)
   veterans = audience([:premium, :business], [:sul], 365, none)
   inland_firms = audience([:business], [:norte, :centro_oeste], 180, none)

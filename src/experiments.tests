@@ -1,9 +1,9 @@
 import test_tabs { BrowserTab, css }
 import server/scenarios { TestClient, anonymous, becomes_true, kill, move_clock, start, wait }
-import ../share/samples { days, during, green_button, orange_button }
+import ../share/samples { days, during, green_button, in_buckets, orange_button, split }
 import ./access { Action }
 import ./account { joined, signed_in }
-import ./company { company }
+import ./company { company, layout }
 import ./history { act }
 import ./main { play }
 import ./reviews { analyst, version }
@@ -95,6 +95,29 @@ test "narrowing keeps an approval, and widening it back needs a new one" with sc
     expect shown(ann, number).stage is :scheduled
     revise_to(ann, number, green_button())
     expect shown(ann, number).stage is :waiting
+  })
+}
+
+test "an edit to the buckets keeps an approval unless someone joins a group" with scenarios {
+  play(() => {
+    ana = company().ana
+    _ = approved(ana, layout("Grid", "grid", split((0, 9), control: (10, 19))))
+    (buckets, is_kept) = each(
+      (split((0, 4), control: (10, 19)), true),
+      (split((0, 9)), true),
+      (split((0, 9), control: (10, 20)), false),
+      (split((0, 10), control: (11, 19)), false),
+      (split((10, 19), control: (0, 9)), false),
+    )
+    was = shown(ana, 12).proposal
+    now = in_buckets(was, buckets)
+    revise_to(ana, 12, now)
+    expect shown(ana, 12).stage == if is_kept { :scheduled } else { :waiting }
+    expect ana.send(Server.history.of(12))[2].event == :edited(Revision {
+      was,
+      now,
+      effect: if is_kept { :keeps_approval } else { :loses_approval },
+    })
   })
 }
 

@@ -2,8 +2,14 @@
 import server/scenarios
 import ./company { company }  // so that stet eval has it
 
-// Starts the server and runs a scene. Put any settings that the server needs here, as in "LIMIT=5".
+// Starts the server and runs a scene.
 pub fn play(scene: fn()) {
+  play_after(() => {}, scene)
+}
+
+// `prepare` runs on the server's disk before each start. Put any settings that the server needs
+// here, as in "LIMIT=5".
+pub fn play_after(prepare: fn(), scene: fn()) {
   settings: [Str] = [
     "ADMIN_EMAIL=admin@example.com",
     "ADMIN_PASSWORD=a-password",
@@ -12,5 +18,8 @@ pub fn play(scene: fn()) {
     "SITE_URL=https://app.example",
   ]
 
-  scenarios.run(main, settings: settings, scene)
+  scenarios.run(() => {
+    prepare()
+    main()
+  }, settings: settings, scene)
 }

@@ -55,7 +55,7 @@ view LookupScreen(
 }
 
 fn question(answer: Answer) -> Text {
-  Customer { plan, region, account_age } = answer.customer
+  Customer { plan, region, account_age, bucket: _ } = answer.customer
   "On {locale.date(answer.day, :full)}, for a {plan.label} account in the {region.label} that's {words.days(account_age)} old"
 }
 
