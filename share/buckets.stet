@@ -35,3 +35,27 @@ fn BucketRange.end_outside(self, other: BucketRange) -> Bucket? {
   if not other.has(@first) { return @first }
   if other.has(@last) { none } else { @last }
 }
+
+pub spec fn covers(ranges: [BucketRange], bucket: Int) -> Bool {
+  any range in ranges { range.first <= bucket <= range.last }
+}
+
+// Returns the unbroken stretches of the buckets that are wanted, lowest first.
+pub fn stretches(is_wanted: fn(Bucket) -> Bool) -> List<BucketRange> {
+  claim every bucket: Bucket { covers(result, bucket) == is_wanted(bucket) }
+  claim every i in 0..result.size {
+    every j in 0..i { result[j].last + 1 < result[i].first }
+  }
+
+  var found = List<BucketRange>()
+  for bucket in 0..=99 {
+    if not is_wanted(bucket) { continue }
+    if found.last()?.last == bucket - 1 {
+      found[found.size - 1].last = bucket
+    } else {
+      found.push(BucketRange { first: bucket, last: bucket })
+    }
+  }
+
+  found
+}

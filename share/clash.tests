@@ -1,5 +1,8 @@
 import ./audience { AgeRange }
-import ./samples { Sketch, days, everyone_reached, green_button, march, orange_button }
+import ./buckets { Split }
+import ./samples {
+  Sketch, SplitSketch, days, everyone_reached, green_button, march, orange_button, split,
+}
 
 fn clashes_with_green(change: fn(edit Trial)) -> Bool {
   var orange = orange_button().trial
@@ -35,19 +38,65 @@ test "an example is never from a day that has passed" {
   expect find(green, orange, march(22)) is none
 }
 
+fn caught_buckets(mine: Split, theirs: Split, value: Str = "orange") -> List<(Int, Int)> {
+  green = Trial { ..green_button().trial, buckets: theirs }
+  found = find(Trial { ..green, value, buckets: mine }, green, march(1)) else return []
+  found.overlap.buckets.map(it => (Int(it.first), Int(it.last)))
+}
+
+test "a control clashes with any trial value, and not with another control" {
+  theirs = split((0, 9), control: (10, 19))
+  value = each("green", "orange")
+  expect caught_buckets(split((19, 29)), theirs, value: value) == [(19, 19)]
+  expect caught_buckets(split((20, 29), control: (9, 19)), theirs, value: value) == [(9, 9)]
+  expect caught_buckets(split((20, 29), control: (10, 19)), theirs, value: value) == []
+}
+
+test "the buckets that are caught are in up to three stretches, and those that touch are one" {
+  (mine, theirs) = (split((10, 30), control: (0, 5)), split((3, 15), control: (20, 99)))
+  expect caught_buckets(mine, theirs) == [(3, 5), (10, 15), (20, 30)]
+  expect caught_buckets(mine, theirs, value: "green") == [(3, 5), (20, 30)]
+  expect caught_buckets(split((0, 99)), split((50, 99), control: (0, 49))) == [(0, 99)]
+}
+
+// Returns the buckets in which a search of every customer and day finds someone who is caught.
+fn search(a: Trial, b: Trial) -> List<Int> {
+  reached_by_b = everyone_reached(b)
+  var found = Set<Int>()
+  for visit, mine in everyone_reached(a) {
+    theirs = reached_by_b.get(visit) else continue
+    if a.setting == b.setting and (mine != theirs or (mine is :trial and a.value != b.value)) {
+      found.add(visit.0.bucket)
+    }
+  }
+
+  found.into_list().sorted()
+}
+
 test "a clash is found just when a search of every customer and day finds one" (
   first: Sketch,
   second: Sketch,
 ) {
   (a, b) = (first.trial(), second.trial())
-  reached_by_b = everyone_reached(b)
-  var is_anyone_in_both = false
-  for visit in everyone_reached(a) {
-    if reached_by_b.has(visit) { is_anyone_in_both = true }
-  }
-
-  expected =
-    is_anyone_in_both and first.is_banner == second.is_banner and first.is_on != second.is_on
+  expected = not search(a, b).is_empty()
   expect exists(a, b) == expected and exists(b, a) == expected
   expect (find(a, b, march(1)) is not none) == expected
+  for today in 9..=17 {
+    expect exists_from(march(today), a, b) == (find(a, b, march(today)) is not none)
+  }
+}
+
+test "a clash has the buckets that the search finds, and its example is in the lowest" (
+  sketch: Sketch,
+  other: SplitSketch,
+  is_on: Bool,
+) {
+  (a, b) = (sketch.trial(), Sketch { ..sketch, buckets: other, is_on }.trial())
+  (found, expected) = (find(a, b, march(1)), search(a, b))
+  var listed = List<Int>()
+  for range in found?.overlap.buckets else [] {
+    for bucket in range.first..=range.last { listed.push(bucket) }
+  }
+
+  expect listed == expected and found?.customer.bucket == expected.first()
 }

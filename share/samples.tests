@@ -1,7 +1,7 @@
 // Experiments for tests to start from. A scene begins on Monday, March 1, 2027.
 import time { Date }
 import ./audience { AccountAge, AgeRange, Audience, Customer, Plan, Plans, Region, Regions }
-import ./buckets { Bucket, BucketRange, Group, Split }
+import ./buckets { BucketRange, Group, Split }
 import ./period { Period }
 import ./proposal { Proposal }
 import ./trial { Trial }
@@ -78,6 +78,7 @@ pub data Sketch {
   more_ages: Few?,
   start: Few,
   more_days: Few,
+  buckets: SplitSketch,
 }
 
 pub fn Sketch.trial(self) -> Trial {
@@ -90,18 +91,41 @@ pub fn Sketch.trial(self) -> Trial {
       ages: AgeRange { youngest: @youngest, oldest: @more_ages.map(more => @youngest + more) },
     },
     period: days(10 + @start, 10 + @start + @more_days),
+    buckets: @buckets.split(),
   }
 }
 
-// Lists every customer and day of March that a trial reaches, by counting through its fields. An
-// account of 9 days stands for all the older ones.
-pub fn everyone_reached(trial: Trial) -> Set<(Customer, Int)> {
-  var reached = Set<(Customer, Int)>()
+// The control, if there is one, is `gap` buckets away from the trial.
+pub data SplitSketch { lowest: Few, more_below: Few, gap: Few, more_above: Few, control: Side? }
+pub type Side = below | above
+
+pub fn SplitSketch.split(self) -> Split {
+  lower = (@lowest, @lowest + @more_below)
+  upper = (lower.1 + 1 + @gap, lower.1 + 1 + @gap + @more_above)
+  match @control {
+    none => split((lower.0, upper.1))
+    some(:below) => split(upper, control: lower)
+    some(:above) => split(lower, control: upper)
+  }
+}
+
+// Lists every customer and day of March that a trial reaches, with their group, by counting through
+// its fields. An account of 9 days stands for all the older ones.
+pub fn everyone_reached(trial: Trial) -> Map<(Customer, Int), Group> {
+  var groups = Map<Int, Group>()
+  for bucket in trial.buckets.trial.first..=trial.buckets.trial.last { groups[bucket] = :trial }
+  if trial.buckets.control is some(control) {
+    for bucket in control.first..=control.last { groups[bucket] = :control }
+  }
+
+  var reached = Map<(Customer, Int), Group>()
   for plan in trial.audience.plans {
     for region in trial.audience.regions {
       for account_age in trial.audience.ages.youngest..=(trial.audience.ages.oldest else 9) {
         for day in trial.period.first_day.day..=trial.period.last_day.day {
-          reached.add((Customer { plan, region, account_age }, day))
+          for bucket, group in groups {
+            reached[(Customer { plan, region, account_age, bucket }, day)] = group
+          }
         }
       }
     }

@@ -57,8 +57,8 @@ test "a trial is within another just when a search finds nobody new" (
   (edited.setting, edited.value) = (original.setting, original.value)
   reached_before = everyone_reached(original)
   var is_anyone_new = false
-  for visit in everyone_reached(edited) {
-    if not reached_before.has(visit) { is_anyone_new = true }
+  for visit, group in everyone_reached(edited) {
+    if reached_before.get(visit) != group { is_anyone_new = true }
   }
 
   expect edited.is_within(original) != is_anyone_new

@@ -50,7 +50,7 @@ fn with_clashes(take experiment: Summary, upcoming: [Summary], today: Date) -> L
   var listing = Listing { experiment, clashes: 0, blockers: 0 }
   if listing.experiment.stage.is_over() { return listing }
   for rival in upcoming {
-    if clash.find(listing.experiment.proposal.trial, rival.proposal.trial, today) is not none {
+    if clash.exists_from(today, listing.experiment.proposal.trial, rival.proposal.trial) {
       listing.clashes += 1
       if rival.stage.is_approved() { listing.blockers += 1 }
     }

@@ -25,7 +25,7 @@ pub data Outlook {
   is_new_setting: Bool,
 }
 
-// Each conflict is with another saved experiment, and has an example who would get both values.
+// Each conflict is with another saved experiment, and has an example who is caught between them.
 pub spec fn are_real(
   found: [Conflict],
   db: State,
@@ -156,5 +156,5 @@ pub fn conflicts(
 }
 
 pub fn count(trial: Trial, rivals: [Summary], today: Date) -> Int {
-  rivals.count(rival => clash.find(trial, rival.proposal.trial, today) is not none)
+  rivals.count(rival => clash.exists_from(today, trial, rival.proposal.trial))
 }

@@ -42,6 +42,20 @@ pub fn company() -> Company {
   Company { ana, bruno, carla, eva }
 }
 
+// The same, with two more that are approved, and share a control group in buckets 10 to 19. Ana's
+// "Grid" is number 12, with its trial in 0 to 9, and Bruno's "List" is 13, in 20 to 29.
+pub fn company_with_layouts() -> Company {
+  team = company()
+  for (owner, proposal) in [
+    (team.ana, layout("Grid", "grid", split((0, 9), control: (10, 19)))),
+    (team.bruno, layout("List", "list", split((20, 29), control: (10, 19)))),
+  ] {
+    team.eva.send(Server.reviews.approve(version(owner.send(Server.experiments.propose(proposal)))))
+  }
+
+  team
+}
+
 pub fn layout(title: Str, value: Str, buckets: Split) -> Proposal {
   everyone = audience(Plan.all, Region.all, 0, none)
   in_buckets(sample(title, "home.layout", value, everyone, days(8, 14)), buckets)

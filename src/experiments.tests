@@ -3,7 +3,7 @@ import server/scenarios { TestClient, anonymous, becomes_true, kill, move_clock,
 import ../share/samples { days, during, green_button, in_buckets, orange_button, split }
 import ./access { Action }
 import ./account { joined, signed_in }
-import ./company { company, layout }
+import ./company { company, company_with_layouts }
 import ./history { act }
 import ./main { play }
 import ./reviews { analyst, version }
@@ -100,8 +100,7 @@ test "narrowing keeps an approval, and widening it back needs a new one" with sc
 
 test "an edit to the buckets keeps an approval unless someone joins a group" with scenarios {
   play(() => {
-    ana = company().ana
-    _ = approved(ana, layout("Grid", "grid", split((0, 9), control: (10, 19))))
+    ana = company_with_layouts().ana
     (buckets, is_kept) = each(
       (split((0, 4), control: (10, 19)), true),
       (split((0, 9)), true),

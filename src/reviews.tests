@@ -3,7 +3,7 @@ import tasks
 import test_tabs { css }
 import server/scenarios { TestClient, move_clock, wait }
 import ../share/event { Event }
-import ../share/samples { days, during, green_button, orange_button }
+import ../share/samples { days, during, green_button, in_buckets, orange_button, split }
 import ./account { joined, signed_in }
 import ./history { act }
 import ./main { play }
@@ -44,7 +44,8 @@ test "an experiment that clashes with an approved one is refused, by name" with 
 test "two analysts approve rival experiments at once, and exactly one succeeds" with scenarios {
   play(() => {
     (ann, analysts) = (joined("ann"), [analyst("eva"), analyst("gil")])
-    numbers = [green_button(), orange_button()].map(it => ann.send(Server.experiments.propose(it)))
+    rival = each(orange_button(), in_buckets(green_button(), split((0, 9), control: (10, 19))))
+    numbers = [green_button(), rival].map(it => ann.send(Server.experiments.propose(it)))
     simulate(only: [], () => {
       replies =
         tasks.map_index(2, i => analysts[i].post_call(Server.reviews.approve(version(numbers[i]))))

@@ -3,8 +3,9 @@ import ../share/clash
 import ../share/trial { Trial }
 import ./state { Experiment, State }
 
-// No two approved experiments give one customer different values for a setting on the same day.
-// `State.invariants` proves that every change keeps this true.
+// No two approved experiments give one customer different values for a setting on the same day, and
+// none gives a value to a customer in another's control group. `State.invariants` proves that every
+// change keeps this true.
 pub spec fn is_harmless(db: State) -> Bool {
   opaque
 

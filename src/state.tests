@@ -1,7 +1,7 @@
 // These tests break each rule in `State.rules` on purpose. The mutations never do, so nothing else
 // would notice if a rule were weakened or removed.
 import ../share/event { Effect, Revision }
-import ../share/samples { days, during, green_button, march, orange_button }
+import ../share/samples { days, during, green_button, in_buckets, march, orange_button, split }
 
 fn anns(status: Status, proposal: Proposal = green_button()) -> Experiment {
   Experiment { owner_id: "ann", proposal, status, revision: 5 }
@@ -151,6 +151,25 @@ test "approved experiments never clash" {
   after.history.put((2, "a"), entry_by("bo", event: :approved))
   broken = first_broken(before, after, "bo", :analyst)
   if before.experiments.get(1)?.status == :approved {
+    expect broken == "approved experiments never clash"
+  } else {
+    expect broken is none
+  }
+}
+
+test "an approved control group gets no approved value, not even its own experiment's" {
+  controlled = in_buckets(green_button(), split((0, 9), control: (10, 19)))
+  first = each(19, 20)
+  other = in_buckets(green_button(), split((first, 29)))
+  (earlier, later) = each((controlled, other), (other, controlled))
+  var before = State {}
+  before.experiments.put(1, anns(:approved, earlier))
+  before.experiments.put(2, anns(:waiting, later))
+  var after = copy before
+  after.experiments.put(2, Experiment { ..anns(:approved, later), revision: 6 })
+  after.history.put((2, "a"), entry_by("bo", event: :approved))
+  broken = first_broken(before, after, "bo", :analyst)
+  if first == 19 {
     expect broken == "approved experiments never clash"
   } else {
     expect broken is none

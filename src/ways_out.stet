@@ -45,7 +45,7 @@ pub fn find(saved: Experiment?, trial: Trial, others: [Summary], today: Date) ->
 
 // A proposal may never be approved, so one postponement steps around only those that are.
 fn candidates(trial: Trial, all: [Trial], approved: [Trial], today: Date) -> List<Remedy> {
-  clashing = all.filter(rival => clash.find(trial, rival, today) is not none)
+  clashing = all.filter(rival => clash.exists_from(today, trial, rival))
   var found = clashing.flat_map(rival => remedies.narrowings(trial, rival))
   if remedies.postponement(trial, approved, today) is some(remedy) { found.push(remedy) }
   if remedies.postponement(trial, all, today) is some(remedy) { found.push(remedy) }
@@ -53,5 +53,5 @@ fn candidates(trial: Trial, all: [Trial], approved: [Trial], today: Date) -> Lis
 }
 
 fn count_clashes(trial: Trial, rivals: [Trial], today: Date) -> Int {
-  rivals.count(rival => clash.find(trial, rival, today) is not none)
+  rivals.count(rival => clash.exists_from(today, trial, rival))
 }
