@@ -18,6 +18,9 @@ pub type Group = trial | control
 
 pub fn BucketRange.has(self, bucket: Int) -> Bool { @first <= bucket <= @last }
 
+// There are a hundred buckets, so this is also its share of an audience, in percent.
+pub fn BucketRange.size(self) -> Int { @last - @first + 1 }
+
 // Returns none for a bucket that the experiment leaves alone.
 pub fn Split.group_of(self, bucket: Bucket) -> Group? {
   if @trial.has(bucket) { return :trial }

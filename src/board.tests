@@ -2,7 +2,7 @@ import test_tabs { css }
 import server/scenarios { becomes_true, wait }
 import ../share/samples { green_button }
 import ./account { joined }
-import ./company { company }
+import ./company { company, company_with_layouts }
 import ./main { play }
 import ./experiments
 
@@ -60,6 +60,16 @@ test "the board's figures and rows" with scenarios, test_tabs {
       "Mar 15 – Mar 28, 2027",
       "In review",
       "Blocked, 2 clashes",
+    ]
+  })
+}
+
+test "a row has its buckets, if its trial doesn't take them all" with scenarios, test_tabs {
+  play(() => {
+    cells = company_with_layouts().ana.open_tab("/").texts(css("tbody td"))
+    expect cells.filter(it => it.contains("Trial")) == [
+      "All plans · All of Brazil Accounts of any age Trial 0–9 (10%) · Control 10–19 (10%)",
+      "All plans · All of Brazil Accounts of any age Trial 20–29 (10%) · Control 10–19 (10%)",
     ]
   })
 }

@@ -3,7 +3,7 @@ import server/scenarios { becomes_true }
 import ../share/period { Period }
 import ../share/samples { during, green_button }
 import ./account { joined }
-import ./company { company }
+import ./company { company, company_with_layouts }
 import ./experiments { approved }
 import ./main { play }
 import ./reviews { version }
@@ -33,6 +33,17 @@ test "the calendar has the approved experiments, each over its own days" with sc
     expect tab.is_visible("Nothing has been approved for May 2027.")
     tab.click("Today")
     expect tab.is_visible("March 2027")
+  })
+}
+
+test "a bar has its buckets, if its trial doesn't take them all" with scenarios, test_tabs {
+  play(() => {
+    tab = company_with_layouts().ana.open_tab("/calendar")
+    (pix, grid) = (css(".bar[href='/experiments/4']"), css(".bar[href='/experiments/12']"))
+    everyone = "All plans · All of Brazil · Accounts of any age"
+    groups = "Trial 0–9 (10%) · Control 10–19 (10%) · {everyone}"
+    expect tab.texts(pix) == ["pix · {everyone}"] and tab.texts(grid) == ["grid · {groups}"]
+    expect tab.attribute(grid, "data-tip") == "Approved · Mar 8 – Mar 14, 2027 · {groups}"
   })
 }
 

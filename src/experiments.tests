@@ -98,15 +98,16 @@ test "narrowing keeps an approval, and widening it back needs a new one" with sc
   })
 }
 
-test "an edit to the buckets keeps an approval unless someone joins a group" with scenarios {
+test "an edit to the buckets keeps an approval unless someone joins a group"
+    with scenarios, test_tabs {
   play(() => {
     ana = company_with_layouts().ana
-    (buckets, is_kept) = each(
-      (split((0, 4), control: (10, 19)), true),
-      (split((0, 9)), true),
-      (split((0, 9), control: (10, 20)), false),
-      (split((0, 10), control: (11, 19)), false),
-      (split((10, 19), control: (0, 9)), false),
+    (buckets, is_kept, told) = each(
+      (split((0, 4), control: (10, 19)), true, "Trial 0–4 (5%) · Control 10–19 (10%)"),
+      (split((0, 9)), true, "Trial 0–9 (10%) · No control"),
+      (split((0, 9), control: (10, 20)), false, "Trial 0–9 (10%) · Control 10–20 (11%)"),
+      (split((0, 10), control: (11, 19)), false, "Trial 0–10 (11%) · Control 11–19 (9%)"),
+      (split((10, 19), control: (0, 9)), false, "Trial 10–19 (10%) · Control 0–9 (10%)"),
     )
     was = shown(ana, 12).proposal
     now = in_buckets(was, buckets)
@@ -117,6 +118,11 @@ test "an edit to the buckets keeps an approval unless someone joins a group" wit
       now,
       effect: if is_kept { :keeps_approval } else { :loses_approval },
     })
+
+    tab = ana.open_tab("/experiments/12")
+    expect tab.texts(css(".facts dd")).has(told)
+    expect tab.texts(css(".differences li"))
+      == ["Buckets: Trial 0–9 (10%) · Control 10–19 (10%) → {told}"]
   })
 }
 
@@ -187,7 +193,8 @@ test "an owner sees clashes come and go as they type, and sends a proposal"
     expect tab.address() == "/experiments/12"
     expect tab.texts(css(".facts dd")) == [
       "checkout.default_payment", "card", "Free, Plus, Premium", "All of Brazil",
-      "Accounts 0 to 30 days old", "Apr 1 – Apr 10, 2027 (10 days)",
+      "Accounts 0 to 30 days old", "Trial 0–99 (100%) · No control",
+      "Apr 1 – Apr 10, 2027 (10 days)",
     ]
   })
 }

@@ -118,7 +118,8 @@ test "an experiment's screen has its trial, and what each edit changed" with sce
     tab.click("Green button")
     expect tab.texts(css(".facts dd")) == [
       "checkout.button_color", "green", "Free, Plus", "Nordeste, Sudeste",
-      "Accounts 0 to 90 days old", "Mar 9 – Mar 15, 2027 (7 days)",
+      "Accounts 0 to 90 days old", "Trial 0–99 (100%) · No control",
+      "Mar 9 – Mar 15, 2027 (7 days)",
     ]
     expect tab.texts(css(".deed")) == [
       "Ana Souza proposed it",

@@ -162,6 +162,17 @@ test "the queue has what's ready and what's blocked, and an approval moves its r
   })
 }
 
+test "an analyst sees the buckets that they'd approve" with scenarios, test_tabs {
+  play(() => {
+    proposal = in_buckets(green_button(), split((50, 74), control: (0, 9)))
+    _ = joined("ann").send(Server.experiments.propose(proposal))
+    expect analyst("eva").open_tab("/review").texts(css(".terms")) == [
+      "Free, Plus · Nordeste, Sudeste · Accounts 0 to 90 days old · Mar 8 – Mar 21, 2027",
+      "Trial 50–74 (25%) · Control 0–9 (10%)",
+    ]
+  })
+}
+
 test "Approve is refused once if the owner has edited since the analyst looked"
     with scenarios, test_tabs {
   play(() => {

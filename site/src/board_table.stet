@@ -17,6 +17,7 @@ data Line {
   value: Text,
   audience: Text,
   ages: Text,
+  buckets: Text?,
   first_day: Date,
   dates: Text,
   stage: Stage,
@@ -37,6 +38,7 @@ fn Line.new(listing: Listing) -> Line {
     value: trial.value,
     audience: "{words.plans(trial.audience.plans)} · {words.regions(trial.audience.regions)}",
     ages: words.ages(trial.audience.ages),
+    buckets: words.split_in_list(trial.buckets),
     first_day: trial.period.first_day,
     dates: words.period(trial.period),
     stage: experiment.stage,
@@ -91,6 +93,7 @@ view Cell(line: Line, field: Text) {
     </div>
     "audience" => <div class="two-lines">
       <span>{line.audience}</span><small>{line.ages}</small>
+      if line.buckets is some(buckets) { <small>{buckets}</small> }
     </div>
     "first_day" => "{line.dates}"
     "stage" => <StageBadge stage={line.stage}/>

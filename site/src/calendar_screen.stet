@@ -4,6 +4,7 @@ import locale
 import time { Date, YearMonth }
 import widgets/tooltips
 import ../../share/period { Period }
+import ../../share/trial { Trial }
 import ../../src/calendar { Sheet }
 import ../../src/summary { Summary }
 import ./layout { Shell }
@@ -89,10 +90,19 @@ view Timeline(sheet: Sheet) {
   </div>
 }
 
+// The buckets come first, since a short bar cuts off the rest.
+fn customers(trial: Trial) -> Text {
+  audience = words.audience(trial.audience)
+  if words.split_in_list(trial.buckets) is some(buckets) {
+    "{buckets} · {audience}"
+  } else {
+    audience
+  }
+}
+
 view Booking(experiment: Summary, month: Period) {
   live trial = experiment.proposal.trial
-  live details =
-    "{experiment.stage.label} · {words.period(@trial.period)} · {words.audience(@trial.audience)}"
+  live details = "{experiment.stage.label} · {words.period(@trial.period)} · {customers(@trial)}"
 
   <div class="booking">
     <div class="who">
@@ -112,7 +122,7 @@ view Booking(experiment: Summary, month: Period) {
           aria-label="{experiment.proposal.title}: {@details}"
           data-tip={@details}
         >
-          <b>{@trial.value}</b>" · {words.audience(@trial.audience)}"
+          <b>{@trial.value}</b>" · {customers(@trial)}"
         </a>
       </div>
     }

@@ -84,6 +84,7 @@ fn described(proposal: Proposal) -> List<(Text, Text)> {
     ("Plans", words.plans(trial.audience.plans)),
     ("Regions", words.regions(trial.audience.regions)),
     ("Ages", words.ages(trial.audience.ages)),
+    ("Buckets", words.split(trial.buckets)),
     ("Dates", words.period(trial.period)),
     ("Hypothesis", if proposal.hypothesis.is_blank() { "None" } else { proposal.hypothesis }),
   ]

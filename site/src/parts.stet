@@ -32,6 +32,7 @@ pub view Facts(trial: Trial) {
     <div><dt>"Plans"</dt><dd>{words.plans(trial.audience.plans)}</dd></div>
     <div><dt>"Regions"</dt><dd>{words.regions(trial.audience.regions)}</dd></div>
     <div><dt>"Ages"</dt><dd>{words.ages(trial.audience.ages)}</dd></div>
+    <div><dt>"Buckets"</dt><dd>{words.split(trial.buckets)}</dd></div>
     <div>
       <dt>"Dates"</dt><dd>"{words.period(trial.period)} ({words.days(trial.period.length())})"</dd>
     </div>

@@ -78,7 +78,7 @@ view Notices(outlook: Outlook) {
     match outlook.effect {
       :unapproved => {}
       :keeps_approval => <p class="alert success">
-        "It keeps its approval, since nobody new would get the value."
+        "It keeps its approval, since nobody new would get the value or join the control."
       </p>
       :loses_approval => <p class="alert warning">
         "This goes beyond what was approved. Saving takes it off the calendar until an analyst approves it again."

@@ -51,6 +51,7 @@ view CaseCard(case: Case, today: Date, is_blocked: Bool) {
     <p>
       <Assignment trial={@trial}/>
       <span class="terms">"{words.audience(@trial.audience)} · {words.period(@trial.period)}"</span>
+      <span class="terms">{words.split(@trial.buckets)}</span>
     </p>
     if not @proposal.hypothesis.is_blank() { <p class="written muted">{@proposal.hypothesis}</p> }
     if case.is_new_setting {

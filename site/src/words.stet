@@ -1,7 +1,8 @@
-// How audiences, dates and warnings are put into words.
+// How audiences, buckets, dates and warnings are put into words.
 import locale
 import time { Date }
 import ../../share/audience { AgeRange, Audience, Plan, Region }
+import ../../share/buckets { BucketRange, Split, unsplit }
 import ../../share/period { Period }
 
 pub const stop_warning =
@@ -30,6 +31,21 @@ pub fn ages(range: AgeRange) -> Text {
 
 pub fn audience(group: Audience) -> Text {
   "{plans(group.plans)} · {regions(group.regions)} · {ages(group.ages)}"
+}
+
+pub fn bucket_range(range: BucketRange) -> Text { "{range.first}–{range.last}" }
+
+pub fn split(groups: Split) -> Text {
+  trial = "Trial {with_share(groups.trial)}"
+  control = groups.control else return "{trial} · No control"
+  "{trial} · Control {with_share(control)}"
+}
+
+fn with_share(range: BucketRange) -> Text { "{bucket_range(range)} ({range.size()}%)" }
+
+// A list says nothing of the buckets if the trial has them all.
+pub fn split_in_list(groups: Split) -> Text? {
+  if groups == unsplit { none } else { split(groups) }
 }
 
 pub fn short_date(day: Date) -> Text { locale.date(day, :month_and_day) }
