@@ -151,7 +151,7 @@ form.proposal {
   max-width: none;
 }
 .proposal .fields { grid-area: fields }
-.proposal .preview { grid-area: preview }
+.proposal .preview { grid-area: preview; align-self: stretch; align-content: start }
 .proposal > footer { grid-area: buttons }
 .preview [aria-busy=true] { opacity: .6; transition: opacity .2s .3s }
 .preview .empty { border: 1px dashed var(--border); border-radius: var(--radius) }
@@ -160,6 +160,7 @@ form.proposal {
 /* Enter in any field saves, so this warning stays in sight, even where the check is below them. */
 .notices.stopping { position: sticky; inset-block: 4rem; z-index: 1 }
 .pair { display: grid; grid-template-columns: 1fr 1fr; gap: .75rem; align-items: start }
+.pair > small { grid-column: 1 / -1 }
 .pair input { width: 100%; min-width: 0 }
 fieldset.choices { display: flex; flex-flow: row wrap; gap: .375rem 1rem }
 #setting { width: 100%; margin-top: .375rem; font-family: var(--font-mono, monospace) }

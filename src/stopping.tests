@@ -86,6 +86,18 @@ test "on a phone, the editor's warning is in sight from the first day and from S
   })
 }
 
+test "on a laptop, the editor's warning is in sight from Save, even beside a short clash check"
+    with scenarios, test_tabs {
+  play(() => {
+    tab = company().carla.open_tab("/experiments/4/edit")
+    tab.resize(1280, 650)
+    tab.type("First day", "2027-03-10")
+    tab.focus("Save")
+    box = tab.bounding_box(css(".stopping"))
+    expect 0.0 <= box.y and box.y + box.height <= 650.0
+  })
+}
+
 test "a narrowing that keeps the first day has no warning, and goes on running"
     with scenarios, test_tabs {
   play(() => {

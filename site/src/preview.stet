@@ -29,7 +29,7 @@ pub view Preview(saved: Summary?, today: Date, edit draft: Draft<Proposal>) {
       <Check saved={saved} title={@title} trial={trial} on.choose={@draft.trial.set(value)}/>
     } else {
       <p class="empty">
-        "Once there's a setting, a value, dates and an audience, any clashes show up here."
+        "Once there's a setting, a value, dates, an audience and valid buckets, any clashes show up here."
       </p>
     }
   </aside>

@@ -3,6 +3,7 @@ import editing { Draft }
 import text_search
 import widgets/combobox
 import ../../share/audience { Audience, Plan, Region }
+import ../../share/buckets { Split }
 import ../../share/proposal { Proposal }
 import ../../share/trial { SettingKey }
 import ./layout { Field }
@@ -23,6 +24,7 @@ pub view ProposalFields(edit draft: Draft<Proposal>, settings: List<Text>) {
       <Field label="Last day" type="date" value={edit @draft.trial.period.last_day} required/>
     </div>
     <AudienceFields audience={edit @draft.trial.audience}/>
+    <BucketFields buckets={edit @draft.trial.buckets}/>
     <div>
       <label>
         "Hypothesis (optional)"
@@ -87,4 +89,41 @@ view AudienceFields(edit audience: Draft<Audience>) {
       placeholder="No limit"
     />
   </div>
+}
+
+view BucketFields(edit buckets: Draft<Split>) {
+  // With only one end, the control is still there, and so is refused.
+  fn drop_blank_control() {
+    is_blank = @buckets.control.first.text().is_blank() and @buckets.control.last.text().is_blank()
+    @buckets.control.switch(not is_blank)
+  }
+
+  <div class="pair">
+    <Field
+      label="First trial bucket"
+      inputmode="numeric"
+      value={edit @buckets.trial.first}
+      required
+    />
+    <Field label="Last trial bucket" inputmode="numeric" value={edit @buckets.trial.last} required/>
+  </div>
+  <fieldset class="pair" aria-label="Control group" form-part={edit @buckets.control}>
+    <Field
+      label="First control bucket"
+      inputmode="numeric"
+      value={edit @buckets.control.first}
+      placeholder="No control"
+      on.input={drop_blank_control()}
+    />
+    <Field
+      label="Last control bucket"
+      inputmode="numeric"
+      value={edit @buckets.control.last}
+      placeholder="No control"
+      on.input={drop_blank_control()}
+    />
+  </fieldset>
+  <small class="muted">
+    "Each bucket from 0 to 99 has 1% of the audience. The trial gets your value, and the control is promised the usual one."
+  </small>
 }
