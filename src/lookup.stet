@@ -1,4 +1,4 @@
-// Which experiments reach one customer on one day.
+// Which experiments have one customer in a group on one day.
 import time { Date }
 import server/backend { Now, User }
 import ../share/audience { Customer }

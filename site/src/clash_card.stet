@@ -47,7 +47,7 @@ pub view Example(title: Str, trial: Trial, conflict: Conflict) {
       </ul>
       <a
         class="look-up"
-        href="/customer?plan={@customer.plan.name}&region={@customer.region.name}&age={@customer.account_age}&day={conflict.clash.day()}"
+        href="/customer?plan={@customer.plan.name}&region={@customer.region.name}&age={@customer.account_age}&bucket={@customer.bucket}&day={conflict.clash.day()}"
       >
         "See all that {persona.name(@customer)} would get"
       </a>
