@@ -118,6 +118,16 @@ form.comment button { justify-self: end }
 .overlap .mine { background: var(--mine) }
 .overlap .theirs { background: var(--theirs) }
 .overlap .both { background: var(--destructive-fill); color: var(--destructive-foreground) }
+.overlap .caption { white-space: normal; overflow-wrap: anywhere }
+.caption b { color: var(--foreground); font-weight: 600 }
+/* What's caught is only underlined here, so that a control's stripes still show. */
+.buckets .track { margin-bottom: 5px }
+.buckets .track .both { inset-block: auto -5px }
+.buckets .both { height: 4px }
+.overlap .control { background-image: repeating-linear-gradient(135deg, transparent 0 3px, var(--background) 3px 5px) }
+.bar-key, .bar-key span { display: flex; align-items: center; gap: .75rem }
+.bar-key span { gap: .25rem }
+.bar-key i { width: 1rem; height: .625rem; border-radius: 3px; background: var(--muted-foreground) }
 
 .ways-out {
   display: grid;

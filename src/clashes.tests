@@ -1,10 +1,11 @@
 import test_tabs { BrowserTab, css, role }
 import server/scenarios { becomes_true }
 import ../share/audience { AgeRange }
+import ../share/buckets { Split }
 import ../share/period { Period }
-import ../share/samples { during, green_button, march, orange_button }
+import ../share/samples { during, green_button, march, orange_button, split }
 import ./account { joined }
-import ./company { company }
+import ./company { company, company_with_layouts, layout }
 import ./experiments { approved }
 import ./main { play }
 import ./reviews { version }
@@ -16,16 +17,16 @@ test "each clash has an example who fits both audiences, and says who else is ca
     expect tab.texts(css(".clash h3"))
       == ["Blocked by Green button", "Blocked by Purple for veterans"]
     expect tab.texts(css(".example p")) == [
-      "Luana lives in Belo Horizonte (Sudeste), and is on the Plus plan. Their account dates from Jan 14, 2027, so on Mar 15, 2027 it's 60 days old, and they'd get both:",
-      "Camila lives in Porto Alegre (Sul), and is on the Premium plan. Their account dates from Sep 17, 2025, so on Mar 18, 2027 it's 547 days old, and they'd get both:",
+      "Luana lives in Belo Horizonte (Sudeste), is on the Plus plan, and is in bucket 0. Their account dates from Jan 14, 2027, so on Mar 15, 2027 it's 60 days old, and they'd get both:",
+      "Camila lives in Porto Alegre (Sul), is on the Premium plan, and is in bucket 0. Their account dates from Sep 17, 2025, so on Mar 18, 2027 it's 547 days old, and they'd get both:",
     ]
     expect tab.texts(css(".both-values li")) == [
       "orange from Orange button", "green from Green button",
       "orange from Orange button", "purple from Purple for veterans",
     ]
     expect tab.texts(css(".caught")) == [
-      "Everyone caught: Plus · Sudeste · Accounts 30 to 90 days old · Mar 15 – Mar 21, 2027",
-      "Everyone caught: Premium · Sul · Accounts 365 days or older · Mar 18 – Mar 28, 2027",
+      "Everyone caught: Plus · Sudeste · Accounts 30 to 90 days old · Buckets 0–99 · Mar 15 – Mar 21, 2027",
+      "Everyone caught: Premium · Sul · Accounts 365 days or older · Buckets 0–99 · Mar 18 – Mar 28, 2027",
     ]
     expect tab.is_disabled("Approve Orange button")
   })
@@ -104,4 +105,87 @@ test "a clash between proposals only blocks one once the other is approved"
 
 test "a withdrawn experiment clashes with nothing" with scenarios {
   play(() => { expect company().ana.send(Server.clashes.of(11)) is none })
+}
+
+// ## Buckets
+
+// Carla proposes a third layout, beside "Grid" and "List", and opens it.
+pub fn carlas_layout(value: Str, buckets: Split) -> BrowserTab {
+  carla = company_with_layouts().carla
+  number = carla.send(Server.experiments.propose(layout("Third", value, buckets)))
+  carla.open_tab("/experiments/{number}")
+}
+
+pub fn caught_buckets(tab: BrowserTab) -> List<Text> {
+  tab.texts(css(".caught")).map(it => Text(it.split_text(" · ").list()[3]))
+}
+
+test "a control group blocks any value, even its own experiment's or the word usual"
+    with scenarios, test_tabs {
+  play(() => {
+    (value, with_grid, bucket, from_grid) = each(
+      ("grid", "Buckets 10–14", 10, "the usual value from the control group of Grid"),
+      ("usual", "Buckets 5–14", 5, "grid from Grid"),
+    )
+    tab = carlas_layout(value, split((5, 14)))
+    expect tab.texts(css(".clash h3")) == ["Blocked by Grid", "Blocked by List"]
+    expect caught_buckets(tab) == [with_grid, "Buckets 10–14"]
+    expect tab.texts(css(".example p"))[0].contains("is in bucket {bucket}.")
+    expect tab.texts(css(".both-values li")) == [
+      "{value} from Third",
+      from_grid,
+      "{value} from Third",
+      "the usual value from the control group of List",
+    ]
+
+    tab.click(css(".clash:first-of-type .look-up"))
+    expect tab.value("Bucket") == "{bucket}"
+  })
+}
+
+test "one card has each stretch that's caught, and an example in the lowest"
+    with scenarios, test_tabs {
+  play(() => {
+    tab = carlas_layout("wide", split((10, 39), control: (0, 4)))
+    expect tab.texts(css(".clash h3")) == ["Blocked by Grid", "Blocked by List"]
+    expect caught_buckets(tab) == ["Buckets 0–4 and 10–19", "Buckets 10–29"]
+    expect tab.texts(css(".example p"))[0].contains("is in bucket 0.")
+    expect tab.texts(css(".both-values li"))[..2]
+      == ["the usual value from the control group of Third", "grid from Grid"]
+  })
+}
+
+test "a card can have three stretches, and a control only warns until it's approved"
+    with scenarios, test_tabs {
+  play(() => {
+    ann = joined("ann")
+    _ = ann.send(Server.experiments.propose(layout("A", "a", split((10, 30), control: (0, 5)))))
+    _ = ann.send(Server.experiments.propose(layout("B", "b", split((5, 15), control: (20, 99)))))
+    tab = ann.open_tab("/experiments/1")
+    expect tab.texts(css(".clash h3")) == ["Clashes with B"]
+    expect caught_buckets(tab) == ["Buckets 5, 10–15 and 20–30"]
+  })
+}
+
+test "the picture tells trial from control, and each bar names its experiment"
+    with scenarios, test_tabs {
+  play(() => {
+    tab = carlas_layout("wide", split((10, 39), control: (0, 4)))
+    expect tab.texts(css(".clash:first-of-type .caption")) == [
+      "Third: Mar 8 – Mar 14, 2027",
+      "Grid: Mar 8 – Mar 14, 2027",
+      "Third: Accounts of any age",
+      "Grid: Accounts of any age",
+      "Third: Trial 10–39 (30%) · Control 0–4 (5%)",
+      "Grid: Trial 0–9 (10%) · Control 10–19 (10%)",
+    ]
+    for (bar, left, width) in [
+      (".mine.trial", 10, 30), (".mine.control", 0, 5),
+      (".theirs.trial", 0, 10), (".theirs.control", 10, 10),
+      (".mine + .both", 0, 5), (".mine ~ .both:last-child", 10, 10),
+    ] {
+      expect tab.attribute(css(".clash:first-of-type .buckets {bar}"), "style")
+        == "left: {left}%; width: {width}%;"
+    }
+  })
 }

@@ -1,15 +1,17 @@
 // A clash between a trial and a rival: someone who would be caught, and where the two overlap.
 import avatar { Avatar }
 import icons { Icon }
+import ../../share/buckets { Bucket }
 import ../../share/trial { Trial }
 import ../../src/clashes { Conflict }
-import ./overlap_picture { OverlapPicture }
+import ./overlap_picture { OverlapPicture, Titles }
 import ./parts { ExperimentLink, StageBadge }
 import ./persona
 import ./words
 
 pub view ClashCard(title: Str, trial: Trial, conflict: Conflict) {
   live rival = conflict.rival
+  live overlap = conflict.clash.overlap
   live is_blocking = @rival.stage.is_approved()
 
   <article class="card clash" class.blocking={@is_blocking}>
@@ -22,10 +24,15 @@ pub view ClashCard(title: Str, trial: Trial, conflict: Conflict) {
       <span class="row muted">{@rival.owner}<StageBadge stage={@rival.stage}/></span>
     </header>
     <Example title={title} trial={trial} conflict={conflict}/>
-    <OverlapPicture mine={trial} theirs={@rival.proposal.trial} overlap={conflict.clash.overlap}/>
+    <OverlapPicture
+      titles={Titles { mine: title, theirs: @rival.proposal.title }}
+      mine={trial}
+      theirs={@rival.proposal.trial}
+      overlap={@overlap}
+    />
     <p class="caught">
       <b>"Everyone caught: "</b>
-      "{words.audience(conflict.clash.overlap.audience)} · {words.period(conflict.clash.overlap.period)}"
+      "{words.audience(@overlap.audience)} · {words.stretches(@overlap.buckets)} · {words.period(@overlap.period)}"
     </p>
   </article>
 }
@@ -42,8 +49,10 @@ pub view Example(title: Str, trial: Trial, conflict: Conflict) {
         " {persona.account_on(@customer, conflict.clash.day())}"
       </p>
       <ul class="both-values">
-        <li class="mine"><code>{trial.value}</code>" from {title}"</li>
-        <li class="theirs"><code>{@theirs.trial.value}</code>" from {@theirs.title}"</li>
+        <li class="mine"><Given title={title} trial={trial} bucket={@customer.bucket}/></li>
+        <li class="theirs">
+          <Given title={@theirs.title} trial={@theirs.trial} bucket={@customer.bucket}/>
+        </li>
       </ul>
       <a
         class="look-up"
@@ -53,4 +62,13 @@ pub view Example(title: Str, trial: Trial, conflict: Conflict) {
       </a>
     </div>
   </div>
+}
+
+// What an experiment gives a customer who is in one of its groups.
+view Given(title: Str, trial: Trial, bucket: Bucket) {
+  if trial.buckets.group_of(bucket) == :control {
+    <i>"the usual value"</i>" from the control group of {title}"
+  } else {
+    <code>{trial.value}</code>" from {title}"
+  }
 }

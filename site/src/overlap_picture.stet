@@ -1,25 +1,36 @@
-// Draws two trials over each other: by plan and region, by day, and by age of account.
+// Draws two trials over each other: by plan and region, by day, by age of account and by bucket.
 import ../../share/audience { AgeRange, Audience, Plan, Region }
+import ../../share/buckets { BucketRange, Split, unsplit }
 import ../../share/clash { Overlap }
 import ../../share/period { Period }
 import ../../share/trial { Trial }
 import ./parts { percent }
 import ./words
 
-pub view OverlapPicture(mine: Trial, theirs: Trial, overlap: Overlap) {
+pub data Titles { mine: Text, theirs: Text }
+
+pub view OverlapPicture(titles: Titles, mine: Trial, theirs: Trial, overlap: Overlap) {
   <div class="overlap">
     <Grid mine={mine.audience} theirs={theirs.audience}/>
     <div class="stack">
       <Bars
         label="Days"
+        titles={titles}
         mine={days_bar(mine.period)}
         theirs={days_bar(theirs.period)}
         both={days_bar(overlap.period)}
       />
       <AgeBars
+        titles={titles}
         mine={mine.audience.ages}
         theirs={theirs.audience.ages}
         both={overlap.audience.ages}
+      />
+      <BucketBars
+        titles={titles}
+        mine={mine.buckets}
+        theirs={theirs.buckets}
+        caught={overlap.buckets}
       />
     </div>
   </div>
@@ -79,23 +90,24 @@ fn ages_bar(ages: AgeRange, edge: Int) -> Bar {
 }
 
 // A range with no upper limit runs to an edge that's some way past every age that's named.
-view AgeBars(mine: AgeRange, theirs: AgeRange, both: AgeRange) {
+view AgeBars(titles: Titles, mine: AgeRange, theirs: AgeRange, both: AgeRange) {
   live highest = max(mine.oldest else mine.youngest, theirs.oldest else theirs.youngest)
   live edge = @highest + @highest / 2 + 1
 
   <Bars
     label="Ages"
+    titles={titles}
     mine={ages_bar(mine, @edge)}
     theirs={ages_bar(theirs, @edge)}
     both={ages_bar(both, @edge)}
   />
 }
 
-view Bars(label: Str, mine: Bar, theirs: Bar, both: Bar) {
+view Bars(label: Str, titles: Titles, mine: Bar, theirs: Bar, both: Bar) {
   live axis = Bar { start: min(mine.start, theirs.start), end: max(mine.end, theirs.end), label }
 
   <div class="bars" role="group" aria-label={label}>
-    <small>{mine.label}</small>
+    <Caption title={titles.mine} text={mine.label}/>
     <div class="track">
       <Stretch class="mine" bar={mine} axis={@axis}/><Stretch class="both" bar={both} axis={@axis}/>
     </div>
@@ -103,9 +115,43 @@ view Bars(label: Str, mine: Bar, theirs: Bar, both: Bar) {
       <Stretch class="theirs" bar={theirs} axis={@axis}/>
       <Stretch class="both" bar={both} axis={@axis}/>
     </div>
-    <small>{theirs.label}</small>
+    <Caption title={titles.theirs} text={theirs.label}/>
   </div>
 }
+
+view BucketBars(titles: Titles, mine: Split, theirs: Split, caught: List<BucketRange>) {
+  <div class="bars buckets" role="group" aria-label="Buckets">
+    <Caption title={titles.mine} text={words.split(mine)}/>
+    <BucketTrack side={:mine} split={mine} caught={caught}/>
+    <BucketTrack side={:theirs} split={theirs} caught={caught}/>
+    <Caption title={titles.theirs} text={words.split(theirs)}/>
+    <small class="bar-key" aria-hidden="true">
+      <span><i></i>"Trial"</span>
+      <span><i class="control"></i>"Control"</span>
+      <span><i class="both"></i>"Caught"</span>
+    </small>
+  </div>
+}
+
+fn buckets_bar(range: BucketRange) -> Bar {
+  Bar { start: range.first, end: range.last + 1, label: words.bucket_range(range) }
+}
+
+view BucketTrack(side: Reach, split: Split, caught: List<BucketRange>) {
+  live axis = buckets_bar(unsplit.trial)
+
+  <div class="track">
+    <Stretch class="trial {side.name}" bar={buckets_bar(split.trial)} axis={@axis}/>
+    if split.control is some(control) {
+      <Stretch class="control {side.name}" bar={buckets_bar(control)} axis={@axis}/>
+    }
+    for range in caught key range.first {
+      <Stretch class="both" bar={buckets_bar(range)} axis={@axis}/>
+    }
+  </div>
+}
+
+view Caption(title: Str, text: Str) { <small class="caption"><b>{title}</b>": {text}"</small> }
 
 view Stretch(bar: Bar, axis: Bar, ...span) {
   live whole = axis.end - axis.start

@@ -18,11 +18,12 @@ table town(region: Region) -> Str {
 }
 
 pub fn name(customer: Customer) -> Str {
-  names[(Int(customer.plan) * 5 + Int(customer.region) + customer.account_age) % names.size]
+  Customer { plan, region, account_age, bucket } = customer
+  names[(Int(plan) * 5 + Int(region) + account_age + bucket) % names.size]
 }
 
 pub fn introduction(customer: Customer) -> Text {
-  "{name(customer)} lives in {town(customer.region)} ({customer.region.label}), and is on the {customer.plan.label} plan."
+  "{name(customer)} lives in {town(customer.region)} ({customer.region.label}), is on the {customer.plan.label} plan, and is in bucket {customer.bucket}."
 }
 
 pub fn account_on(customer: Customer, day: Date) -> Text {

@@ -35,6 +35,14 @@ pub fn audience(group: Audience) -> Text {
 
 pub fn bucket_range(range: BucketRange) -> Text { "{range.first}–{range.last}" }
 
+// As in "Bucket 49" or "Buckets 0–4, 7 and 10–19".
+pub fn stretches(ranges: [BucketRange]) -> Text {
+  parts = ranges.map(it => if it.size() == 1 { "{it.first}" } else { bucket_range(it) })
+  noun = if ranges.sum(it => it.size()) == 1 { "Bucket" } else { "Buckets" }
+  if parts.size <= 2 { return "{noun} {parts.join(" and ")}" }
+  "{noun} {parts[..parts.size - 1].join(", ")} and {parts[parts.size - 1]}"
+}
+
 pub fn split(groups: Split) -> Text {
   trial = "Trial {with_share(groups.trial)}"
   control = groups.control else return "{trial} · No control"
