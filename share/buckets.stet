@@ -27,6 +27,17 @@ pub fn Split.group_of(self, bucket: Bucket) -> Group? {
   if @control is some(range) and range.has(bucket) { :control } else { none }
 }
 
+// Returns none if either range would go outside the buckets.
+pub fn Split.slid_by(self, amount: Int) -> Split? {
+  trial = try @trial.slid_by(amount)
+  control = @control else return Split { trial, control: none }
+  Split { trial, control: try control.slid_by(amount) }
+}
+
+fn BucketRange.slid_by(self, amount: Int) -> BucketRange? {
+  BucketRange { first: try Bucket.of(@first + amount), last: try Bucket.of(@last + amount) }
+}
+
 // Returns a bucket that this puts in a group that `other` doesn't, or none if there isn't one.
 pub fn Split.bucket_outside(self, other: Split) -> Bucket? {
   if @trial.end_outside(other.trial) is some(end) { return end }

@@ -25,8 +25,8 @@ pub fn find(saved: Experiment?, trial: Trial, others: [Summary], today: Date) ->
 
   var ways = List<WayOut>()
   for remedy in candidates(trial, all, approved, today) {
-    // For one that's running, "start later" would really mean "stop now".
-    if is_running and remedy.change is :first_day { continue }
+    // For one that's running, "start later" would really mean "stop now", and so would a move.
+    if is_running and remedy.change is :first_day | :moved { continue }
     planned = outcome.of_saving(saved, remedy.trial, today)
     (blockers, clashes) =
       (count_clashes(remedy.trial, approved, today), count_clashes(remedy.trial, all, today))
@@ -47,6 +47,8 @@ pub fn find(saved: Experiment?, trial: Trial, others: [Summary], today: Date) ->
 fn candidates(trial: Trial, all: [Trial], approved: [Trial], today: Date) -> List<Remedy> {
   clashing = all.filter(rival => clash.exists_from(today, trial, rival))
   var found = clashing.flat_map(rival => remedies.narrowings(trial, rival))
+  move = remedies.move(trial, all, today) else remedies.move(trial, approved, today)
+  if move is some(remedy) { found.push(remedy) }
   if remedies.postponement(trial, approved, today) is some(remedy) { found.push(remedy) }
   if remedies.postponement(trial, all, today) is some(remedy) { found.push(remedy) }
   found

@@ -1,8 +1,10 @@
 import test_tabs { BrowserTab, css }
 import server/scenarios { move_clock, wait }
-import ../share/samples { days, during, green_button, orange_button }
+import ../share/samples { days, during, green_button, in_buckets, orange_button, split }
 import ./account { joined }
-import ./company { company }
+import ./bucket_fields { type_buckets, typed_buckets }
+import ./clashes { carlas_layout, caught_buckets }
+import ./company { company, layout }
 import ./experiments { approved, revise_to, shown }
 import ./main { play }
 import ./reviews { version }
@@ -131,5 +133,106 @@ test "a proposal that has missed its start is only offered what has new dates"
     wait(10 * 24h)  // It's March 15, the orange button's first day.
     expect bruno.open_tab("/experiments/2").texts(css(".ways-out b"))
       == ["Postpone to Apr 8 – Apr 21, 2027", "Start later, on Mar 22, 2027"]
+  })
+}
+
+// ## Buckets
+
+test "two teams share an audience, once one has cut its buckets and the other narrowed its own"
+    with scenarios, test_tabs {
+  play(() => {
+    team = company()
+    revise_to(team.carla, 4, in_buckets(shown(team.carla, 4).proposal, split((0, 49))))
+    tab = team.bruno.open_tab("/propose")
+    tab.type("Title", "Card first")
+    tab.type("Setting", "checkout.default_payment")
+    tab.type("Trial value", "card")
+    tab.type("Last day", "2027-03-14")
+    type_buckets(tab, ["49", "74", "75", "99"])
+    tab.click("Send for review")
+    expect tab.texts(css(".clash h3")) == ["Blocked by Pix first"]
+    expect caught_buckets(tab) == ["Bucket 49"]
+
+    tab.click("Narrow to trial 50–74, control 75–99")
+    tab.click("Save the change")
+    team.eva.open_tab("/review").click("Approve Card first")
+    card = shown(team.bruno, 12)
+    expect card.stage is :scheduled and card.proposal.trial.period == days(8, 14)
+    expect card.proposal.trial.buckets == split((50, 74), control: (75, 99))
+  })
+}
+
+test "a trial that's wholly caught can move or be postponed" with scenarios, test_tabs {
+  play(() => {
+    tab = carlas_layout("cards", split((0, 9), control: (10, 19)))
+    expect tab.texts(css(".clash h3")) == ["Blocked by Grid"]
+    expect caught_buckets(tab) == ["Buckets 0–9"]
+    expect offered(tab) == [
+      "Move to trial 30–39, control 40–49 Leaves no clashes.",
+      "Postpone to Mar 15 – Mar 21, 2027 Leaves no clashes.",
+    ]
+
+    tab.click("Edit")
+    tab.click("Move to trial 30–39, control 40–49")
+    expect typed_buckets(tab) == ["30", "39", "40", "49"] and tab.count(css(".clash")) == 0
+  })
+}
+
+test "a narrowing of the buckets is ranked with the other ways out" with scenarios, test_tabs {
+  play(() => {
+    tab = carlas_layout("wide", split((10, 39), control: (0, 4)))
+    expect offered(tab) == [
+      "Move to trial 40–69, control 30–34 Leaves no clashes.",
+      "Postpone to Mar 15 – Mar 21, 2027 Leaves no clashes.",
+      "Narrow to trial 30–39, control 0–4 Leaves 1 clash, and it's still blocked.",
+    ]
+    tab.click("Narrow to trial 30–39, control 0–4")
+    tab.click("Save the change")
+    expect tab.texts(css(".clash h3")) == ["Blocked by Grid"]
+  })
+}
+
+fn moves(tab: BrowserTab) -> List<Text> { offered(tab).filter(it => it.starts_with("Move")) }
+
+test "a move steps around just the approved experiments only if it can't clear them all"
+    with scenarios, test_tabs {
+  play(() => {
+    ann = joined("ann")
+    (last_taken, expected) = each(
+      (89, "Move to trial 90–99 Leaves no clashes."),
+      (90, "Move to trial 10–19 Leaves 1 clash, but nothing blocks it."),
+    )
+    _ = approved(ann, layout("A", "a", split((0, 9))))
+    _ = ann.send(Server.experiments.propose(layout("B", "b", split((11, last_taken)))))
+    _ = ann.send(Server.experiments.propose(layout("C", "c", split((0, 9)))))
+    expect moves(ann.open_tab("/experiments/3")) == [expected]
+  })
+}
+
+test "a move that leaves as many clashes isn't offered" with scenarios, test_tabs {
+  play(() => {
+    ann = joined("ann")
+    _ = ann.send(Server.experiments.propose(layout("A", "a", split((0, 99)))))
+    _ = ann.send(Server.experiments.propose(layout("B", "b", split((50, 59)))))
+    expect offered(ann.open_tab("/experiments/2"))
+      == ["Postpone to Mar 15 – Mar 21, 2027 Leaves no clashes."]
+  })
+}
+
+test "an approved experiment is offered a move until it's running, whatever its first day says"
+    with scenarios, test_tabs {
+  play(() => {
+    ann = joined("ann")
+    _ = approved(ann, during(layout("A", "a", split((0, 9))), days(2, 14)))
+    _ = ann.send(Server.experiments.propose(layout("B", "b", split((5, 14)))))
+    expect moves(ann.open_tab("/experiments/1"))
+      == ["Move to trial 15–24 Leaves no clashes. It needs a new approval."]
+
+    move_clock(24h)
+    tab = ann.open_tab("/experiments/1/edit")
+    expect moves(tab) == []
+    expect offered(tab).has("Narrow to trial 0–4 Leaves no clashes. It keeps its approval.")
+    tab.type("First day", "2027-03-08")
+    expect moves(tab) == [] and not offered(tab).is_empty()
   })
 }

@@ -20,9 +20,11 @@ pub view WaysOutList(saved: Summary?, ways: List<WayOut>, on.choose: WayOut) {
           on.click={await on.choose(way)}
         >
           <Icon
-            name={
-              if way.remedy.change is :postponed { icons.calendar_clock } else { icons.scissors }
-            }
+            name={match way.remedy.change {
+              :postponed => icons.calendar_clock
+              :moved => icons.move_horizontal
+              else => icons.scissors
+            }}
           />
           <span>
             <b>{describe(way.remedy)}</b>
@@ -44,13 +46,15 @@ fn tone(way: WayOut, saved: read Summary?) -> Literal {
 }
 
 pub fn describe(remedy: Remedy) -> Text {
-  Trial { audience, period, .. } = remedy.trial
+  Trial { audience, period, buckets, .. } = remedy.trial
   match remedy.change {
     :plans => "Narrow to {words.plans(audience.plans)}"
     :regions => "Narrow to {words.regions(audience.regions)}"
     :ages => "Narrow to {words.ages(audience.ages).lower_ascii()}"
+    :buckets => "Narrow to {words.both_ranges(buckets)}"
     :last_day => "End sooner, on {locale.date(period.last_day)}"
     :first_day => "Start later, on {locale.date(period.first_day)}"
+    :moved => "Move to {words.both_ranges(buckets)}"
     :postponed => "Postpone to {words.period(period)}"
   }
 }

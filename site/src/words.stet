@@ -43,6 +43,13 @@ pub fn stretches(ranges: [BucketRange]) -> Text {
   "{noun} {parts[..parts.size - 1].join(", ")} and {parts[parts.size - 1]}"
 }
 
+// As in "trial 0–9, control 10–19".
+pub fn both_ranges(groups: Split) -> Text {
+  control = groups.control else return "trial {bucket_range(groups.trial)}"
+  "trial {bucket_range(groups.trial)}, control {bucket_range(control)}"
+}
+
+// As in "Trial 0–9 (10%) · Control 10–19 (10%)".
 pub fn split(groups: Split) -> Text {
   trial = "Trial {with_share(groups.trial)}"
   control = groups.control else return "{trial} · No control"
