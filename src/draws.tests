@@ -2,8 +2,10 @@
 // reach an experiment that's running, and the rest are just off in who, when or what they had seen.
 import random { Rng }
 import ../share/audience { AgeRange, Audience, Customer, Plan, Region }
+import ../share/buckets { Split }
 import ../share/period { Period }
 import ../share/proposal { Proposal, Stage }
+import ../share/samples { split }
 import ../share/trial { Trial }
 import ./access { Action }
 import ./model { Model, Person, Request, oldest_age }
@@ -51,7 +53,10 @@ fn attempt(edit rng: Rng, model: Model, action: Action) -> Step {
     else return :ask(one_of(edit rng, Person.all), :propose(proposal(edit rng, model)))
 
   row = model.rows[number - 1]
-  revision = if rng.chance(0.15) { 1 + rng.below(row.revision()) } else { row.revision() }
+
+  // There are few chances to ask again, so more of those are made from an old screen.
+  is_stale = rng.chance(if action is :resubmit { 0.5 } else { 0.15 })
+  revision = if is_stale { 1 + rng.below(row.revision()) } else { row.revision() }
   stage = if rng.chance(0.05) { one_of(edit rng, Stage.all) } else { model.stage(row) }
   if action is not :revise {
     return :ask(person, :decide(action, number, revision, stage is :running))
@@ -64,13 +69,27 @@ fn attempt(edit rng: Rng, model: Model, action: Action) -> Step {
 // With so few of everything, trials often overlap, or only just miss each other.
 const plans: [Plan] = [:free, :plus, :business]
 const regions: [Region] = [:norte, :sul]
+const bucket_count = 4
 
 pub fn customer(edit rng: Rng) -> Customer {
   Customer {
     plan: one_of(edit rng, plans),
     region: one_of(edit rng, regions),
     account_age: rng.below(oldest_age + 1),
+    bucket: rng.below(bucket_count),
   }
+}
+
+// A control that would overlap the trial is left out.
+fn buckets(edit rng: Rng) -> Split {
+  (trial, control) = (bucket_ends(edit rng), bucket_ends(edit rng))
+  is_clear = control.1 < trial.0 or trial.1 < control.0
+  if is_clear { split(trial, control: control) } else { split(trial) }
+}
+
+fn bucket_ends(edit rng: Rng) -> (Int, Int) {
+  (one, other) = (rng.below(bucket_count), rng.below(bucket_count))
+  (min(one, other), max(one, other))
 }
 
 fn proposal(edit rng: Rng, model: Model) -> Proposal {
@@ -89,6 +108,7 @@ fn proposal(edit rng: Rng, model: Model) -> Proposal {
         ages: AgeRange { youngest, oldest },
       },
       period: Period { first_day: model.day(start), last_day: model.day(start + rng.below(6)) },
+      buckets: buckets(edit rng),
     },
   }
 }
@@ -97,7 +117,7 @@ fn proposal(edit rng: Rng, model: Model) -> Proposal {
 fn edited(edit rng: Rng, model: Model, take was: Proposal) -> Proposal {
   other = proposal(edit rng, model)
   days = was.trial.period.first_day.through(was.trial.period.last_day)
-  match rng.below(13) {
+  match rng.below(17) {
     0 => was.title = other.title
     1 => was.hypothesis = other.hypothesis
     2 => was.trial.setting = other.trial.setting
@@ -107,6 +127,9 @@ fn edited(edit rng: Rng, model: Model, take was: Proposal) -> Proposal {
     6 => was.trial.audience.ages = other.trial.audience.ages
     7 | 8 => was.trial.period = other.trial.period
     9 | 10 => was.trial.period.first_day = one_of(edit rng, days)
+    11 | 12 => was.trial.buckets = other.trial.buckets
+    13 => was.trial.buckets.control = none
+    14 => was.trial.buckets.trial.last = was.trial.buckets.trial.first
     else => was.trial.period.last_day = one_of(edit rng, days)
   }
 

@@ -109,13 +109,16 @@ fn Team.look_around(self, edit rng: Rng, model: Model) {
 }
 
 // The harm itself, judged by the server's calendar and none of the model's rules. `given` has each
-// value that a customer has had for a setting on a day, at any hour of that day.
-fn Team.check_nobody_gets_two_values(self, edit given: Map<(Text, Visit), Text>) {
+// value that a customer has had for a setting on a day, at any hour of that day. That's none
+// for the usual value, which a control group is promised.
+fn Team.check_nobody_gets_two_values(self, edit given: Map<(Text, Visit), Text?>) {
   sheet = @admin.send(Server.calendar.sheet(none, false))
   for experiment in sheet.lanes.flat_map(lane => lane.experiments) {
     trial = experiment.proposal.trial
-    for visit in visits(trial).into_list().filter(it => it.1 == sheet.today) {
-      expect given.get_or_insert((trial.setting, visit), trial.value) == trial.value
+    for visit, group in visits(trial) {
+      if visit.1 != sheet.today { continue }
+      value: Text? = if group is :trial { trial.value } else { none }
+      expect given.get_or_insert((trial.setting, visit), value) == value
     }
   }
 }
@@ -124,7 +127,7 @@ test "over a long run, the server accepts and shows just what the model does" (s
     with scenarios {
   set_time_limit(5m)
   play(() => {
-    var model = Model {}, given = Map<(Text, Visit), Text>()
+    var model = Model {}, given = Map<(Text, Visit), Text?>()
     var for_steps = random.new(seed), for_looks = random.stream(seed, 1)
 
     // A run lasts about two weeks, so this has it cross into April, and end before its sessions do.

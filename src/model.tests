@@ -3,6 +3,7 @@
 // day that a trial reaches. So don't call the app's functions from here.
 import time { Date }
 import ../share/audience { Customer }
+import ../share/buckets { Group }
 import ../share/event { Effect, Event, Revision }
 import ../share/proposal { Proposal, Stage, Status }
 import ../share/samples { march }
@@ -27,14 +28,22 @@ pub type Visit = (Customer, Date)
 // it.
 pub const oldest_age = 6
 
-pub fn visits(trial: Trial) -> Set<Visit> {
-  var reached = Set<Visit>()
+pub fn visits(trial: Trial) -> Map<Visit, Group> {
+  var groups = Map<Int, Group>()
+  for bucket in trial.buckets.trial.first..=trial.buckets.trial.last { groups[bucket] = :trial }
+  if trial.buckets.control is some(control) {
+    for bucket in control.first..=control.last { groups[bucket] = :control }
+  }
+
+  var reached = Map<Visit, Group>()
   for plan in trial.audience.plans {
     for region in trial.audience.regions {
       for account_age in trial.audience.ages.youngest..=(trial.audience.ages.oldest
           else oldest_age) {
         for day in trial.period.first_day.through(trial.period.last_day) {
-          reached.add((Customer { plan, region, account_age }, day))
+          for bucket, group in groups {
+            reached[(Customer { plan, region, account_age, bucket }, day)] = group
+          }
         }
       }
     }
@@ -49,7 +58,7 @@ pub data Row {
   owner: Person,
   status: Status,
   proposal: Proposal,
-  reached: Set<Visit>,
+  reached: Map<Visit, Group>,
   drafts: List<Proposal> = [],
   history: List<(Person, Event)> = [],
 }
@@ -61,7 +70,7 @@ fn Row.is_narrowed_by(self, trial: Trial) -> Bool {
     return false
   }
 
-  visits(trial).into_list().all(visit => @reached.has(visit))
+  visits(trial).all((visit, group) => @reached.get(visit) == group)
 }
 
 fn Row.is_changed_by(self, proposal: Proposal) -> Bool {
@@ -112,18 +121,36 @@ pub fn Model.may(self, person: Person, action: Action, row: Row) -> Bool {
   }
 }
 
-// Who would get a value from both, and when, from today on.
-pub fn Model.caught(self, trial: Trial, rival: Row) -> List<Visit> {
+// Who would get two values, or a value while they're in a control group, and when, from today on.
+// `reached` is the trial's visits.
+pub fn Model.caught(self, trial: Trial, reached: Map<Visit, Group>, rival: Row) -> List<Visit> {
   theirs = rival.proposal.trial
-  if trial.setting != theirs.setting or trial.value == theirs.value { return [] }
+  if trial.setting != theirs.setting { return [] }
   today = @today()
-  visits(trial).into_list().filter(visit => visit.1 >= today and rival.reached.has(visit))
+  var found = List<Visit>()
+  for visit, group in reached {
+    other = rival.reached.get(visit) else continue
+    if visit.1 >= today and is_clash(group, other, trial.value == theirs.value) {
+      found.push(visit)
+    }
+  }
+
+  found
+}
+
+table is_clash(mine: Group, theirs: Group, is_same_value: Bool) -> Bool {
+  :control | :control | _    => false
+  :trial   | :trial   | true => false
+  _        | _        | _    => true
 }
 
 // `number` is the trial's own experiment, if it has one.
 pub fn Model.rivals(self, number: Int?, trial: Trial) -> List<Row> {
+  reached = visits(trial)
   @rows.filter(row => {
-    row.number != number and row.status is not :withdrawn and not @caught(trial, row).is_empty()
+    row.number != number
+      and row.status is not :withdrawn
+      and not @caught(trial, reached, row).is_empty()
   })
 }
 

@@ -2,6 +2,7 @@
 import time { Date, YearMonth }
 import server/scenarios { TestClient }
 import ../share/audience { Customer }
+import ../share/buckets { Split }
 import ../share/trial { Trial }
 import ./access { Action }
 import ./board { Board, Listing, Scope, Totals }
@@ -102,7 +103,9 @@ fn Viewer.check_outlook(self, model: Model, saved: Row?, trial: Trial, shown: Ou
     expect (way.blockers, way.clashes) == (approved_count(left), left.size)
     expect way.effect == (saved.map(row => row.effect_of(way.remedy.trial)) else :unapproved)
     expect model.has_fair_dates(saved, way.remedy.trial)
-    if way.remedy.change is :first_day { expect saved.map(row => model.stage(row)) != :running }
+    if way.remedy.change is :first_day | :moved {
+      expect saved.map(row => model.stage(row)) != :running
+    }
   }
 }
 
@@ -117,14 +120,18 @@ fn blockers_first(model: Model, number: Int?, trial: Trial) -> List<Row> {
 fn Viewer.check_conflicts(self, model: Model, trial: Trial, shown: [Conflict], rivals: [Row]) {
   expect shown.map(it => it.rival) == rivals.map(row => @summary(model, row))
   for i, conflict in shown {
-    (caught, overlap) = (model.caught(trial, rivals[i]), conflict.clash.overlap)
-    said_to_be_caught =
-      visits(Trial { ..trial, audience: overlap.audience, period: overlap.period })
+    (caught, overlap) = (model.caught(trial, visits(trial), rivals[i]), conflict.clash.overlap)
+    said_to_be_caught = Set.of(overlap.buckets.flat_map(range => {
+      buckets = Split { trial: range, control: none }
+      visits(Trial { ..trial, audience: overlap.audience, period: overlap.period, buckets }).keys()
+    }))
+
     expect said_to_be_caught.size == caught.size and caught.all(it => said_to_be_caught.has(it))
 
     example = conflict.clash.customer
     as_modeled = Customer { ..example, account_age: min(example.account_age, oldest_age) }
     expect caught.has((as_modeled, overlap.period.first_day))
+    expect caught.all(it => example.bucket <= it.0.bucket)
   }
 }
 
@@ -160,7 +167,7 @@ fn Viewer.check_cases(self, model: Model, shown: [Case], rows: [Row]) {
 pub fn Viewer.check_calendar(self, model: Model, month: YearMonth, with_proposals: Bool) {
   booked = model.rows.filter(row => {
     (row.status is :approved or (with_proposals and row.status is not :withdrawn))
-      and row.reached.into_list().any(visit => visit.1.year_month() == month)
+      and row.reached.any((visit, _) => visit.1.year_month() == month)
   })
 
   expect @client.send(Server.calendar.sheet(month, with_proposals)).lanes == @groups(model, booked)

@@ -78,6 +78,17 @@ def invite_owner(admin, folder, name="ana"):
     return signed_in(f"{name}@example.com")
 
 
+def random_buckets(draw):
+    ends = sorted(draw.sample(range(100), 4))
+    ranges = [{"first": ends[0], "last": ends[1]}, {"first": ends[2], "last": ends[3]}]
+    draw.shuffle(ranges)
+    return draw.choice([
+        {"trial": {"first": 0, "last": 99}},
+        {"trial": ranges[0]},
+        {"trial": ranges[0], "control": ranges[1]},
+    ])
+
+
 def random_trial(draw):
     first = datetime.date.today() + datetime.timedelta(draw.randint(3, 365))
     last = first + datetime.timedelta(draw.randint(0, 40))
@@ -92,6 +103,7 @@ def random_trial(draw):
             "ages": {"youngest": youngest, "oldest": oldest},
         },
         "period": {"first_day": str(first), "last_day": str(last)},
+        "buckets": random_buckets(draw),
     }
 
 
@@ -107,13 +119,27 @@ def reaches(trial, plan, region, account_age, day):
     )
 
 
+def promises(trial, bucket):
+    """Gives the value that this bucket is promised, if any. None is the usual value."""
+    return {
+        trial["value"] if group == "trial" else None
+        for group, ends in trial["buckets"].items()
+        if ends["first"] <= bucket <= ends["last"]
+    }
+
+
+def caught_buckets(a, b):
+    return [bucket for bucket in range(100) if len(promises(a, bucket) | promises(b, bucket)) == 2]
+
+
 def clash(a, b):
-    if a["setting"] != b["setting"] or a["value"] == b["value"]:
+    if a["setting"] != b["setting"]:
         return False
     ages = [trial["audience"]["ages"]["youngest"] for trial in (a, b)]
     days = [trial["period"]["first_day"] for trial in (a, b)]
     visits = itertools.product(PLANS, REGIONS, ages, days)
-    return any(reaches(a, *visit) and reaches(b, *visit) for visit in visits)
+    is_shared = any(reaches(a, *visit) and reaches(b, *visit) for visit in visits)
+    return is_shared and caught_buckets(a, b) != []
 
 
 def check_examples(analyst, trials):
@@ -122,9 +148,15 @@ def check_examples(analyst, trials):
     for case in queue["ready"]:
         for conflict in case["conflicts"]:
             found = conflict["clash"]
-            for side in (case["experiment"], conflict["rival"]):
+            sides = [trials[side["number"] - 1] for side in (case["experiment"], conflict["rival"])]
+            stretches = found["overlap"]["buckets"]
+            named = [bucket for it in stretches for bucket in range(it["first"], it["last"] + 1)]
+            assert named == caught_buckets(*sides), conflict
+            bucket = found["customer"].pop("bucket")
+            assert bucket == named[0], conflict
+            for trial in sides:
                 day = found["overlap"]["period"]["first_day"]
-                assert reaches(trials[side["number"] - 1], day=day, **found["customer"]), conflict
+                assert reaches(trial, day=day, **found["customer"]), conflict
 
 
 def approve_all_that_fit(analyst, trials):
