@@ -108,6 +108,7 @@ pub fn is_contested(bucket: Bucket, a: Trial, b: Trial) -> Bool {
 
 // Two ranges that overlap share the first bucket of one of them, so this needn't try the rest.
 fn contested_bucket(a: Trial, b: Trial) -> Bucket? {
+  if a.buckets.control is none and b.buckets.control is none and a.value == b.value { return none }
   for range in [
     some(a.buckets.trial),
     some(b.buckets.trial),
