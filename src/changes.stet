@@ -101,7 +101,7 @@ table had_effect(effect: Effect, was: Status, now: Status) -> Bool {
 }
 
 // Nothing is ever added to a day that has begun. So a customer can't get one value in the morning,
-// from an experiment that's then stopped, and another in the afternoon.
+// or be in a control group, in an experiment that's then stopped, and get another in the afternoon.
 pub proof fn today_only_shrinks(
   was: Experiment?,
   saved: Experiment,
@@ -112,10 +112,13 @@ pub proof fn today_only_shrinks(
 ) {
   require is_reviewed_properly(was, saved, user_id, is_analyst, today)
   require is_not_widened_while_approved(was, saved)
-  require saved.status is :approved and saved.proposal.trial.applies_to(customer, today)
+  require saved.status is :approved and saved.proposal.trial.reaches(customer, today)
   claim was is some(previous)
     and previous.status is :approved
     and previous.proposal.trial.applies_to(customer, today)
+      == saved.proposal.trial.applies_to(customer, today)
+    and previous.proposal.trial.holds_back(customer, today)
+      == saved.proposal.trial.holds_back(customer, today)
     and previous.proposal.trial.setting == saved.proposal.trial.setting
     and previous.proposal.trial.value == saved.proposal.trial.value
 }

@@ -1,4 +1,6 @@
 // The app's main rule, and the search for an approved experiment that stands in a trial's way.
+import time { Date }
+import ../share/audience { Customer }
 import ../share/clash
 import ../share/trial { Trial }
 import ./state { Experiment, State }
@@ -17,6 +19,26 @@ pub spec fn is_harmless(db: State) -> Bool {
         }
       }
     }
+  }
+}
+
+// The promise to a control group, in words that don't depend on what counts as a clash. `first` and
+// `second` may be the same experiment.
+pub proof fn control_gets_no_value(
+  db: State,
+  first: Int,
+  second: Int,
+  customer: Customer,
+  day: Date,
+) {
+  require is_harmless(db)
+  claim if db.experiments.row(first) is some(promiser)
+      and db.experiments.row(second) is some(giver)
+      and promiser.status is :approved
+      and giver.status is :approved
+      and promiser.proposal.trial.setting == giver.proposal.trial.setting
+      and promiser.proposal.trial.holds_back(customer, day) {
+    not giver.proposal.trial.applies_to(customer, day)
   }
 }
 
