@@ -46,7 +46,7 @@ None.
 - If an experiment is approved, is sent back or reaches its first day while its owner is editing it, their next Save is refused and says so, since the edit may now do something else to its approval.
 - If an experiment begins while someone is sending it back or withdrawing it, their next press is refused and says so, since they haven't been warned that it will stop.
 - A widened experiment leaves the calendar at once, and doesn't go on as it was while it waits.
-- A running experiment can be narrowed. If it's widened, it needs a first day after today, and the refusal says that a follow-up lets it carry on without a break.
+- A running experiment can be narrowed. If it's widened, as by adding a control, it needs a first day after today, and the refusal says that a follow-up lets it carry on without a break.
 - A running experiment stops at once if it's withdrawn, sent back or given a later first day, and then only its history has the days that it ran. A later first day alone is a narrowing, so it keeps the approval.
 - Before that, the editor's clash check, a way out's button and its confirmation, and Send back all warn: "It's running. This stops it today, and the days that it has run leave the calendar." Withdraw has its own warning. There's none for an experiment that hasn't begun, a narrowing that keeps the first day, or an edit that can't be saved.
 - "Start later" isn't offered for a running experiment. "Postpone" is, and its owner can type a later first day.

@@ -1,6 +1,6 @@
 # Launch Review
 
-A review board for product experiments. An owner proposes a trial value for one setting, with its dates and an audience of plans, regions of Brazil and account ages. The app finds the experiments that would give the same customers another value, describes one customer who would be caught between them, and offers ways to narrow or postpone. An analyst approves experiments onto a shared calendar. NOTES.md has the rules.
+A review board for product experiments. An owner proposes a trial value for one setting, with its dates and an audience of plans, regions of Brazil and account ages. It takes a range of that audience's hundred buckets, and may keep another range as a control group, which is promised the usual value. The app finds the experiments that would give the same customers another value or break that promise, describes one customer who would be caught between them, and offers ways to narrow, move or postpone. An analyst approves experiments onto a shared calendar. NOTES.md has the rules.
 
     ADMIN_EMAIL=you@example.com ADMIN_PASSWORD=… stet run --watch
 
@@ -15,7 +15,8 @@ The app only plans. It doesn't switch settings in the product, or send mail abou
 Only admins invite, and they're trusted. An admin could invite a second address of their own, under any name, and approve what it proposes.
 
 ## Connecting the product
-The main rule is that no two approved experiments give one customer different values for a setting on the same day. It only holds for real customers if the product does all of these:
+The main rule is that no two approved experiments give one customer different values for a setting on the same day, and that a control group gets none. It only holds for real customers if the product does all of these:
+- **It puts each customer in a bucket from 0 to 99, at random and for life.** We rely on this, and can't check it. If it drew the buckets again for each experiment, ranges that are apart here would share customers. If they weren't random, a bucket wouldn't be 1% of an audience, or a control a fair comparison.
 - **It counts days by Brasília's clock,** even in Manaus or Acre.
 - **It fixes a customer's plan and region for each day.** Otherwise someone who moves from Free to Plus at noon could get one experiment's value and then another's.
 - **It works out the audience afresh daily.** If it kept customers in an experiment after their accounts had grown too old for it, the board would miss some clashes.
@@ -23,8 +24,9 @@ The main rule is that no two approved experiments give one customer different va
 ## What's proved
 For every change that the server can make, by any route (src/state.stet):
 - No two approved experiments give one customer different values for a setting on the same day.
+- A customer in an approved experiment's control group gets no approved trial value for that setting on that day (src/rivals.stet).
 - Only its owner proposes, edits or withdraws an experiment. None changes hands or is deleted, and one that has finished or been withdrawn never changes.
-- An edit that's saved keeps its approval if nobody new would get the value on any day, and otherwise loses it.
+- An edit that's saved keeps its approval if it has the same setting and value and nobody new would join its trial group or its control group on any day, and otherwise loses it.
 - Only an analyst or an admin approves or sends back an experiment, and never their own. An approval comes before the first day, so nothing is added to a day that has begun.
 - Whatever is proposed, edited without keeping an approval, or returned to the queue starts after today. An experiment that keeps its approval can't be made to end before today, and its first day can only move to after today.
 - Every change to an experiment raises its revision.
@@ -36,16 +38,16 @@ For every change that the server can make, by any route (src/state.stet):
 For what's decided, and what's accepted (src/main.stet, src/access.stet, src/people.stet, src/reviews.stet, src/experiments.stet, src/outcome.stet):
 - Only an admin invites someone, or invites them again. That an admin's invitation works is only tested.
 - An approval is saved only if the experiment is still at the revision that the request names. An experiment's screen and the queue are sent each revision with its own proposal.
-- An edit is saved only if the experiment is still at the stage that the request names, such as In review or Approved. Once one is accepted, the experiment has the words, setting, value, customers and days that were sent.
+- An edit is saved only if the experiment is still at the stage that the request names, such as In review or Approved. Once one is accepted, the experiment has the words, setting, value, groups of customers and days that were sent.
 - A running experiment is sent back or withdrawn only if the request says that it was shown as running.
 - The test that the page warns by (share/stopping.stet) is true of a saved edit exactly when that stops a running experiment. The editor's is also false if the edit's value or dates would be refused. That the page then shows the warning is only tested.
 - A proposal that starts after today, with no space at either end of its value, is accepted if its owner is under the day's limit, and saved as it was sent. So is another analyst's approval of the latest revision of one that's in review, hasn't begun and clashes with nothing approved.
 - The check of an edit's value and dates passes if it starts after today with no space at either end of its value, or if it only narrows an approved experiment, keeps its first day and ends today or later. That nothing else refuses a fair edit is only tested.
 
 For the clashes that are shown (share/clash.stet, src/clashes.stet, src/reviews.stet):
-- A clash between two trials is found exactly when some customer would get both values, today or later, and it covers just those customers and days.
+- A clash between two trials is found exactly when some customer would get two different values, or is in one's control group and would get the other's value, today or later. It covers just those customers, buckets and days.
 - The form's preview, and the screen of an experiment that isn't over, are sent every other saved experiment that clashes with the trial and isn't withdrawn, and no others. Neither request is refused, unless it names an experiment that doesn't exist.
-- Each of those comes with an example customer who fits both audiences, on a day when both run, today or later, and with just the customers and days that the two share. So does each clash in the queue, where a proposal that has any is sent at least one.
+- Each of those comes with an example customer who is caught in that way, in the lowest bucket that's caught, on a day when both run, today or later, and with just the customers, buckets and days that are caught. So does each clash in the queue, where a proposal that has any is sent at least one.
 
 ### Where the proofs stop
 - They take the word of Stet's store and accounts for what's saved and who is calling, and say nothing of a call that panics.
@@ -65,33 +67,37 @@ src/long_run.tests has four people propose, edit and decide for about two weeks,
 - The order of a history, that a change adds just one entry, and the words of a comment or a reason.
 - The order of the clashes, which of them block, and who is in the queue.
 - The board and its counts, the calendar, the customer lookup, and what each way out would come to.
-- That nobody gets two values on one day, even at different hours of it.
+- That nobody gets two values on one day, or one while they're in a control group, even at different hours of it.
 
 Other tests cover:
 - Which day it is in Brasília.
 - That no kind of space can begin or end a value that goes to review.
 - That the page warns just when an edit, a way out or Send back would stop a running experiment, even if it begins while the screen is open (src/stopping.tests).
 - That nobody can join without an invitation.
-- Which ways out are offered. A postponement is compared with a plain search.
+- Which ways out are offered. A postponement is compared with a plain search. That a narrowing of buckets keeps the longest stretches, and that a move is to the lowest, have only examples.
+- That a bad range of buckets is refused at its field and by the server, and so is a lookup for a bucket that doesn't exist.
+- That rows from before there were buckets open at trial 0–99 with no control (src/old_rows.tests).
 - That a visitor sees nothing, and that only analysts and admins can tell what someone's email address is.
-- Everything on the page, including that Approve sends the revision that's shown and Save the stage, that an answer isn't shown as if it were about what's been typed since, the words for an example and the date that their account was opened.
+- Everything on the page, including that Approve sends the revision that's shown and Save the stage, that an answer isn't shown as if it were about what's been typed since, the words for the buckets that are caught, which group an example or a customer who is looked up is said to be in, the other words for an example and the date that their account was opened.
 - Races, crashes and lost replies, in simulation, where each race is tried in only about ten orders. test/busy_year.py also runs the built server with 1,000 proposals, and checks it against its own count.
 - That the screens still open after one member has commented all they can, or with 5,000 proposals on one setting (test/crowding.py). The work for the board and the queue grows with the square of the number of open proposals.
 
 ## Where things are
-- share/ has audiences, periods, trials and clashes, as plain values and functions. Start at share/clash.stet.
+- share/ has audiences, buckets, periods, trials and clashes, as plain values and functions. Start at share/clash.stet.
 - src/ is the server. state.stet has the data and its rules, access.stet says who may do what, and rivals.stet states the main rule. No table is private, since colleagues see all of each other's experiments.
 - site/ is the page, with a file for each screen.
 - The .tests files are the tests. Most scenes read the company in src/company.tests.
 
 The page uses Stet's look, data table, dialogs, toasts, tabs, tooltips, combobox, avatars and icons. It leaves these parts:
 - MultiSelect, since four plans and five regions fit as checkboxes.
-- The range slider, since an age is exact to the day and may have no upper limit.
+- The range slider, since an age is exact to the day and may have no upper limit, and buckets have to meet a rival's exactly, or be left blank for no control.
 - diff_view, which compares files and documents, where an edit here changes a few short fields.
 - The data table for the calendar and the picture of an overlap, which are drawings.
 
 ## Putting it online
 Stet's pages are experimental, and `stet doc KNOWN.pages` lists their known bugs.
+
+If you're upgrading from a release without buckets, take a backup first, since that release refuses rows that have them. Then have everyone reload, since a tab that's still on it shows no buckets, even to an analyst who is about to approve.
 
 For a hosting service, run `stet release --verify --target x86_64-linux-gnu` and then `stet deploy docker`, which adds a Dockerfile and out/backup. Ship everything in out/, and give it these settings. `stet doc DEPLOY BACKUPS` has the rest.
 - HOST=0.0.0.0 serves other machines, and PORT is 8080 by default. HOSTS lists the names that people call it by, separated by commas, such as notes.example.com or a router's nas.lan or nas.fritz.box. The server refuses any other, apart from an address or a local name such as localhost.
