@@ -1,7 +1,7 @@
 # Notes
 
 ## Open questions
-None.
+- **What should "Approve all" do when two of the proposals clash with each other?** Both are listed as ready, as "Guided tour" and "Two-step welcome" are in the sample company. The ticket says that confirming approves all of them, but rule 1 forbids that. So it goes down the list, approves the first, and names the other as left out. That favors the one that starts sooner, and then the older. It could instead leave out both, for an analyst to choose between.
 
 ## Rules that always hold
 1. Two approved experiments never give one customer different values for a setting on the same day.
@@ -19,6 +19,8 @@ None.
 13. Nobody stops a running experiment from the page without first being told that it will stop.
 14. Only an admin can invite someone, or invite them again.
 15. A customer in an approved experiment's control group gets no approved trial value for that setting on that day.
+16. Only an analyst or an admin can use "Approve all".
+17. The number in its message is the number that this press approved, and every other proposal that its confirmation listed is named as left out.
 
 | Who | May see | May do |
 |-|-|-|
@@ -41,6 +43,10 @@ None.
 - A pair has one clash card, which names just the buckets that are caught. Its example is in the lowest of them.
 - A value can't go to review with a space of any kind at either end, even one that doesn't show.
 - A clash with an approved experiment blocks approval. One between two proposals is a warning, and whichever is approved first blocks the other.
+- "Approve all" is offered, with the count, when two or more proposals are ready. Its confirmation lists their titles in the queue's order, and that list doesn't change while it's open. Each that's approved gets the ordinary entry in its history.
+- It leaves out any that the proposal's own Approve would refuse by then, and the rest go ahead. That's one that has been withdrawn, sent back, approved or edited in any way (rule 7), has reached its first day (rule 6), or clashes with an approved experiment, even one that this press approved (rule 1).
+- If any that it lists has a clash, the confirmation says that only the first of two rivals is approved. It also names those that were added or edited since the screen was opened, which the analyst may not have read.
+- Its message is "Approved 3 experiments.", "Approved 1 experiment." or "Nothing was approved." If any were left out, it gives each one's title, as it was listed, with the reason, and stays until it's dismissed.
 - Withdrawn experiments and days that have passed are left out of the clashes that are shown.
 - If a proposal's first day comes with no approval, its owner has to give it new dates.
 - If an experiment is approved, is sent back or reaches its first day while its owner is editing it, their next Save is refused and says so, since the edit may now do something else to its approval.
