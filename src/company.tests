@@ -46,14 +46,24 @@ pub fn company() -> Company {
 // "Grid" is number 12, with its trial in 0 to 9, and Bruno's "List" is 13, in 20 to 29.
 pub fn company_with_layouts() -> Company {
   team = company()
-  for (owner, proposal) in [
-    (team.ana, layout("Grid", "grid", split((0, 9), control: (10, 19)))),
-    (team.bruno, layout("List", "list", split((20, 29), control: (10, 19)))),
-  ] {
-    team.eva.send(Server.reviews.approve(version(owner.send(Server.experiments.propose(proposal)))))
-  }
-
+  for number in team.propose_layouts() { team.eva.send(Server.reviews.approve(version(number))) }
   team
+}
+
+// Here those two are still in review, and Eva has approved 7. So 12, 13 and 5 are ready, in that
+// order, and 2 and 8 are blocked.
+pub fn company_with_three_ready() -> Company {
+  team = company()
+  team.eva.send(Server.reviews.approve(version(7)))
+  _ = team.propose_layouts()
+  team
+}
+
+fn Company.propose_layouts(self) -> List<Int> {
+  [
+    (@ana, layout("Grid", "grid", split((0, 9), control: (10, 19)))),
+    (@bruno, layout("List", "list", split((20, 29), control: (10, 19)))),
+  ].map(((owner, proposal)) => owner.send(Server.experiments.propose(proposal)))
 }
 
 pub fn layout(title: Str, value: Str, buckets: Split) -> Proposal {

@@ -1,5 +1,5 @@
 // What analysts decide.
-import calls { Seen }
+import calls { CallError, Seen }
 import time { Date }
 import server/backend { Now, Staff, Tx }
 import ../share/event { Comment }
@@ -110,6 +110,32 @@ export mutation approve(edit db: State, edit tx: Tx, seen: Seen<Version>) {
   }
 
   db.save(edit tx, number, Experiment { ..saved, status: :approved }, :approved)
+}
+
+pub data LeftOut { number: Int, reason: Text }
+
+// What came of one press of "Approve all". Both lists are in the order that was sent.
+pub data Tally { approved: List<Int> = [], left_out: List<LeftOut> = [] }
+
+// Approves each in turn, as its own button would. So of two that clash, the first blocks the other.
+export mutation approve_all(_: Staff, edit db: State, edit tx: Tx, listed: List<Version>) -> Tally {
+  var tally = Tally {}
+  for version in listed {
+    approve(edit db, edit tx, Seen.of(version)) catch CallError(refusal) {
+      tally.left_out.push(LeftOut { number: version.number, reason: reason_to_leave_out(refusal) })
+      continue
+    }
+
+    tally.approved.push(version.number)
+  }
+
+  tally
+}
+
+// The usual words for a change are meant for someone who can press the same button again.
+fn reason_to_leave_out(refusal: CallError) -> Text {
+  if refusal.code == "changed_elsewhere" { return "It has changed since it was listed." }
+  refusal.message
 }
 
 // This also takes an approved experiment off the calendar, as when its owner has left.
