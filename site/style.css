@@ -181,6 +181,11 @@ fieldset.choices { display: flex; flex-flow: row wrap; gap: .375rem 1rem }
 }
 
 /* The review queue */
+.ready-heading { justify-content: space-between }
+.ready-heading > h2 { margin: 0 }
+.approve-all :is(ol, .alert) { max-height: 30dvh; overflow-y: auto }
+/* The message has a line for each proposal that was left out, and its × has to stay in reach. */
+.toast > span { max-height: 40dvh; overflow-y: auto; white-space: pre-line; overflow-wrap: anywhere }
 .case { display: grid; gap: .75rem }
 .case > header { display: flex; flex-wrap: wrap; justify-content: space-between; align-items: start; gap: .5rem; margin: 0 }
 .case h3, .case > p { margin: 0 }

@@ -1,15 +1,18 @@
 // Approving everything that's ready in one go. In the company, number 12 is Ana's "Grid", 13 is
 // Bruno's "List", and 5 is his "Boleto for firms".
 import tasks
-import server/scenarios { TestClient, anonymous, move_clock }
+import test_tabs { BrowserTab, css }
+import server/scenarios { TestClient, anonymous, becomes_true, move_clock, wait }
 import ../share/event { Event }
 import ../share/proposal { Proposal, Stage }
+import ../share/samples { split }
 import ./access { Version }
 import ./account { signed_in }
-import ./company { company, company_with_three_ready }
+import ./company { company, company_with_three_ready, layout }
 import ./experiments { revise_to, shown }
 import ./history { act }
 import ./main { play }
+import ./people { invited }
 import ./reviews { LeftOut, Tally }
 
 // Each is as it was proposed.
@@ -34,6 +37,15 @@ test "a member's request is refused, and so is a visitor's" with scenarios {
     expect anonymous().send(request) fails e and e.kind is :signed_out
     expect stages(team.eva, [12, 13, 5]) == [:waiting, :waiting, :waiting]
     expect signed_in("admin").send(request) == Tally { approved: [12, 13, 5] }
+  })
+}
+
+test "an analyst who has been demoted is refused, even with an empty list" with scenarios {
+  play(() => {
+    (gil, gils_id) = invited("gil", :analyst)
+    expect gil.send(Server.reviews.approve_all([])) == Tally {}
+    signed_in("admin").send(Server.people.set_role(gils_id, :member))
+    expect gil.send(Server.reviews.approve_all([])) fails e and e.kind is :forbidden
   })
 }
 
@@ -123,5 +135,185 @@ test "a press is saved once and its repeat has the same count, even if the serve
     for number in [12, 13, 5] {
       expect later_entries(eva, number) == [("Eva Rocha", :approved)]
     }
+  })
+}
+
+// ## Through the page
+
+fn big_search() -> Proposal {
+  var proposal = layout("Big search", "big", split((0, 99)))
+  proposal.trial.setting = "search.box"
+  proposal
+}
+
+fn button(tab: BrowserTab) -> List<Text> { tab.texts(css(".ready-heading > button")) }
+fn messages(tab: BrowserTab) -> List<Text> { tab.texts(css(".toast > span")) }
+
+fn confirming(analyst: TestClient) -> BrowserTab {
+  tab = analyst.open_tab("/review")
+  tab.click("Approve all 3")
+  tab
+}
+
+test "the confirmation lists what's ready in the queue's order, and cancelling changes nothing"
+    with scenarios, test_tabs {
+  play(() => {
+    eva = company_with_three_ready().eva
+    tab = confirming(eva)
+    expect tab.texts(css("dialog li")) == ["Grid", "List", "Boleto for firms"]
+    expect tab.count(css("dialog .alert")) == 0
+    if each(true, false) { tab.click("Cancel") } else { tab.press("escape") }
+    expect tab.count(css("dialog li")) == 0 and messages(tab) == []
+    expect stages(eva, [12, 13, 5]) == [:waiting, :waiting, :waiting]
+    expect [12, 13, 5].all(number => later_entries(eva, number).is_empty())
+  })
+}
+
+test "confirming approves them all in the analyst's name, and leaves the blocked ones"
+    with scenarios, test_tabs {
+  play(() => {
+    eva = company_with_three_ready().eva
+    tab = confirming(eva)
+    tab.click("Approve them")
+    expect messages(tab) == ["Approved 3 experiments."]
+    expect stages(eva, [12, 13, 5, 2, 8])
+      == [:scheduled, :scheduled, :scheduled, :waiting, :waiting]
+    for number in [12, 13, 5] {
+      expect later_entries(eva, number) == [("Eva Rocha", :approved)]
+    }
+
+    expect tab.is_visible("Nothing is waiting for your approval.") and button(tab) == []
+    expect tab.texts(css(".blocked h3")) == ["Orange button", "Two-step welcome"]
+    tab.visit("/calendar")
+    expect tab.has_text(css("main"), "Grid") and tab.has_text(css("main"), "List")
+  })
+}
+
+test "the button counts down, and goes when just one is ready" with scenarios, test_tabs {
+  play(() => {
+    tab = company_with_three_ready().eva.open_tab("/review")
+    tab.click("Approve Grid")
+    expect button(tab) == ["Approve all 2"]
+    tab.click("Approve List")
+    expect button(tab) == [] and tab.texts(css(".ready h3")) == ["Boleto for firms"]
+  })
+}
+
+test "one that's withdrawn meanwhile is named until that's dismissed, and a new one isn't included"
+    with scenarios, test_tabs {
+  play(() => {
+    team = company_with_three_ready()
+    tab = confirming(team.eva)
+    act(team.bruno, 13, :withdraw)
+    _ = team.carla.send(Server.experiments.propose(big_search()))
+    wait(each(0s, 5s))  // The queue behind the confirmation may or may not have caught up.
+    expect tab.texts(css("dialog li")) == ["Grid", "List", "Boleto for firms"]
+    tab.click("Approve them")
+    expect stages(team.eva, [12, 13, 5]) == [:scheduled, :withdrawn, :scheduled]
+    expect tab.texts(css(".ready h3")) == ["Big search"]
+    wait(5m)
+    expect messages(tab)
+      == ["Approved 2 experiments. “List” was left out. This experiment has been withdrawn."]
+    tab.click("Dismiss")
+    expect becomes_true(2s, () => messages(tab) == [])
+  })
+}
+
+test "those that someone else decides on meanwhile are named, and not counted"
+    with scenarios, test_tabs {
+  play(() => {
+    (eva, admin) = (company_with_three_ready().eva, signed_in("admin"))
+    tab = confirming(eva)
+    act(admin, 12, :approve)
+    act(admin, 13, :send_back)
+    expect becomes_true(5s, () => button(tab) == [])
+    tab.click("Approve them")
+    expect messages(tab) == [
+      "Approved 1 experiment. “Grid” was left out. It has already been approved. “List” was left out. It has been sent back to its owner.",
+    ]
+    expect later_entries(eva, 12) == [("Admin", :approved)]
+    expect stages(eva, [13, 5]) == [:sent_back, :scheduled]
+  })
+}
+
+test "if they've all gone meanwhile, nothing was approved" with scenarios, test_tabs {
+  play(() => {
+    tab = confirming(company_with_three_ready().eva)
+    _ = signed_in("admin").send(Server.reviews.approve_all(listed([12, 13, 5])))
+    wait(5s)
+    tab.click("Approve them")
+    titles: List<Text> = ["Grid", "List", "Boleto for firms"]
+    reasons = titles.map(it => "“{it}” was left out. It has already been approved.")
+    expect messages(tab) == ["Nothing was approved. {reasons.join(" ")}"]
+  })
+}
+
+test "an analyst's own proposal is neither counted nor approved" with scenarios, test_tabs {
+  play(() => {
+    eva = company_with_three_ready().eva
+    own = eva.send(Server.experiments.propose(big_search()))
+    expect button(signed_in("admin").open_tab("/review")) == ["Approve all 4"]
+    tab = confirming(eva)
+    tab.click("Approve them")
+    expect messages(tab) == ["Approved 3 experiments."] and shown(eva, own).stage is :waiting
+  })
+}
+
+test "the confirmation warns that only the first of two rivals is approved"
+    with scenarios, test_tabs {
+  play(() => {
+    tab = confirming(company().eva)
+    expect tab.texts(css("dialog .alert"))
+      == ["If two of these clash with each other, only the first is approved."]
+    tab.click("Approve them")
+    expect messages(tab) == [
+      "Approved 2 experiments. “Two-step welcome” was left out. It clashes with “Guided tour”, which has been approved.",
+    ]
+    expect tab.texts(css(".blocked h3")) == ["Orange button", "Two-step welcome"]
+  })
+}
+
+test "one that's edited meanwhile is left out under the title that was listed"
+    with scenarios, test_tabs {
+  play(() => {
+    team = company_with_three_ready()
+    tab = confirming(team.eva)
+    revise_to(team.ana, 12, layout("Tiles", "tiles", split((0, 9))))
+    expect becomes_true(5s, () => tab.texts(css(".ready h3")).has("Tiles"))
+    tab.click("Approve them")
+    expect messages(tab)
+      == ["Approved 2 experiments. “Grid” was left out. It has changed since it was listed."]
+    expect shown(team.eva, 12).stage is :waiting
+  })
+}
+
+test "the confirmation points out what was added or edited while the queue was being read"
+    with scenarios, test_tabs {
+  play(() => {
+    team = company_with_three_ready()
+    tab = team.eva.open_tab("/review")
+    revise_to(team.ana, 12, layout("Grid", "tiles", split((0, 9))))
+    _ = team.carla.send(Server.experiments.propose(big_search()))
+    wait(5s)
+    tab.click("Approve all 4")
+    expect tab.texts(css("dialog .alert"))
+      == ["Added or edited since you opened this screen: “Grid”, “Big search”."]
+    tab.click("Approve them")
+    expect messages(tab) == ["Approved 4 experiments."]
+  })
+}
+
+test "the message is right if the reply is lost, or comes after they've left the screen"
+    with scenarios, test_tabs {
+  play(() => {
+    eva = company_with_three_ready().eva
+    tab = confirming(eva)
+    tab.set_network(each(:lost_reply(1), :late_request(3s)))
+    tab.click("Approve them")
+    tab.set_network(:ok)
+    if each(false, true) { tab.click("Calendar") }
+    expect becomes_true(20s, () => messages(tab) == ["Approved 3 experiments."])
+    wait(5s)
+    expect later_entries(eva, 12) == [("Eva Rocha", :approved)]
   })
 }

@@ -1,6 +1,7 @@
 // An analyst's queue, with all that they need to decide on each proposal.
 import time { Date }
 import ../../src/reviews { Case }
+import ./approve_all { ApproveAll }
 import ./clash_card { Example }
 import ./decisions { Decisions }
 import ./layout { Shell }
@@ -16,7 +17,7 @@ view ReviewScreen() at "/review" in Shell {
       <h1>"Review"</h1><p>"Other people's proposals, with the soonest to start first."</p>
     </hgroup>
   </header>
-  <h2>"Ready to approve"</h2>
+  <div class="row ready-heading"><h2>"Ready to approve"</h2><ApproveAll ready={@queue.ready}/></div>
   if @queue.ready.is_empty() { <p class="empty">"Nothing is waiting for your approval."</p> }
   <div class="stack ready">
     for case in @queue.ready key case.experiment.number {
