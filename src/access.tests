@@ -1,3 +1,4 @@
+import calls { Edit }
 import server/access_test { Customer }
 import server/scenarios { Reply, anonymous }
 import server/two_worlds
@@ -8,7 +9,7 @@ import ./account { joined, signed_in }
 import ./main { play }
 import ./people { invited }
 import ./reviews { version }
-import ./experiments { revise_to }
+import ./experiments { revise_to, standing }
 import ./clashes
 import ./history
 import ./lookup
@@ -42,6 +43,12 @@ test "only staff can tell what a member's email address is" with scenarios {
       () => admin.post_call(Server.people.invite("Ann", "ann@example.com", :member)),
       () => admin.post_call(Server.people.invite("Ann", "amy@example.com", :member)),
     )
+
+    // The test can't make up an edit.
+    unchanged = Edit.of(green_button(), green_button())
+    for outsider in [bo, anonymous()] {
+      _ = outsider.post_call(Server.experiments.revise(standing(1, :waiting), unchanged))
+    }
   })
 }
 
