@@ -56,9 +56,11 @@ spec fn leaves_room(rival: Experiment, trial: Trial) -> Bool {
 pub fn approved(db: State, number: Int, trial: Trial) -> Int? {
   claim (result is none) == is_unopposed(db, number, trial)
 
-  rows = db.experiments.all_with_key(it => it.setting, trial.setting).to_list()
+  rows = db.experiments.all_with_key(it => it.approved, trial.setting).to_list()
   prove every other: Int {
-    if db.experiments.row(other) is some(rival) and rival.proposal.trial.setting == trial.setting {
+    if db.experiments.row(other) is some(rival)
+        and rival.status is :approved
+        and rival.proposal.trial.setting == trial.setting {
       any i in 0..rows.size { rows[i].0 == other }
     }
   }
@@ -66,9 +68,7 @@ pub fn approved(db: State, number: Int, trial: Trial) -> Int? {
   for done, (other, rival) in rows {
     invariant every i in 0..done { rows[i].0 == number or leaves_room(rows[i].1, trial) }
 
-    if other != number and rival.status is :approved and clash.exists(trial, rival.proposal.trial) {
-      return other
-    }
+    if other != number and clash.exists(trial, rival.proposal.trial) { return other }
   }
 
   none

@@ -63,8 +63,29 @@ def crowd_one_setting(analyst, folder):
         assert took <= allowed, f"{export} took {took:.1f} s, and is allowed {allowed:.1f} s"
     assert analyst.call("reviews/ready_count") == 5000
 
+    # They all clash, so the first blocks the rest.
+    assert approve_all(analyst, 5000) == [1]
 
-for scenario in [bury_in_comments, crowd_one_setting]:
+
+def approve_all(analyst, count):
+    numbers = list(range(1, count + 1))
+    tally = analyst.timed_call(
+        "reviews/approve_all", listed=[{"number": number, "revision": 1} for number in numbers]
+    )
+    assert sorted(tally["approved"] + [it["number"] for it in tally["left_out"]]) == numbers
+    assert analyst.call("reviews/ready_count") == 0
+    return tally["approved"]
+
+
+# This is the most work for each proposal, since it's compared with all those before it.
+def agree_on_one_setting(analyst, folder):
+    member = invite_owner(analyst, folder)
+    for _ in range(1000):
+        member.call("experiments/propose", proposal=proposal("the same"))
+    assert len(approve_all(analyst, 1000)) == 1000
+
+
+for scenario in [bury_in_comments, crowd_one_setting, agree_on_one_setting]:
     with tempfile.TemporaryDirectory() as scratch:
         server = start(scratch)
         try:
