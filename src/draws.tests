@@ -11,7 +11,12 @@ import ./access { Action }
 import ./model { Model, Person, Request, oldest_age }
 
 // `switch_role` makes Gil a member if he's an analyst, and an analyst if he's not.
-pub type Step = ask(Person, Request) | pass(hours: Int) | switch_role | crash
+pub type Step =
+  | ask(Person, Request)
+  | approve_all(Person, listed: List<(Int, Int)>)
+  | pass(hours: Int)
+  | switch_role
+  | crash
 
 pub const steps_per_run = 150
 
@@ -19,7 +24,8 @@ pub fn step(edit rng: Rng, model: Model) -> Step {
   match rng.below(100) {
     0..=15 => :ask(one_of(edit rng, Person.all), :propose(proposal(edit rng, model)))
     16..=41 => attempt(edit rng, model, :revise)
-    42..=66 => attempt(edit rng, model, :approve)
+    42..=62 => attempt(edit rng, model, :approve)
+    63..=66 => approve_all(edit rng, model)
     67..=71 => attempt(edit rng, model, :send_back)
     72..=76 => attempt(edit rng, model, :resubmit)
     77..=79 => attempt(edit rng, model, :withdraw)
@@ -36,6 +42,7 @@ pub fn follow(edit model: Model, step: Step) {
     :ask(person, request) => if model.refusals(person, request).is_empty() {
       model.accept(person, request)
     }
+    :approve_all(person, listed) => _ = model.approve_all(person, listed)
     :pass(hours) => model.hours += hours
     :switch_role => model.analysts = if model.analysts.has(:gil) { [:eva] } else { [:eva, :gil] }
     :crash => {}
@@ -64,6 +71,20 @@ fn attempt(edit rng: Rng, model: Model, action: Action) -> Step {
 
   was = row.drafts[revision - 1]
   :ask(person, :revise(number, stage, was, edited(edit rng, model, was)))
+}
+
+// Lists those in review and a few others, in any order, and now and then at an old revision.
+fn approve_all(edit rng: Rng, model: Model) -> Step {
+  var listed = List<(Int, Int)>()
+  for row in model.rows {
+    if model.stage(row) is not :waiting and not rng.chance(0.2) { continue }
+    revision = if rng.chance(0.2) { 1 + rng.below(row.revision()) } else { row.revision() }
+    listed.push((row.number, revision))
+  }
+
+  rng.shuffle(edit listed)
+  people: [Person] = if rng.chance(0.75) { model.analysts } else { Person.all }
+  :approve_all(one_of(edit rng, people), listed)
 }
 
 // With so few of everything, trials often overlap, or only just miss each other.
@@ -152,6 +173,17 @@ fn outcome_of(model: Model, person: Person, request: Request) -> Text? {
   }
 }
 
+// Names what comes of each that "Approve all" lists.
+fn outcomes_of_all(model: Model, person: Person, listed: [(Int, Int)]) -> List<Text> {
+  var after = copy model
+  approved = after.approve_all(person, listed)
+  listed.map(((number, revision)) => {
+    if approved.has(number) { return "approve all: accepted" }
+    reasons = model.refusals(person, :decide(:approve, number, revision, false))
+    "approve all: {reasons.first()?.name else "blocked by another on the list"}"
+  })
+}
+
 // A long run would pass just as well if its draws never got anywhere.
 test "a few runs are enough to meet each way that a request can end" {
   var met = Set<Text>()
@@ -163,22 +195,49 @@ test "a few runs are enough to meet each way that a request can end" {
         met.add(outcome)
       }
 
+      if next is :approve_all(person, listed) and model.analysts.has(person) {
+        for each_outcome in outcomes_of_all(model, person, listed) { met.add(each_outcome) }
+      }
+
       follow(edit model, next)
     }
   }
 
   wanted: List<Text> = [
-    "propose: accepted", "propose: bad_dates", "comment: accepted", "comment: not_found",
-    "approve: accepted", "approve: blocked", "approve: changed_since", "approve: forbidden",
-    "send_back: accepted", "send_back: changed_since", "send_back: forbidden",
-    "resubmit: accepted", "resubmit: changed_since", "resubmit: forbidden",
-    "withdraw: accepted", "withdraw: changed_since", "withdraw: forbidden",
-    "revise when waiting: unapproved", "revise when waiting: changed_since",
-    "revise when waiting: forbidden", "revise when sent_back: unapproved",
-    "revise when overdue: unapproved", "revise when overdue: bad_dates",
-    "revise when scheduled: keeps_approval", "revise when scheduled: loses_approval",
-    "revise when running: keeps_approval", "revise when running: loses_approval",
-    "revise when running: bad_dates", "revise when finished: forbidden",
+    "propose: accepted",
+    "propose: bad_dates",
+    "comment: accepted",
+    "comment: not_found",
+    "approve: accepted",
+    "approve: blocked",
+    "approve: changed_since",
+    "approve: forbidden",
+    "approve all: accepted",
+    "approve all: blocked",
+    "approve all: changed_since",
+    "approve all: forbidden",
+    "approve all: blocked by another on the list",
+    "send_back: accepted",
+    "send_back: changed_since",
+    "send_back: forbidden",
+    "resubmit: accepted",
+    "resubmit: changed_since",
+    "resubmit: forbidden",
+    "withdraw: accepted",
+    "withdraw: changed_since",
+    "withdraw: forbidden",
+    "revise when waiting: unapproved",
+    "revise when waiting: changed_since",
+    "revise when waiting: forbidden",
+    "revise when sent_back: unapproved",
+    "revise when overdue: unapproved",
+    "revise when overdue: bad_dates",
+    "revise when scheduled: keeps_approval",
+    "revise when scheduled: loses_approval",
+    "revise when running: keeps_approval",
+    "revise when running: loses_approval",
+    "revise when running: bad_dates",
+    "revise when finished: forbidden",
     "revise when withdrawn: forbidden",
   ]
   expect wanted.filter(outcome => not met.has(outcome)) == []

@@ -4,6 +4,7 @@ import calls { CallError, Edit }
 import random { Rng }
 import sim
 import server/scenarios { TestClient, kill, move_clock, start }
+import ./access { Version }
 import ./account { signed_in }
 import ./board { Scope }
 import ./calendar
@@ -72,6 +73,7 @@ fn Team.take_step(self, model: Model, step: Step) {
         none => expect reasons == []
       }
     }
+    :approve_all(person, listed) => @check_approving_all(model, person, listed)
     :pass(hours) => move_clock(1h * hours)
     :switch_role => {
       role: Role = if model.analysts.has(:gil) { :member } else { :analyst }
@@ -82,6 +84,21 @@ fn Team.take_step(self, model: Model, step: Step) {
       start([])
     }
   }
+}
+
+fn Team.check_approving_all(self, take model: Model, person: Person, listed: [(Int, Int)]) {
+  client = @clients[Int(person)]
+  request =
+    Server.reviews.approve_all(listed.map(((number, revision)) => Version { number, revision }))
+  if not model.analysts.has(person) {
+    expect client.send(request) fails e and e.kind is :forbidden
+    return
+  }
+
+  (tally, approved) = (client.send(request), model.approve_all(person, listed))
+  expect tally.approved == approved
+  expect tally.left_out.map(it => it.number)
+    == listed.map(it => it.0).filter(it => not approved.has(it))
 }
 
 fn Team.viewer(self, person: Person) -> Viewer { Viewer { person, client: @clients[Int(person)] } }

@@ -231,6 +231,20 @@ pub fn Model.accept(edit self, person: Person, request: Request) {
   }
 }
 
+// "Approve all" goes down its list, which has each number and revision. It approves those that there's
+// no reason to refuse by then, and gives their numbers.
+pub fn Model.approve_all(edit self, person: Person, listed: [(Int, Int)]) -> List<Int> {
+  var approved = List<Int>()
+  for (number, revision) in listed {
+    request = Request.decide(:approve, number, revision, false)
+    if not @refusals(person, request).is_empty() { continue }
+    @accept(person, request)
+    approved.push(number)
+  }
+
+  approved
+}
+
 fn Row.record(edit self, person: Person, status: Status, take event: Event) {
   @status = status
   @drafts.push(@proposal)
