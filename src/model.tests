@@ -231,8 +231,8 @@ pub fn Model.accept(edit self, person: Person, request: Request) {
   }
 }
 
-// "Approve all" goes down its list, which has each number and revision. It approves those that there's
-// no reason to refuse by then, and gives their numbers.
+// "Approve all" goes down its list, which has each number and revision. It approves those that
+// there's no reason to refuse by then, and gives their numbers.
 pub fn Model.approve_all(edit self, person: Person, listed: [(Int, Int)]) -> List<Int> {
   var approved = List<Int>()
   for (number, revision) in listed {
