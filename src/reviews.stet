@@ -146,6 +146,17 @@ spec fn Tally.accounts_for(self, listed: [Version]) -> Bool {
   }
 }
 
+// It's still in review, though this analyst could approve it as it was listed.
+spec fn is_passed_over(version: Version, db: State, analyst_id: Str, today: Date) -> Bool {
+  db.experiments.row(version.number) is some(saved)
+    and saved.revision == version.revision
+    and not version.is_running
+    and saved.status is :waiting
+    and today < saved.proposal.trial.period.first_day
+    and saved.owner_id != analyst_id
+    and rivals.is_unopposed(db, version.number, saved.proposal.trial)
+}
+
 // Each that's counted has a new entry for its approval, and no other kind of entry was written.
 spec fn Tally.is_in_the_history(self, before: State, after: State) -> Bool {
   every number in @approved {
@@ -166,11 +177,22 @@ export mutation approve_all(_: Staff, edit db: State, edit tx: Tx, listed: List<
   claim if succeeds { result.counts_the_changes(old db, db, listed) }
   claim if succeeds { result.accounts_for(listed) }
 
+  // None is left out for nothing.
+  claim if succeeds {
+    every version in listed {
+      not is_passed_over(version, db, old tx.user_id, period.today(old tx.now))
+    }
+  }
+
   roles.check_at_least(tx.role, :analyst)  // `Staff` has checked, but the claim can't see that.
   var tally = Tally {}
   for done, version in listed {
     invariant tally.counts_the_changes(old db, db, listed)
     invariant tally.accounts_for(listed[..done])
+    invariant every i in 0..done {
+      not is_passed_over(listed[i], db, old tx.user_id, period.today(old tx.now))
+    }
+
     invariant tally.is_in_the_history(old db, db)
     invariant db.history.has_same_origin(old db.history)
     invariant if rivals.is_harmless(old db) { rivals.is_harmless(db) }
