@@ -317,3 +317,29 @@ test "the message is right if the reply is lost, or comes after they've left the
     expect later_entries(eva, 12) == [("Eva Rocha", :approved)]
   })
 }
+
+test "with a long list, a phone still shows the buttons to confirm and dismiss"
+    with scenarios, test_tabs {
+  set_time_limit(2m)
+  play(() => {
+    (ann, eva) = (invited("ann").0, invited("eva", :analyst).0)
+    for i in 0..120 {
+      rival = layout("A rather long title for home layout number {i}", "{i}", split((0, 9)))
+      _ = ann.send(Server.experiments.propose(rival))
+    }
+
+    tab = eva.open_tab("/review")
+    tab.resize(390, 700)
+    tab.click("Approve all 120")
+    expect is_in_sight(tab, "Approve them", 700.0)
+    tab.click("Approve them")
+    wait(1s)
+    expect tab.has_text(css(".toast"), "number 119” was left out.")
+    expect is_in_sight(tab, css(".toast"), 700.0)
+  })
+}
+
+fn is_in_sight(tab: BrowserTab, target: Str, height: F64) -> Bool {
+  box = tab.bounding_box(target)
+  0.0 <= box.y and box.y + box.height <= height
+}
