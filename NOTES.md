@@ -45,7 +45,7 @@
 - A clash with an approved experiment blocks approval. One between two proposals is a warning, and whichever is approved first blocks the other.
 - "Approve all" is offered, with the count, when two or more proposals are ready. Its confirmation lists their titles in the queue's order, and that list doesn't change while it's open. Each that's approved gets the ordinary entry in its history.
 - It leaves out any that the proposal's own Approve would refuse by then, and the rest go ahead. That's one that has been withdrawn, sent back, approved or edited in any way (rule 7), has reached its first day (rule 6), or clashes with an approved experiment, even one that this press approved (rule 1).
-- If any that it lists has a clash, the confirmation says that only the first of two rivals is approved. It also names those that were added or edited since the screen was opened, which the analyst may not have read.
+- If any that it lists has a clash, the confirmation says that only the first of two rivals is approved. It always names those that were added or edited since the screen was opened, which the analyst may not have read.
 - Its message is "Approved 3 experiments.", "Approved 1 experiment." or "Nothing was approved." If any were left out, it gives each one's title, as it was listed, with the reason, and stays until it's dismissed.
 - Withdrawn experiments and days that have passed are left out of the clashes that are shown.
 - If a proposal's first day comes with no approval, its owner has to give it new dates.

@@ -1,6 +1,6 @@
 # Launch Review
 
-A review board for product experiments. An owner proposes a trial value for one setting, with its dates and an audience of plans, regions of Brazil and account ages. It takes a range of that audience's hundred buckets, and may keep another range as a control group, which is promised the usual value. The app finds the experiments that would give the same customers another value or break that promise, describes one customer who would be caught between them, and offers ways to narrow, move or postpone. An analyst approves experiments onto a shared calendar. NOTES.md has the rules.
+A review board for product experiments. An owner proposes a trial value for one setting, with its dates and an audience of plans, regions of Brazil and account ages. It takes a range of that audience's hundred buckets, and may keep another range as a control group, which is promised the usual value. The app finds the experiments that would give the same customers another value or break that promise, describes one customer who would be caught between them, and offers ways to narrow, move or postpone. An analyst approves experiments onto a shared calendar, one at a time or all that are ready at once. NOTES.md has the rules.
 
     ADMIN_EMAIL=you@example.com ADMIN_PASSWORD=… stet run --watch
 
@@ -38,6 +38,7 @@ For every change that the server can make, by any route (src/state.stet):
 For what's decided, and what's accepted (src/main.stet, src/access.stet, src/people.stet, src/reviews.stet, src/experiments.stet, src/outcome.stet):
 - Only an admin invites someone, or invites them again. That an admin's invitation works is only tested.
 - An approval is saved only if the experiment is still at the revision that the request names. An experiment's screen and the queue are sent each revision with its own proposal.
+- Only an analyst or an admin can use "Approve all". Its reply counts each experiment that this request took from review to approved, once, at the revision that was listed, and no other experiment changes. Every other proposal in the request is in the reply as left out, and none is left in review that this analyst could have approved as it was listed. The reasons, that the first of two rivals wins, and the page's list and message are only tested.
 - An edit is saved only if the experiment is still at the stage that the request names, such as In review or Approved. Once one is accepted, the experiment has the words, setting, value, groups of customers and days that were sent.
 - A running experiment is sent back or withdrawn only if the request says that it was shown as running.
 - The test that the page warns by (share/stopping.stet) is true of a saved edit exactly when that stops a running experiment. The editor's is also false if the edit's value or dates would be refused. That the page then shows the warning is only tested.
@@ -66,6 +67,7 @@ src/long_run.tests has four people propose, edit and decide for about two weeks,
 - That every other fair request is accepted, and why each unfair one is refused.
 - The order of a history, that a change adds just one entry, and the words of a comment or a reason.
 - The order of the clashes, which of them block, and who is in the queue.
+- Which proposals "Approve all" approves, in what order, and that it leaves out the rest.
 - The board and its counts, the calendar, the customer lookup, and what each way out would come to.
 - That nobody gets two values on one day, or one while they're in a control group, even at different hours of it.
 
@@ -73,6 +75,7 @@ Other tests cover:
 - Which day it is in Brasília.
 - That no kind of space can begin or end a value that goes to review.
 - That the page warns just when an edit, a way out or Send back would stop a running experiment, even if it begins while the screen is open (src/stopping.tests).
+- The "Approve all" button, its confirmation and its message, whatever happens while it's open, and when two analysts confirm at once or a reply is lost (src/approve_all.tests).
 - That nobody can join without an invitation.
 - Which ways out are offered. A postponement is compared with a plain search. That a narrowing of buckets keeps the longest stretches, and that a move is to the lowest, have only examples.
 - That a bad range of buckets is refused at its field and by the server, and so is a lookup for a bucket that doesn't exist.
@@ -81,6 +84,7 @@ Other tests cover:
 - Everything on the page, including that Approve sends the revision that's shown and Save the stage, that an answer isn't shown as if it were about what's been typed since, the words for the buckets that are caught, which group an example or a customer who is looked up is said to be in, the other words for an example and the date that their account was opened.
 - Races, crashes and lost replies, in simulation, where each race is tried in only about ten orders. test/busy_year.py also runs the built server with 1,000 proposals, and checks it against its own count.
 - That the screens still open after one member has commented all they can, or with 5,000 proposals on one setting (test/crowding.py). The work for the board and the queue grows with the square of the number of open proposals.
+- That "Approve all" gets through those 5,000 rivals, and through 1,000 proposals that agree on one setting (test/crowding.py). Its work grows with the square of the number that it approves, and other saves wait for it. By hand, 1,000 took up to half a second. It took 8 seconds for 10,000 on different settings, or for 3,000 on one with the longest hypotheses. At 10 seconds the server refuses it, and approves none.
 
 ## Where things are
 - share/ has audiences, buckets, periods, trials and clashes, as plain values and functions. Start at share/clash.stet.
