@@ -5,7 +5,7 @@ import test_tabs { BrowserTab, css }
 import server/scenarios { TestClient, anonymous, becomes_true, move_clock, wait }
 import ../share/event { Event }
 import ../share/proposal { Proposal, Stage }
-import ../share/samples { split }
+import ../share/samples { green_button, orange_button, split }
 import ./access { Version }
 import ./account { signed_in }
 import ./company { company, company_with_three_ready, layout }
@@ -109,15 +109,20 @@ test "those whose first day has come since they were listed are left out" with s
 test "two analysts approve all at once, and each is told of just their own approvals"
     with scenarios {
   play(() => {
-    analysts = [company().eva, signed_in("admin")]
-    names: List<Text> = ["Eva Rocha", "Admin"]
-    lists = [listed([7, 5]), listed([8, 5])]
+    (ann, analysts) = (invited("ann").0, [invited("eva", :analyst).0, signed_in("admin")])
+    names: List<Text> = ["eva", "Admin"]
+    for proposal in [green_button(), orange_button(), big_search()] {
+      _ = ann.send(Server.experiments.propose(proposal))
+    }
+
+    // The first two clash, and both analysts list the third.
+    lists = [listed([1, 3]), listed([2, 3])]
     simulate(only: [], () => {
       tallies = tasks.map_index(2, i => analysts[i].send(Server.reviews.approve_all(lists[i])))
       expect tallies.map(it => (it.approved.size, it.left_out.size)).sorted() == [(0, 2), (2, 0)]
       for i, tally in tallies {
         in_their_name =
-          [7, 8, 5].filter(number => later_entries(analysts[i], number) == [(names[i], :approved)])
+          [1, 2, 3].filter(number => later_entries(analysts[i], number) == [(names[i], :approved)])
         expect tally.approved == in_their_name
       }
     })
