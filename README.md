@@ -26,34 +26,38 @@ For every change that the server can make, by any route (src/state.stet):
 - No two approved experiments give one customer different values for a setting on the same day.
 - A customer in an approved experiment's control group gets no approved trial value for that setting on that day (src/rivals.stet).
 - Only its owner proposes, edits or withdraws an experiment. None changes hands or is deleted, and one that has finished or been withdrawn never changes.
-- An edit that's saved keeps its approval if it has the same setting and value and nobody new would join its trial group or its control group on any day, and otherwise loses it.
+- An edit keeps an approval if the setting and value are the same, and nobody new joins the trial or the control group on any day. Any other edit loses it.
 - Only an analyst or an admin approves or sends back an experiment, and never their own. An approval comes before the first day, so nothing is added to a day that has begun.
 - Whatever is proposed, edited without keeping an approval, or returned to the queue starts after today. An experiment that keeps its approval can't be made to end before today, and its first day can only move to after today.
-- Every change to an experiment raises its revision.
+- Every change to an experiment raises its revision, which is the number that tells one version of it from the next.
 - Every change to an experiment adds an entry to its history, in the caller's name. The entry is of the right kind, and an edit's has the true before and after, which really differ, and what became of the approval. Apart from comments, no entry tells of something that didn't happen, and none is ever altered.
 - Nobody makes more than 1,000 proposals, edits and comments in a day.
 - Only an analyst or an admin sets someone else's name.
-- Nobody's name is changed or removed once they're in a history, and each entry is sent with its author's name (src/history.stet).
+- Nobody's name is changed or removed once they're in a history. An entry that's sent to the page has its author's name (src/history.stet), but that all the entries are sent is only tested.
 
 For what's decided, and what's accepted (src/main.stet, src/access.stet, src/people.stet, src/reviews.stet, src/experiments.stet, src/outcome.stet):
 - Only an admin invites someone, or invites them again. That an admin's invitation works is only tested.
-- An approval is saved only if the experiment is still at the revision that the request names. An experiment's screen and the queue are sent each revision with its own proposal.
-- Only an analyst or an admin can use "Approve all". Its reply counts each experiment that this request took from review to approved, once, at the revision that was listed, and no other experiment changes. Every other proposal in the request is in the reply as left out, and none is left in review that this analyst could have approved as it was listed. The reasons, that the first of two rivals wins, and the page's list and message are only tested.
+- An approval is saved only if the experiment is still at the revision that the request names. The proposal that's sent to an experiment's screen, or to the queue, is that of the revision that's sent with it.
+- Only an analyst or an admin can use "Approve all". That their request isn't refused as a whole is only tested.
+- "Approve all" counts just the experiments that it approved, once each. Each was in review, and unchanged since it was listed. No other experiment changes.
+- It names every other listed proposal as left out, and leaves out none that the analyst could still approve as it was listed. The reasons that it gives, and that the first of two rivals wins, are only tested.
 - An edit is saved only if the experiment is still at the stage that the request names, such as In review or Approved. Once one is accepted, the experiment has the words, setting, value, groups of customers and days that were sent.
-- A running experiment is sent back or withdrawn only if the request says that it was shown as running.
-- The test that the page warns by (share/stopping.stet) is true of a saved edit exactly when that stops a running experiment. The editor's is also false if the edit's value or dates would be refused. That the page then shows the warning is only tested.
-- A proposal that starts after today, with no space at either end of its value, is accepted if its owner is under the day's limit, and saved as it was sent. So is another analyst's approval of the latest revision of one that's in review, hasn't begun and clashes with nothing approved.
-- The check of an edit's value and dates passes if it starts after today with no space at either end of its value, or if it only narrows an approved experiment, keeps its first day and ends today or later. That nothing else refuses a fair edit is only tested.
+- Sending back and withdrawing go through a check that refuses a running experiment unless it was shown as running. That the check is told what the person really saw is only tested.
+- The rule for warning that an edit stops a running experiment (share/stopping.stet) picks out just the edits that do. In the editor, it skips an edit whose value or dates would be refused. That the page then shows the warning is only tested.
+- A proposal that starts after today, with no space at either end of its value, is accepted if its owner is under the day's limit, and saved as it was sent.
+- An analyst's approval of someone else's proposal is accepted if that's in review, is unchanged, hasn't begun and clashes with nothing approved.
+- An edit's value and dates are accepted if they'd do for a new proposal, or if the edit only narrows an approved experiment, keeps its first day and ends today or later. That nothing else refuses a fair edit is only tested.
 
 For the clashes that are shown (share/clash.stet, src/clashes.stet, src/reviews.stet):
 - A clash between two trials is found exactly when some customer would get two different values, or is in one's control group and would get the other's value, today or later. It covers just those customers, buckets and days.
-- The form's preview, and the screen of an experiment that isn't over, are sent every other saved experiment that clashes with the trial and isn't withdrawn, and no others. Neither request is refused, unless it names an experiment that doesn't exist.
-- Each of those comes with an example customer who is caught in that way, in the lowest bucket that's caught, on a day when both run, today or later, and with just the customers, buckets and days that are caught. So does each clash in the queue, where a proposal that has any is sent at least one.
+- The form's preview, and the screen of an experiment that isn't over, are sent every other saved experiment that clashes with the trial and isn't withdrawn, and no others. For someone who is signed in, neither request is refused, unless it names an experiment that doesn't exist.
+- Each of those clashes names just the customers, buckets and days that are caught. Its example customer is really caught, in the lowest such bucket, on a day when both run, today or later.
+- The same goes for the clashes in the queue, where a proposal that has any comes with at least one.
 
 ### Where the proofs stop
-- They take the word of Stet's store and accounts for what's saved and who is calling, and say nothing of a call that panics.
-- They end at the server's reply. The page isn't proved.
-- "Today" is whatever `period.today` says, in the rules and the code alike. The same goes for an experiment's stage, what counts as a space, and the count of what someone has written today, which are only tested.
+- They take the word of Stet's store and accounts for what's saved and who is calling, and say nothing of a call that panics or runs out of time.
+- They end at the server's reply. The page isn't proved, and that includes the confirmation and the message of "Approve all".
+- "Today" is whatever `period.today` says, in the rules and the code alike. The same goes for an experiment's stage, the rank of each role, what counts as a space, and the count of what someone has written today, which are only tested.
 - The checks of what was shown before an approval, a sending back or a withdrawal are proved for every call of `State.save`. The compiler lets no other file write the experiments, but a second writer in src/state.stet would escape those proofs. The claims about edits are about `revise`, the only route that makes one.
 - They're about changes, and not about rows from a backup or another release.
 
@@ -75,7 +79,7 @@ Other tests cover:
 - Which day it is in Brasília.
 - That no kind of space can begin or end a value that goes to review.
 - That the page warns just when an edit, a way out or Send back would stop a running experiment, even if it begins while the screen is open (src/stopping.tests).
-- The "Approve all" button, its confirmation and its message, whatever happens while it's open, and when two analysts confirm at once or a reply is lost (src/approve_all.tests).
+- The "Approve all" button, its confirmation and its message, whatever happens while it's open, and when two analysts confirm at once or one reply is lost (src/approve_all.tests). A long outage or a reload can lose the message, with the approvals saved.
 - That nobody can join without an invitation.
 - Which ways out are offered. A postponement is compared with a plain search. That a narrowing of buckets keeps the longest stretches, and that a move is to the lowest, have only examples.
 - That a bad range of buckets is refused at its field and by the server, and so is a lookup for a bucket that doesn't exist.
@@ -83,7 +87,7 @@ Other tests cover:
 - That a visitor sees nothing, and that only analysts and admins can tell what someone's email address is.
 - Everything on the page, including that Approve sends the revision that's shown and Save the stage, that an answer isn't shown as if it were about what's been typed since, the words for the buckets that are caught, which group an example or a customer who is looked up is said to be in, the other words for an example and the date that their account was opened.
 - Races, crashes and lost replies, in simulation, where each race is tried in only about ten orders. test/busy_year.py also runs the built server with 1,000 proposals, and checks it against its own count.
-- That the screens still open after one member has commented all they can, or with 5,000 proposals on one setting (test/crowding.py). The work for the board and the queue grows with the square of the number of open proposals.
+- That the screens still open after one member has commented all they can, or with 5,000 proposals on one setting (test/crowding.py). The work for the board, the queue and a clash's ways out grows with the square of the number of open proposals.
 - That "Approve all" gets through those 5,000 rivals, and through 1,000 proposals that agree on one setting (test/crowding.py). Its work grows with the square of the number that it approves, and other saves wait for it. By hand, 1,000 took up to half a second. It took 8 seconds for 10,000 on different settings, or for 3,000 on one with the longest hypotheses. At 10 seconds the server refuses it, and approves none.
 
 ## Where things are
