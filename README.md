@@ -58,7 +58,7 @@ For the clashes that are shown (share/clash.stet, src/clashes.stet, src/reviews.
 - They take the word of Stet's store and accounts for what's saved and who is calling, and say nothing of a call that panics or runs out of time.
 - They end at the server's reply. The page isn't proved, and that includes the confirmation and the message of "Approve all".
 - "Today" is whatever `period.today` says, in the rules and the code alike. The same goes for an experiment's stage, the rank of each role, what counts as a space, and the count of what someone has written today, which are only tested.
-- The checks of what was shown before an approval, a sending back or a withdrawal are proved for every call of `State.save`. The compiler lets no other file write the experiments, but a second writer in src/state.stet would escape those proofs. The claims about edits are about `revise`, the only route that makes one.
+- That an approval, a sending back or a withdrawal goes through its check is proved for every call of `State.save`. The compiler lets no other file write the experiments, but a second writer in src/state.stet would escape those proofs. The claims about edits are about `revise`, the only route that makes one.
 - They're about changes, and not about rows from a backup or another release.
 
 ## What's checked as it runs
