@@ -1,9 +1,12 @@
 // What becomes of an edit that hasn't been saved, when its owner reloads, or leaves and comes back.
-import test_tabs { BrowserTab }
+import random { Rng }
+import test_tabs { BrowserTab, css }
 import server/scenarios
+import ../share/audience { Plan, Region }
 import ../share/samples { split }
 import ./bucket_fields { type_buckets, typed_buckets }
 import ./company { company_with_layouts }
+import ./draws { one_of }
 import ./experiments { shown }
 import ./main { play }
 
@@ -45,5 +48,98 @@ test "a way out that was chosen in the editor comes back" with scenarios, test_t
     expect tab.is_checked("Sul") and not tab.is_checked("Sudeste")
     tab.click("Save")
     expect shown(bruno, 2).proposal.trial.audience.regions == [:sul]
+  })
+}
+
+// ## Any edit at all
+
+// Each field, with something that fits in it.
+const entries: List<(Text, Text)> = [
+  ("Title", "Grid alone"),
+  ("Setting", "home.cards"),
+  ("Trial value", "cards"),
+  ("First day", "2027-03-09"),
+  ("Last day", "2027-04-30"),
+  ("Youngest account, in days", "60"),
+  ("Oldest account, in days", "400"),
+  ("First trial bucket", "5"),
+  ("Last trial bucket", "7"),
+  ("First control bucket", "15"),
+  ("Last control bucket", "17"),
+  ("Hypothesis (optional)", "It's tidier."),
+]
+
+fn boxes() -> List<Text> {
+  Plan.all.map(it => Text(it.label)) + Region.all.map(it => Text(it.label))
+}
+
+fn contents(tab: BrowserTab) -> List<Text> {
+  entries.map(it => tab.value(it.0)) + boxes().filter(it => tab.is_checked(it))
+}
+
+// Changes the form by any of the means that it has, and now and then so that it can't be saved.
+fn change(edit rng: Rng, tab: BrowserTab) {
+  (label, fitting) = one_of(edit rng, entries)
+  ways_out = tab.texts(css(".ways-out b"))
+  match rng.below(12) {
+    0..=3 if not ways_out.is_empty() => tab.click(one_of(edit rng, ways_out))
+    4 | 5 => tab.click(one_of(edit rng, boxes()))
+    6 => type_buckets(tab, ["0", "9", "", ""])
+    7 => type_buckets(tab, ["20", "29", "30", "39"])
+    8 => {
+      tab.type("Setting", "o")
+      tab.click(css("[role=option]", text: one_of(edit rng, tab.texts(css("[role=option]")))))
+    }
+    9 => tab.type(label, if label.ends_with(" day") or rng.chance(0.5) { "" } else { " Um? " })
+    else => tab.type(label, fitting)
+  }
+
+  tab.press("escape")  // The setting's suggestions would cover the next field.
+}
+
+fn interrupt(edit rng: Rng, tab: BrowserTab) {
+  match rng.below(4) {
+    0 => tab.reload()
+    1 => leave_and_return(tab, "Calendar")
+    2 => {
+      tab.click("Calendar")
+      tab.reload()
+      tab.back()
+    }
+    else => {
+      tab.back()
+      tab.forward()
+    }
+  }
+}
+
+test "whatever is changed in a proposal's form, Back or a reload leaves it as it was"
+    with scenarios, test_tabs {
+  set_time_limit(2m)
+  play(() => {
+    team = company_with_layouts()
+    (owner, address, save) = each(
+      (team.ana, "/experiments/12/edit", "Save"),
+      (team.bruno, "/experiments/2/edit", "Save"),
+      (team.carla, "/propose?after=3", "Send for review"),
+    )
+    var rng = random.new(each(0..10))
+    tab = owner.open_tab("/")
+    tab.visit(address)
+    for _ in 0..3 {
+      for _ in 0..=rng.below(2) { change(edit rng, tab) }
+
+      // The clash check shows whether the control is switched on, which its fields don't.
+      (fields, check) = (contents(tab), tab.texts(css(".preview")))
+      interrupt(edit rng, tab)
+      expect contents(tab) == fields
+      expect tab.texts(css(".preview")) == check
+    }
+
+    // If it can be saved, it's saved as it's shown.
+    typed = contents(tab)
+    tab.click(save)
+    if tab.address() != address { tab.click("Edit") }
+    expect contents(tab) == typed
   })
 }
