@@ -21,6 +21,7 @@
 15. A customer in an approved experiment's control group gets no approved trial value for that setting on that day.
 16. Only an analyst or an admin can use "Approve all".
 17. The number in its message is the number that this press approved, and every other proposal that its confirmation listed is named as left out.
+18. No part of an unsaved edit is undone by Back or a reload without its owner being told.
 
 | Who | May see | May do |
 |-|-|-|
@@ -49,7 +50,9 @@
 - Its message is "Approved 3 experiments.", "Approved 1 experiment." or "Nothing was approved." If any were left out, it gives each one's title, as it was listed, with the reason, and stays until it's dismissed.
 - Withdrawn experiments and days that have passed are left out of the clashes that are shown.
 - If a proposal's first day comes with no approval, its owner has to give it new dates.
-- If an experiment is approved, is sent back or reaches its first day while its owner is editing it, their next Save is refused and says so, since the edit may now do something else to its approval.
+- If an experiment is approved, is sent back or reaches its first day while its owner has the editor open, their next Save is refused and says so, since the edit may now do something else to its approval.
+- An unsaved edit stays on the device, as a new proposal does, until it's saved, canceled or discarded, or has been left for six months. Whenever the editor next opens, all of it comes back, under a notice that it hasn't been saved, and beside whatever has been saved since. There's no notice if nothing was changed.
+- If an edit can't come back, since its experiment is over, the screen says that it wasn't saved and lists what was typed. If the device can't store it, the page says so at once, and the browser asks before a reload.
 - If an experiment begins while someone is sending it back or withdrawing it, their next press is refused and says so, since they haven't been warned that it will stop.
 - A widened experiment leaves the calendar at once, and doesn't go on as it was while it waits.
 - A running experiment can be narrowed. If it's widened, as by adding a control, it needs a first day after today, and the refusal says that a follow-up lets it carry on without a break.

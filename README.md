@@ -80,6 +80,7 @@ Other tests cover:
 - That no kind of space can begin or end a value that goes to review.
 - That the page warns just when an edit, a way out or Send back would stop a running experiment, even if it begins while the screen is open (src/stopping.tests).
 - The "Approve all" button, its confirmation and its message, whatever happens while it's open, and when two analysts confirm at once or one reply is lost (src/approve_all.tests). A long outage or a reload can lose the message, with the approvals saved.
+- That an unsaved edit comes back whole after Back or a reload, or its owner is told (src/unsaved_edits.tests).
 - That nobody can join without an invitation.
 - Which ways out are offered. A postponement is compared with a plain search. That a narrowing of buckets keeps the longest stretches, and that a move is to the lowest, have only examples.
 - That a bad range of buckets is refused at its field and by the server, and so is a lookup for a bucket that doesn't exist.

@@ -160,7 +160,7 @@ form.proposal {
   align-items: start;
   max-width: none;
 }
-.proposal .fields { grid-area: fields }
+.proposal .entries { grid-area: fields }
 .proposal .preview { grid-area: preview; align-self: stretch; align-content: start }
 .proposal > footer { grid-area: buttons }
 .preview [aria-busy=true] { opacity: .6; transition: opacity .2s .3s }
@@ -174,6 +174,11 @@ form.proposal {
 .pair input { width: 100%; min-width: 0 }
 fieldset.choices { display: flex; flex-flow: row wrap; gap: .375rem 1rem }
 #setting { width: 100%; margin-top: .375rem; font-family: var(--font-mono, monospace) }
+
+/* What Stet says of a form that was left unsaved */
+.draft:not(:empty) { padding: .75rem 1rem; border-radius: var(--radius); background: var(--warning-soft) }
+main > .draft, .draft button + p { margin-top: 1rem }
+.draft button + button { margin-inline-start: .5rem }
 
 @media (max-width: 56rem) {
   form.proposal { display: flex; flex-direction: column; align-items: stretch }

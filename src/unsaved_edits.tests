@@ -5,9 +5,10 @@ import server/scenarios
 import ../share/audience { Plan, Region }
 import ../share/samples { split }
 import ./bucket_fields { type_buckets, typed_buckets }
-import ./company { company_with_layouts }
+import ./company { company, company_with_layouts }
 import ./draws { one_of }
 import ./experiments { shown }
+import ./history { act }
 import ./main { play }
 
 // With no link to follow, this reloads.
@@ -48,6 +49,74 @@ test "a way out that was chosen in the editor comes back" with scenarios, test_t
     expect tab.is_checked("Sul") and not tab.is_checked("Sudeste")
     tab.click("Save")
     expect shown(bruno, 2).proposal.trial.audience.regions == [:sul]
+  })
+}
+
+const notice = "You typed this earlier, and it hasn't been saved."
+
+test "there's no notice if nothing was changed, or the edit was canceled, discarded or saved"
+    with scenarios, test_tabs {
+  play(() => {
+    tab = company().bruno.open_tab("/experiments/2")
+    tab.click("Edit")
+    ending = each(none, "Cancel", "Discard", "Save")
+    if ending is some(button) {
+      tab.click("Narrow to Sul")
+      tab.reload()
+      expect tab.is_visible(notice)
+      tab.click(button)
+      if button != "Discard" { tab.click("Edit") }
+    }
+
+    leave_and_return(tab, each(none, "Calendar"))
+    expect tab.texts(css("form .draft")).join("") == "" and tab.count(css(".toast")) == 0
+    expect tab.is_checked("Sudeste") == (ending != "Save")
+  })
+}
+
+test "an edit comes back beside what was saved meanwhile, and doesn't undo that"
+    with scenarios, test_tabs {
+  play(() => {
+    bruno = company().bruno
+    tab = bruno.open_tab("/experiments/2")
+    tab.click("Edit")
+    tab.click("Narrow to Sul")
+    tab.back()
+    tab.click("Narrow to Premium")
+    tab.click("Save the change")
+    tab.click("Edit")
+    expect tab.is_visible(notice)
+    tab.click("Save")
+    audience = shown(bruno, 2).proposal.trial.audience
+    expect audience.plans == [:premium] and audience.regions == [:sul]
+  })
+}
+
+test "an edit that can't come back, since its experiment is over, is shown as not saved"
+    with scenarios, test_tabs {
+  play(() => {
+    ana = company().ana
+    tab = ana.open_tab("/experiments/1/edit")
+    is_typed = each(true, false)
+    if is_typed { tab.type("Title", "Verde") } else { tab.click("Plus") }
+    tab.click("Calendar")
+    act(ana, 1, :withdraw)
+    tab.back()
+    if each(true, false) { tab.reload() }
+    expect tab.is_visible("This experiment has been withdrawn.") and tab.is_visible(notice)
+    expect tab.screen().contains("Verde") == is_typed
+  })
+}
+
+test "if the device can't keep an edit, its owner is told before a reload loses it"
+    with scenarios, test_tabs {
+  play(() => {
+    tab = company().bruno.open_tab("/experiments/2/edit")
+    tab.set_storage_full(true)
+    tab.click("Narrow to Sul")
+    expect tab.has_text(css("body"), "This device can't store all of your changes")
+    tab.reload()
+    expect tab.browser_messages() == ["Leave site?"]
   })
 }
 

@@ -1,6 +1,7 @@
 // The page. Each screen is a view with an address. To add one, write it in a file of its own and
 // import that file here.
 import calls { CallError }
+import drafts
 import site
 import ./layout { Lobby }
 import ./account_screen
@@ -26,5 +27,8 @@ view ErrorPage(error: CallError) at else in Lobby {
   } else {
     <h1>{error.message}</h1>
     <a href="/">"Go to the experiments"</a>
+
+    // The editor gives way to this once its experiment is over, and may have had an edit in it.
+    <drafts.UnsavedDrafts/>
   }
 }

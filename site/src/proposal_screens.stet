@@ -28,10 +28,12 @@ view ProposeScreen(after: Int? = none) at "/propose" in Shell {
       router.replace("/experiments/{number}")
     }
   >
-    <ProposalFields draft={edit @draft} settings={@groundwork.settings}/>
+    <div class="stack entries">
+      <drafts.Autosave name="proposal {after else 0}"/>
+      <ProposalFields draft={edit @draft} settings={@groundwork.settings}/>
+    </div>
     <Preview saved={none} today={@groundwork.today} draft={edit @draft}/>
     <footer>
-      <drafts.Autosave name="proposal {after else 0}"/>
       <button
         type="button"
         on.click={
@@ -80,10 +82,21 @@ view EditScreen(number: Int) at "/experiments/{number}/edit" in Shell {
       router.return_to("/experiments/{number}")
     }
   >
-    <ProposalFields draft={edit @draft} settings={@groundwork.settings}/>
+    <div class="stack entries">
+      <drafts.Autosave name="edit"/>
+      <ProposalFields draft={edit @draft} settings={@groundwork.settings}/>
+    </div>
     <Preview saved={@saved} today={@groundwork.today} draft={edit @draft}/>
     <footer>
-      <button type="button" on.click={router.return_to("/experiments/{number}")}>"Cancel"</button>
+      <button
+        type="button"
+        on.click={
+          form.reset()
+          router.return_to("/experiments/{number}")
+        }
+      >
+        "Cancel"
+      </button>
       <button class="primary">"Save"</button>
     </footer>
   </form>
