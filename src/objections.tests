@@ -1,14 +1,16 @@
 // What the queue and "Approve all" say of a proposal that has been sent back. In the company, Eva
 // has sent back number 9, Ana's "Annual offer".
+import random
 import test_tabs { BrowserTab, css }
-import server/scenarios { TestClient }
+import server/scenarios { TestClient, wait }
 import ../share/proposal { Proposal }
-import ./account { signed_in }
-import ./company { company_with_layouts }
+import ../share/samples { green_button, orange_button, split }
+import ./account { joined, signed_in }
+import ./company { company_with_layouts, layout }
 import ./experiments { revise_to, shown }
 import ./history { act }
 import ./main { play }
-import ./reviews { version }
+import ./reviews { analyst, version }
 
 fn objections(tab: BrowserTab) -> List<Text> { tab.texts(css(".case .objection")) }
 
@@ -59,5 +61,61 @@ test "a card has the latest objection, until the proposal has been approved"
     tab.reload()
     expect tab.texts(css(".ready h3")).has("Yearly offer")
     expect objections(tab) == [] and confirming(tab) == []
+  })
+}
+
+// `unanswered` has what to say of each experiment that was sent back, and not approved since.
+fn check_screen(tab: BrowserTab, unanswered: Map<Text, Text>) {
+  (titles, cards) = (tab.texts(css(".case h3")), tab.texts(css(".case")))
+  expect objections(tab) == titles.filter_map(title => unanswered.get(title).map(it => Text(it)))
+  for i, title in titles {
+    expect cards[i].contains("sent this back") == unanswered.has(title)
+  }
+
+  ready = tab.texts(css(".ready h3"))
+  if ready.size < 2 { return }
+  named = confirming(tab).join("")
+  expect ready.filter(title => named.contains(title))
+    == ready.filter(title => unanswered.has(title))
+  tab.click("Cancel")
+}
+
+test "whatever has happened to a proposal, it's shown as sent back just until it's approved"
+    with scenarios, test_tabs {
+  set_time_limit(2m)
+  play(() => {
+    var rng = random.new(each(0..8)), unanswered = Map<Text, Text>()
+    (ann, analysts) = (joined("ann"), [analyst("eva"), analyst("gil")])
+
+    // The first two clash, so either may be blocked.
+    for proposal in [green_button(), orange_button(), layout("Grid", "grid", split((0, 9)))] {
+      _ = ann.send(Server.experiments.propose(proposal))
+    }
+
+    tab = signed_in("admin").open_tab("/review")
+    for step in 0..40 {
+      (number, who) = (1 + rng.below(3), rng.below(2))
+      var proposal = shown(ann, number).proposal
+      match rng.below(6) {
+        0 | 1 if shown(ann, number).stage is not :sent_back => {
+          send_back(analysts[who], number, "Reason {step}.")
+          unanswered[proposal.title] = "{["eva", "gil"][who]} sent this back: “Reason {step}.”"
+        }
+        0 | 1 => act(ann, number, :resubmit)
+        2 if tab.texts(css(".ready h3")).has(proposal.title) => {
+          act(analysts[who], number, :approve)
+          _ = unanswered.swap_remove(proposal.title)
+        }
+        3 => analysts[who].send(Server.history.comment(number, "Looks fine now."))
+        4 => revise_to(ann, number, Proposal { ..proposal, hypothesis: "Guess {step}." })
+        else => {
+          proposal.trial.value = "value {step}"
+          revise_to(ann, number, proposal)
+        }
+      }
+
+      wait(5s)  // The screen hears of a change within a few seconds.
+      check_screen(tab, unanswered)
+    }
   })
 }
