@@ -22,6 +22,7 @@
 16. Only an analyst or an admin can use "Approve all".
 17. The number in its message is the number that this press approved, and every other proposal that its confirmation listed is named as left out.
 18. No part of an unsaved edit is undone by Back or a reload without its owner being told.
+19. The queue and "Approve all" always show that a proposal was sent back, unless it has been approved since.
 
 | Who | May see | May do |
 |-|-|-|
@@ -63,6 +64,7 @@
 - A save that changes nothing, or only the order in which boxes were ticked, isn't an edit.
 - Changing only the title or the hypothesis keeps an approval.
 - An analyst who sends an experiment back has to say why. That works on an approved one too, and takes it off the calendar. Its owner returns it to the queue by editing it, or by asking again.
+- Until it's next approved, its card in the queue, ready or blocked, says who last sent it back and why, and the confirmation of "Approve all" names it as sent back. Confirming still approves it.
 - The calendar shows experiments as they stand now. What one was before an edit is in its history.
 - A proposal that's never approved moves to the board's Past tab after its last day. Its owner can still give it new dates.
 - If the form's clash check takes over a second, its last answer is hidden until the new one comes.

@@ -21,6 +21,17 @@ export query of(_user: User, db: State, number: Int) -> List<Happening> {
   })
 }
 
+// Who sent an experiment back, and why.
+pub data Objection { analyst: Text, reason: Comment }
+
+// Returns the last objection to an experiment, unless it has been approved since.
+pub fn open_objection(db: State, number: Int) -> Objection? {
+  verdicts = db.history.all_with_key(it => it.verdicts, number).reversed().limit(1).values()
+  latest = try verdicts.first()
+  :sent_back(reason) = latest.event else return none
+  Objection { analyst: account.name_of(db, latest.author_id), reason }
+}
+
 export mutation comment(edit db: State, edit tx: Tx, number: Int, text: Comment) {
   _ = access.experiment(db, number)
   db.add_comment(edit tx, number, text)

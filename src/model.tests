@@ -79,6 +79,17 @@ fn Row.is_changed_by(self, proposal: Proposal) -> Bool {
     or visits(proposal.trial).size != @reached.size
 }
 
+// Who last sent it back and why, unless it has been approved since.
+pub fn Row.objection(self) -> (Text, Text)? {
+  var found: (Text, Text)? = none
+  for (person, event) in @history {
+    if event is :sent_back(reason) { found = (person.name, reason) }
+    if event is :approved { found = none }
+  }
+
+  found
+}
+
 pub fn Row.effect_of(self, trial: Trial) -> Effect {
   if @status is not :approved { return :unapproved }
   if @is_narrowed_by(trial) { :keeps_approval } else { :loses_approval }

@@ -158,6 +158,7 @@ fn Viewer.check_cases(self, model: Model, shown: [Case], rows: [Row]) {
     rivals = blockers_first(model, row.number, trial)
     expect shown[i].clash_count == rivals.size
     expect shown[i].is_new_setting == is_new_setting(model, row.number, trial)
+    expect shown[i].objection.map(it => (it.analyst, it.reason)) == row.objection()
     @check_conflicts(model, trial, shown[i].conflicts, rivals[..min(rivals.size, 3)])
   }
 }

@@ -6,6 +6,7 @@ import ../share/event { Comment }
 import ../share/period
 import ./access { Caller, Version }
 import ./clashes { Conflict }
+import ./history { Objection }
 import ./rivals
 import ./roles { Role }
 import ./state { Experiment, State }
@@ -19,6 +20,7 @@ pub data Case {
   conflicts: List<Conflict>,
   clash_count: Int,
   is_new_setting: Bool,
+  objection: Objection?,
 }
 
 // It shows the saved experiment with true examples, and has none only if there's no clash.
@@ -41,6 +43,7 @@ fn Case.new(db: State, experiment: Summary, others: [Summary], today: Date) -> C
     conflicts: clashes.conflicts(trial, others, today, at_most: examples_per_case),
     clash_count: clashes.count(trial, others, today),
     is_new_setting: clashes.is_new_setting(db, experiment.number, trial),
+    objection: history.open_objection(db, experiment.number),
   }
 }
 

@@ -53,12 +53,18 @@ pub const most_writings_a_day = 1_000
 // Decisions and withdrawals don't count, so that someone can always clear up.
 fn is_writing(event: Event) -> Bool { event is :proposed | :edited(_) | :commented(_) }
 
-// A key of `writings` is the author's id and the day's number.
-pub data HistoryIndexes { writings: store.Index<(Text, Int)>, author: store.Index<Text> }
+// A key of `writings` is the author's id and the day's number. `verdicts` has each approval and
+// sending back, by the experiment's number.
+pub data HistoryIndexes {
+  writings: store.Index<(Text, Int)>,
+  author: store.Index<Text>,
+  verdicts: store.Index<Int>,
+}
 
 pub HistoryIndexes is store.Indexes<(Int, Text), Entry> {
-  fn add_keys(edit self, _key: (Int, Text), entry: Entry) {
+  fn add_keys(edit self, key: (Int, Text), entry: Entry) {
     @author.add(entry.author_id)
+    if entry.event is :approved | :sent_back(_) { @verdicts.add(key.0) }
     if is_writing(entry.event) {
       @writings.add((entry.author_id, period.today(entry.at).day_number()))
     }

@@ -42,6 +42,7 @@ fn version_of(case: Case) -> Version {
 // that aren't as they were when the screen was opened.
 view Confirmation(cases: [Case], at_opening: Set<Version>, on.confirm, on.close) {
   live unread = cases.filter(case => not at_opening.has(version_of(case))).map(quoted_title)
+  live sent_back = cases.filter(case => case.objection is not none).map(quoted_title)
 
   <dialog.Dialog class="approve-all" aria-label="Approve all" on.close={on.close()}>
     <h2>"Approve these {cases.size.with_commas()} proposals?"</h2>
@@ -50,6 +51,9 @@ view Confirmation(cases: [Case], at_opening: Set<Version>, on.confirm, on.close)
         <li>{case.experiment.proposal.title}</li>
       }
     </ol>
+    if not @sent_back.is_empty() {
+      <p class="alert warning">"Sent back, and not approved since: {@sent_back.join(", ")}."</p>
+    }
     if not @unread.is_empty() {
       <p class="alert warning">
         "Added or edited since you opened this screen: {@unread.join(", ")}."

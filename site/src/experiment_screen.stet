@@ -13,6 +13,7 @@ import ./history_list { HistoryList }
 import ./layout { Shell }
 import ./parts { Facts, StageBadge }
 import ./ways_out_list { WaysOutList, consequence, describe, stops }
+import ./words
 
 view ExperimentScreen(number: Int) at "/experiments/{number}" in Shell {
   live experiment = await Server.experiments.one(number)
@@ -118,6 +119,6 @@ view NextStep(experiment: Summary, happenings: List<history.Happening>) {
   if experiment.stage is :sent_back
       and happenings.last_where(it => it.event is :sent_back(_)) is some(latest)
       and latest.event is :sent_back(reason) {
-    <p class="alert warning written">"{latest.author} sent this back: “{reason}”"</p>
+    <p class="alert warning written">{words.objection(latest.author, reason)}</p>
   }
 }

@@ -49,6 +49,9 @@ view CaseCard(case: Case, today: Date, is_blocked: Bool) {
       </div>
       <Decisions experiment={@experiment} is_blocked={is_blocked}/>
     </header>
+    if case.objection is some(it) {
+      <p class="alert warning written objection">{words.objection(it.analyst, it.reason)}</p>
+    }
     <p>
       <Assignment trial={@trial}/>
       <span class="terms">"{words.audience(@trial.audience)} · {words.period(@trial.period)}"</span>

@@ -8,6 +8,8 @@ import ../../share/period { Period }
 pub const stop_warning =
   "It's running. This stops it today, and the days that it has run leave the calendar."
 
+pub fn objection(analyst: Str, reason: Str) -> Text { "{analyst} sent this back: “{reason}”" }
+
 pub fn plans(chosen: [Plan]) -> Text {
   labels = Plan.all.filter(plan => chosen.has(plan)).map(plan => Text(plan.label))
   if labels.size == Plan.all.size { "All plans" } else { labels.join(", ") }
