@@ -110,7 +110,8 @@ fn Viewer.check_outlook(self, model: Model, saved: Row?, trial: Trial, shown: Ou
 }
 
 fn is_new_setting(model: Model, number: Int?, trial: Trial) -> Bool {
-  not model.rows.any(row => row.number != number and row.proposal.trial.setting == trial.setting)
+  others = model.rows.filter(row => row.number != number and row.status is not :withdrawn)
+  not others.any(row => row.proposal.trial.setting == trial.setting)
 }
 
 fn blockers_first(model: Model, number: Int?, trial: Trial) -> List<Row> {

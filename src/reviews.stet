@@ -23,10 +23,12 @@ pub data Case {
   objection: Objection?,
 }
 
-// It shows the saved experiment with true examples, and has none only if there's no clash.
+// It shows the saved experiment with true examples, and has none only if there's no clash. Its
+// setting is called new just when no other experiment uses it.
 spec fn Case.is_true_to(self, db: State, today: Date) -> Bool {
   (number, trial) = (@experiment.number, @experiment.proposal.trial)
   @experiment.is_true_to(db)
+    and @is_new_setting != clashes.is_in_use(db, trial.setting, number)
     and clashes.are_real(@conflicts, db, number, trial, today)
     and (@conflicts.size > 0
       or every other: Int { not clashes.is_rival(db, other, number, trial, today) })
