@@ -38,7 +38,7 @@
 - A range of buckets that's backward, lacks an end or goes outside 0 to 99 is refused at its field, and so is a control that overlaps its own trial. In the form, a control with both ends blank is no control, but the trial can't be left blank.
 - An experiment that was saved or proposed with no buckets has trial 0–99 and no control. The form starts with those, or with the original's for a follow-up.
 - Buckets and each group's share are shown wherever an audience is. The board and the calendar leave them out for trial 0–99.
-- There's no list of the product's settings. A setting is named by its key, such as `checkout.button_color`. The app suggests the keys in use and points out a new one, but can't know that it's misspelled.
+- There's no list of the product's settings. A setting is named by its key, such as `checkout.button_color`. The app suggests the keys in use and points out a new one, but can't know that it's misspelled. A key is in use while any experiment that hasn't been withdrawn has it, even one that has finished or been sent back.
 - Days are Brasília's, wherever the reader is. A range of days, ages or buckets includes both of its ends.
 - Values are compared exactly, so "Green" clashes with "green", and so does a doubled space or an accent that's encoded another way. That can show a clash that nobody can see the reason for, but never hides one.
 - Two experiments on one setting clash if, on some day, a customer is in both trial groups and the values differ, or is in one's control group and the other's trial group, whatever the values are. Sharing a control group is no clash. No trial value counts as the usual one, not even the word "usual".

@@ -15,7 +15,7 @@ import ./ways_out { WayOut }
 pub data Conflict { rival: Summary, clash: Clash }
 
 // How things stand for `trial`, or would if it were saved. `is_new_setting` says that no other
-// experiment has had its key.
+// experiment has its key, apart from any that were withdrawn.
 pub data Outlook {
   trial: Trial,
   conflicts: List<Conflict>,

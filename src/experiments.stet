@@ -19,7 +19,7 @@ export query one(user: User, now: Now, db: State, number: Int) -> Summary {
   summarize(db, Caller(user.id, user.role, now), number, access.experiment(db, number))
 }
 
-// What a proposal's form starts from. `settings` has each key that's been used, and `original` is
+// What a proposal's form starts from. `settings` has each key that's in use, and `original` is
 // the experiment that's being followed up.
 pub data Groundwork { today: Date, settings: List<Text>, original: Proposal? }
 

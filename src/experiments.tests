@@ -178,7 +178,10 @@ test "an owner sees clashes come and go as they type, and sends a proposal"
     tab.type("Title", "Card first")
     tab.type("Trial value", "card")
     tab.type("Setting", "checkout.default_pay")
-    expect tab.has_text(css(".notices"), "No other experiment has used checkout.default_pay.")
+    expect tab.has_text(
+      css(".notices"),
+      "No other experiment uses checkout.default_pay, not counting withdrawn ones.",
+    )
     tab.click(css("[role=option]", text: "checkout.default_payment"))
     expect tab.texts(css(".clash h3")) == ["Blocked by Pix first"]
 

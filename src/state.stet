@@ -26,8 +26,8 @@ pub data Experiment {
 
 pub fn Experiment.stage(self, today: Date) -> Stage { @status.stage(@proposal.trial.period, today) }
 
-// `approved` has the setting of each that's approved. `last_day` leaves out those that were
-// withdrawn. It's a day number, since a proof can follow a range of those, and not one of dates.
+// `approved` has the setting of each that's approved. `setting` and `last_day` leave out those that
+// were withdrawn. The day is a number, since a proof can follow a range of those, and not of dates.
 pub data ExperimentIndexes {
   setting: store.Index<Text>,
   approved: store.Index<Text>,
@@ -36,9 +36,9 @@ pub data ExperimentIndexes {
 
 pub ExperimentIndexes is store.Indexes<Int, Experiment> {
   fn add_keys(edit self, _number: Int, experiment: Experiment) {
-    @setting.add(experiment.proposal.trial.setting)
     if experiment.status is :approved { @approved.add(experiment.proposal.trial.setting) }
     if experiment.status is not :withdrawn {
+      @setting.add(experiment.proposal.trial.setting)
       @last_day.add(experiment.proposal.trial.period.last_day.day_number())
     }
   }

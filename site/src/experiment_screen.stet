@@ -66,7 +66,7 @@ view Clashes(experiment: Summary, outlook: Outlook) {
     <h2>"Clashes"</h2>
     if outlook.is_new_setting and experiment.stage is :waiting {
       <p class="alert">
-        "None, but no other experiment has used {@proposal.trial.setting}. Check its spelling, since a slip would hide clashes."
+        "None, but no other experiment uses {@proposal.trial.setting}, not counting withdrawn ones. Check its spelling, since a slip would hide clashes."
       </p>
     } else if outlook.conflicts.is_empty() {
       <p class="alert success">

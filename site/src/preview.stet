@@ -87,7 +87,7 @@ view Notices(outlook: Outlook) {
     if outlook.problem is some(problem) { <p class="alert danger">{problem}</p> }
     if outlook.is_new_setting {
       <p class="alert">
-        "No other experiment has used {outlook.trial.setting}. Check its spelling, since a slip would hide clashes."
+        "No other experiment uses {outlook.trial.setting}, not counting withdrawn ones. Check its spelling, since a slip would hide clashes."
       </p>
     } else if outlook.conflicts.is_empty() {
       <p class="alert success">"No clashes. Nobody would get two values."</p>
