@@ -1,4 +1,4 @@
-import test_tabs { css }
+import test_tabs { BrowserTab, css }
 import server/scenarios { becomes_true, wait }
 import ../share/samples { green_button }
 import ./account { joined }
@@ -88,6 +88,27 @@ test "the board can be narrowed to one's own, to the past, or by a search"
       == ["Two-step welcome", "Annual offer", "Green button", "Short welcome"]
     tab.click("Past")
     expect tab.texts(css(".row-link")) == ["Blue button", "Short welcome"]
+  })
+}
+
+fn found_by(tab: BrowserTab, words: Str) -> List<Text> {
+  tab.type("Search", words)
+  wait(1s)
+  tab.texts(css(".row-link"))
+}
+
+test "a search finds a row by its number, ages, buckets, last day or clashes"
+    with scenarios, test_tabs {
+  play(() => {
+    tab = company_with_layouts().ana.open_tab("/")
+    expect found_by(tab, "#2") == ["Orange button"]
+    expect found_by(tab, "Blocked") == ["Orange button"]
+    expect found_by(tab, "365") == ["Purple for veterans"]
+    expect found_by(tab, "Control") == ["Grid", "List"]
+    expect found_by(tab, "Apr")
+      == ["Annual offer", "Purple for veterans", "Two-step welcome", "Boleto for firms"]
+    expect found_by(tab, "bruno checkout") == ["Orange button", "Boleto for firms"]
+    expect found_by(tab, "Sul") == ["Orange button", "Purple for veterans"]
   })
 }
 
