@@ -1,8 +1,11 @@
 import test_tabs { BrowserTab, css }
+import text_search
 import server/scenarios { becomes_true, wait }
-import ../share/samples { green_button }
+import ../share/audience { AgeRange }
+import ../share/proposal { Proposal }
+import ../share/samples { green_button, split }
 import ./account { joined }
-import ./company { company, company_with_layouts }
+import ./company { company, company_with_layouts, layout }
 import ./main { play }
 import ./experiments
 
@@ -109,6 +112,34 @@ test "a search finds a row by its number, ages, buckets, last day or clashes"
       == ["Annual offer", "Purple for veterans", "Two-step welcome", "Boleto for firms"]
     expect found_by(tab, "bruno checkout") == ["Orange button", "Boleto for firms"]
     expect found_by(tab, "Sul") == ["Orange button", "Purple for veterans"]
+  })
+}
+
+// This has what the company lacks: accents, thousands, a second year, and buckets with no control.
+fn odd_one() -> Proposal {
+  var odd = layout("Promoção (São João)", "R$ 9,90", split((50, 74)))
+  odd.trial.audience.ages = AgeRange { youngest: 1_000, oldest: 36_500 }
+  odd.trial.period.last_day = Date.of(2028, 1, 6) else panic("that's a date")
+  odd
+}
+
+// The words are read from the screen, so this covers whatever a row comes to show.
+test "each word on the board finds the rows that show it" with scenarios, test_tabs {
+  set_time_limit(2m)
+  play(() => {
+    ana = company_with_layouts().ana
+    _ = ana.send(Server.experiments.propose(odd_one()))
+    tab = ana.open_tab(each("/", "/?scope=past"))
+    rows = tab.texts(css("tbody tr"))
+    for word in Set.of(rows.flat_map(row => row.words().list().map(it => Text(it)))) {
+      _ = found_by(tab, word)
+      found = tab.texts(css("tbody tr:has(.row-link)"))
+      showing = rows.filter(row => text_search.contains(row, word))
+      expect (word, showing.filter(row => not found.has(row))) == (word, [])
+
+      // A number may find more, since a first day is also read as "Mar 8, 2027" and 2027-03-08.
+      if not word.bytes.any(it => it.is_digit()) { expect (word, found) == (word, showing) }
+    }
   })
 }
 
