@@ -23,6 +23,7 @@
 17. The number in its message is the number that this press approved, and every other proposal that its confirmation listed is named as left out.
 18. No part of an unsaved edit is undone by Back or a reload without its owner being told.
 19. The queue and "Approve all" always show that a proposal was sent back, unless it has been approved since.
+20. A word that a row of the board shows finds that row.
 
 | Who | May see | May do |
 |-|-|-|
@@ -66,6 +67,7 @@
 - An analyst who sends an experiment back has to say why. That works on an approved one too, and takes it off the calendar. Its owner returns it to the queue by editing it, or by asking again.
 - Until it's next approved, its card in the queue, ready or blocked, says who last sent it back and why, and the confirmation of "Approve all" names it as sent back. Confirming still approves it.
 - The calendar shows experiments as they stand now. What one was before an edit is in its history.
+- The board's search goes by the words shown, so `Sul` doesn't find "All of Brazil". A row has to have every word that's typed, whole or as part of one, whatever its case or accents. A first day is also found as 2027-03-08.
 - A proposal that's never approved moves to the board's Past tab after its last day. Its owner can still give it new dates.
 - If the form's clash check takes over a second, its last answer is hidden until the new one comes.
 - At most six ways out are offered, with those that leave the fewest blocking clashes first. An example's name and town are made up.

@@ -8,11 +8,12 @@ import ../../src/board { Listing, Scope }
 import ./parts { StageBadge }
 import ./words
 
-// The table searches and sorts by these fields, so each holds what its cell shows.
+// The table searches just the fields that a column names. So every word that a cell draws has to
+// come from its column's field, or from one in its `also_shows`.
 data Line {
   number: Int,
   title: Text,
-  owner: Text,
+  byline: Text,
   setting: Text,
   value: Text,
   audience: Text,
@@ -23,6 +24,7 @@ data Line {
   stage: Stage,
   clashes: Int,
   blockers: Int,
+  clash_words: Text,
 }
 
 Line is fields.Fields
@@ -33,7 +35,7 @@ fn Line.new(listing: Listing) -> Line {
   Line {
     number: experiment.number,
     title: experiment.proposal.title,
-    owner: experiment.owner,
+    byline: "#{experiment.number} · {experiment.owner}",
     setting: trial.setting,
     value: trial.value,
     audience: "{words.plans(trial.audience.plans)} · {words.regions(trial.audience.regions)}",
@@ -44,7 +46,14 @@ fn Line.new(listing: Listing) -> Line {
     stage: experiment.stage,
     clashes,
     blockers,
+    clash_words: clash_words(listing),
   }
+}
+
+fn clash_words(listing: Listing) -> Text {
+  if listing.clashes == 0 { return "None" }
+  count = listing.clashes.with_noun("clash", "clashes")
+  if listing.blockers > 0 { "Blocked, {count}" } else { count }
 }
 
 table when_empty(scope: Scope) -> Str {
@@ -58,7 +67,7 @@ pub view BoardTable(listings: List<Listing>, scope: Scope) {
   var is_tablet = Window.matches_media("(min-width: 769px) and (max-width: 1000px)")
   live stages = Stage.all.map(stage => FilterOption { value: stage.name, label: stage.label })
   live columns = [
-    data_table.column("title", "Experiment", cell_class: "wrap", also_shows: ["owner"]),
+    data_table.column("title", "Experiment", cell_class: "wrap", also_shows: ["byline"]),
     data_table.column("setting", "Setting", filter: true, cell_class: "wrap", also_shows: [
       "value",
     ]),
@@ -68,10 +77,11 @@ pub view BoardTable(listings: List<Listing>, scope: Scope) {
       sortable: false,
       hidden: @is_tablet,
       cell_class: "wrap",
+      also_shows: ["ages", "buckets"],
     ),
-    data_table.column("first_day", "Dates"),
+    data_table.column("first_day", "Dates", also_shows: ["dates"]),
     data_table.column("stage", "Status", options: @stages),
-    data_table.column("clashes", "Clashes"),
+    data_table.column("clashes", "Clashes", also_shows: ["clash_words"]),
   ]
   live lines = listings.map(listing => Line(listing))
   live order = if scope is :current { "first_day" } else { "-first_day" }
@@ -86,7 +96,7 @@ view Cell(line: Line, field: Text) {
   match field {
     "title" => <div class="two-lines">
       <a class="row-link" href="/experiments/{line.number}">{line.title}</a>
-      <small>"#{line.number} · {line.owner}"</small>
+      <small>{line.byline}</small>
     </div>
     "setting" => <div class="two-lines">
       <BreakableKey setting={line.setting}/><code class="value">{line.value}</code>
@@ -112,13 +122,11 @@ view BreakableKey(setting: Str) {
 }
 
 view ClashCount(line: Line) {
-  live count = line.clashes.with_noun("clash", "clashes")
-
   if line.blockers > 0 {
-    <span class="clash-count danger"><Icon name={icons.octagon_x}/>"Blocked, {@count}"</span>
+    <span class="clash-count danger"><Icon name={icons.octagon_x}/>{line.clash_words}</span>
   } else if line.clashes > 0 {
-    <span class="clash-count warning"><Icon name={icons.triangle_alert}/>{@count}</span>
+    <span class="clash-count warning"><Icon name={icons.triangle_alert}/>{line.clash_words}</span>
   } else {
-    <span class="muted">"None"</span>
+    <span class="muted">{line.clash_words}</span>
   }
 }
