@@ -87,3 +87,22 @@ test "a stranger can't join without an invitation" with scenarios, test_tabs {
     expect not open_tab("/").is_visible("Create an account")
   })
 }
+
+test "whichever screen a visitor opens, they're told to ask an admin" with scenarios, test_tabs {
+  play(() => {
+    tab = open_tab(
+      each(
+        "/",
+        "/review",
+        "/calendar",
+        "/customer",
+        "/people",
+        "/account",
+        "/propose",
+        "/experiments/1",
+        "/experiments/1/edit",
+      )
+    )
+    expect tab.is_visible("New here? Ask an admin to invite you.")
+  })
+}
