@@ -131,3 +131,12 @@ test "an admin can disable another, even the first, but not themselves" with sce
     expect ann.send(Server.people.set_disabled(ann_id, true)) fails e and e.kind is :forbidden
   })
 }
+
+test "the sign-in form names just the roles that can invite" with scenarios, test_tabs {
+  play(() => {
+    role = each(Role.all)
+    inviting = Server.people.invite("Davi", "davi@example.com", :member)
+    can_invite = invited("ann", role).0.post_call(inviting).status() < 300
+    expect open_tab("/", browser: "newcomer").has_text(css(".sign-in"), role.name) == can_invite
+  })
+}
