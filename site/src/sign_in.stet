@@ -36,7 +36,7 @@ pub view SignInForm() {
         if @is_joining { "Back" } else { "Create an account" }
       </button>
     } else {
-      <small class="muted">"New here? Ask an analyst to invite you."</small>
+      <small class="muted">"New here? Ask an admin to invite you."</small>
     }
   </div>
 }
