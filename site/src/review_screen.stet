@@ -59,7 +59,9 @@ view CaseCard(case: Case, today: Date, is_blocked: Bool) {
     </p>
     if not @proposal.hypothesis.is_blank() { <p class="written muted">{@proposal.hypothesis}</p> }
     if case.is_new_setting {
-      <p class="muted">"No other experiment uses this setting, not counting withdrawn ones, so check its spelling."</p>
+      <p class="muted">
+        "No other experiment uses this setting, not counting withdrawn ones, so check its spelling."
+      </p>
     } else if case.clash_count == 0 {
       <p><span class="status success">"No clashes"</span></p>
     }
