@@ -54,6 +54,10 @@ For the clashes that are shown (share/clash.stet, src/clashes.stet, src/reviews.
 - Each of those clashes names just the customers, buckets and days that are caught. Its example customer is really caught, in the lowest such bucket, on a day when both run, today or later.
 - The same goes for the clashes in the queue, where a proposal that has any comes with at least one.
 
+For the warnings that are sent (src/history.stet, src/clashes.stet, src/experiments.stet, src/reviews.stet):
+- Each proposal in the queue comes with the analyst and the reason of the last sending back in its history, unless an approval follows that. Then it comes with none. That the history is in the order that things happened is only tested.
+- The form, an experiment's screen and the queue are told that a setting is new just when no other experiment has it, not counting withdrawn ones. The form's suggestions are just the settings of experiments that haven't been withdrawn.
+
 ### Where the proofs stop
 - They take the word of Stet's store and accounts for what's saved and who is calling, and say nothing of a call that panics or runs out of time.
 - They end at the server's reply. The page isn't proved, and that includes the confirmation and the message of "Approve all".
@@ -81,7 +85,9 @@ Other tests cover:
 - That the page warns just when an edit, a way out or Send back would stop a running experiment, even if it begins while the screen is open (src/stopping.tests).
 - The "Approve all" button, its confirmation and its message, whatever happens while it's open, and when two analysts confirm at once or one reply is lost (src/approve_all.tests). A long outage or a reload can lose the message, with the approvals saved.
 - That an unsaved edit comes back whole after Back or a reload, or its owner is told (src/unsaved_edits.tests).
-- That nobody can join without an invitation.
+- That a card and the confirmation of "Approve all" show a sending back until an approval (src/objections.tests), and that the page shows the warnings about spelling (src/spelling.tests).
+- That each word in a row of the board finds that row (src/board.tests).
+- That nobody can join without an invitation, and that the sign-in form says who can send one.
 - Which ways out are offered. A postponement is compared with a plain search. That a narrowing of buckets keeps the longest stretches, and that a move is to the lowest, have only examples.
 - That a bad range of buckets is refused at its field and by the server, and so is a lookup for a bucket that doesn't exist.
 - That rows from before there were buckets open at trial 0–99 with no control (src/old_rows.tests).

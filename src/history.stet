@@ -24,10 +24,40 @@ export query of(_user: User, db: State, number: Int) -> List<Happening> {
 // Who sent an experiment back, and why.
 pub data Objection { analyst: Text, reason: Comment }
 
+// It's the last sending back in the experiment's history, and is none just if every sending back
+// there has an approval after it.
+pub spec fn is_open_objection(shown: Objection?, db: State, number: Int) -> Bool {
+  match shown {
+    some(objection) => any id: Text {
+      db.history.row((number, id)) is some(entry)
+        and entry.event == :sent_back(objection.reason)
+        and objection.analyst == (db.names.row(entry.author_id) else "")
+        and every later: Text {
+          later <= id
+            or db.history.row((number, later))?.event is not some(:approved | :sent_back(_))
+        }
+    }
+    none => every id: Text {
+      if db.history.row((number, id))?.event is some(:sent_back(_)) {
+        any later: Text {
+          later > id and db.history.row((number, later))?.event == :approved
+        }
+      }
+    }
+  }
+}
+
 // Returns the last objection to an experiment, unless it has been approved since.
 pub fn open_objection(db: State, number: Int) -> Objection? {
-  verdicts = db.history.all_with_key(it => it.verdicts, number).reversed().limit(1).values()
-  latest = try verdicts.first()
+  claim is_open_objection(result, db, number)
+
+  verdicts = db.history.all_with_key(it => it.verdicts, number).reversed().limit(1).to_list()
+  (key, latest) = try verdicts.first()
+  prove db.history.row((number, key.1)) == latest
+  prove every later: Text {
+    later <= key.1 or db.history.row((number, later))?.event is not some(:approved | :sent_back(_))
+  }
+
   :sent_back(reason) = latest.event else return none
   Objection { analyst: account.name_of(db, latest.author_id), reason }
 }

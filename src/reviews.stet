@@ -24,11 +24,12 @@ pub data Case {
 }
 
 // It shows the saved experiment with true examples, and has none only if there's no clash. Its
-// setting is called new just when no other experiment uses it.
+// setting is called new just when no other experiment uses it, and it has any open objection.
 spec fn Case.is_true_to(self, db: State, today: Date) -> Bool {
   (number, trial) = (@experiment.number, @experiment.proposal.trial)
   @experiment.is_true_to(db)
     and @is_new_setting != clashes.is_in_use(db, trial.setting, number)
+    and history.is_open_objection(@objection, db, number)
     and clashes.are_real(@conflicts, db, number, trial, today)
     and (@conflicts.size > 0
       or every other: Int { not clashes.is_rival(db, other, number, trial, today) })
