@@ -1,7 +1,7 @@
 # Notes
 
 ## Open questions
-- **What should "Approve all" do when two of the proposals clash with each other?** Both are listed as ready, as "Guided tour" and "Two-step welcome" are in the sample company. The ticket says that confirming approves all of them, but rule 1 forbids that. So it goes down the list, approves the first, and names the other as left out. That favors the one that starts sooner, and then the older. It could instead leave out both, for an analyst to choose between.
+None.
 
 ## Rules that always hold
 1. Two approved experiments never give one customer different values for a setting on the same day.
@@ -47,8 +47,9 @@
 - A value can't go to review with a space of any kind at either end, even one that doesn't show.
 - A clash with an approved experiment blocks approval. One between two proposals is a warning, and whichever is approved first blocks the other.
 - "Approve all" is offered, with the count, when two or more proposals are ready. Its confirmation lists their titles in the queue's order, and that list doesn't change while it's open. Each that's approved gets the ordinary entry in its history.
+- Of two ready proposals that clash, it approves the first in the queue, which is the one that starts sooner, and then the older. It names the other as left out.
 - It leaves out any that the proposal's own Approve would refuse by then, and the rest go ahead. That's one that has been withdrawn, sent back, approved or edited in any way (rule 7), has reached its first day (rule 6), or clashes with an approved experiment, even one that this press approved (rule 1).
-- If any that it lists has a clash, the confirmation says that only the first of two rivals is approved. It always names those that were added or edited since the screen was opened, which the analyst may not have read.
+- If any that it lists has a clash, the confirmation says that only the first of two rivals is approved. It always names those that were added or edited since the screen was opened, reloaded or returned to, which the analyst may not have read.
 - Its message is "Approved 3 experiments.", "Approved 1 experiment." or "Nothing was approved." If any were left out, it gives each one's title, as it was listed, with the reason, and stays until it's dismissed.
 - Withdrawn experiments and days that have passed are left out of the clashes that are shown.
 - If a proposal's first day comes with no approval, its owner has to give it new dates.

@@ -14,6 +14,11 @@ The app only plans. It doesn't switch settings in the product, or send mail abou
 
 Only admins invite, and they're trusted. An admin could invite a second address of their own, under any name, and approve what it proposes.
 
+## Limits
+- Two proposals that share a misspelling, and aren't withdrawn, hide it from the warning about a new setting.
+- After Back or a reload, the confirmation of "Approve all" names only the edits made since then.
+- Whoever disables an admin should also delete the invitations that they sent, since those still work.
+
 ## Connecting the product
 The main rule is that no two approved experiments give one customer different values for a setting on the same day, and that a control group gets none. It only holds for real customers if the product does all of these:
 - **It puts each customer in a bucket from 0 to 99, at random and for life.** We rely on this, and can't check it. If it drew the buckets again for each experiment, ranges that are apart here would share customers. If they weren't random, a bucket wouldn't be 1% of an audience, or a control a fair comparison.
