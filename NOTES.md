@@ -54,7 +54,7 @@ None.
 - Withdrawn experiments and days that have passed are left out of the clashes that are shown.
 - If a proposal's first day comes with no approval, its owner has to give it new dates.
 - If an experiment is approved, is sent back or reaches its first day while its owner has the editor open, their next Save is refused and says so, since the edit may now do something else to its approval.
-- An unsaved edit stays on the device, as a new proposal does, until it's saved, canceled or discarded, or has been left for six months. Whenever the editor next opens, all of it comes back, under a notice that it hasn't been saved, and beside whatever has been saved since. There's no notice if nothing was changed.
+- An unsaved edit stays on the device, as a new proposal does, until it's saved, canceled or discarded, or has been left for six months. Whenever the editor next opens, all of it comes back, under a notice that it hasn't been saved, and beside whatever has been saved since. Another tab only offers to continue it. There's no notice if nothing was changed.
 - If an edit can't come back, since its experiment is over, the screen says that it wasn't saved and lists what was typed. If the device can't store it, the page says so at once, and the browser asks before a reload.
 - If an experiment begins while someone is sending it back or withdrawing it, their next press is refused and says so, since they haven't been warned that it will stop.
 - A widened experiment leaves the calendar at once, and doesn't go on as it was while it waits.
