@@ -72,6 +72,17 @@ test "an experiment is on both months that it touches, even by a day" with scena
   })
 }
 
+test "an empty month has nothing approved, or with proposals shown, nothing planned"
+    with scenarios, test_tabs {
+  play(() => {
+    tab = company().ana.open_tab("/calendar")
+    tab.click("Previous month")
+    expect tab.texts(css(".empty")) == ["Nothing has been approved for February 2027."]
+    tab.click("Show proposals")
+    expect tab.texts(css(".empty")) == ["Nothing is planned for February 2027."]
+  })
+}
+
 test "a month isn't said to have no proposals before they've been fetched"
     with scenarios, test_tabs {
   play(() => {

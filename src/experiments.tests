@@ -352,6 +352,24 @@ test "a follow-up starts the day after its original, for as long" with scenarios
   })
 }
 
+test "a follow-up to an experiment that has finished starts next Monday" with scenarios, test_tabs {
+  play(() => {
+    tab = company().ana.open_tab("/experiments/6")
+    tab.click("Follow up")
+    expect (tab.value("First day"), tab.value("Last day")) == ("2027-03-08", "2027-03-09")
+  })
+}
+
+test "an experiment that missed its start says who has to choose new dates"
+    with scenarios, test_tabs {
+  play(() => {
+    team = company()
+    missed = "Its first day came before it was approved. It can't go ahead until"
+    expect team.bruno.open_tab("/experiments/10").is_visible("{missed} you choose new dates.")
+    expect team.ana.open_tab("/experiments/10").is_visible("{missed} its owner chooses new dates.")
+  })
+}
+
 test "someone else's editor doesn't open" with scenarios, test_tabs {
   play(() => {
     tab = company().eva.open_tab("/experiments/1/edit")

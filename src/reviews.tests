@@ -162,6 +162,18 @@ test "the queue has what's ready and what's blocked, and an approval moves its r
   })
 }
 
+test "a proposal that starts tomorrow says so, and its approval is announced"
+    with scenarios, test_tabs {
+  play(() => {
+    eva = company().eva
+    move_clock(4 * 24h)
+    tab = eva.open_tab("/review")
+    expect tab.is_visible("#7 · Carla Mendes · starts tomorrow")
+    tab.click("Approve Guided tour")
+    expect tab.texts(css(".toast > span")) == ["“Guided tour” is on the calendar."]
+  })
+}
+
 test "an analyst sees the buckets that they'd approve" with scenarios, test_tabs {
   play(() => {
     proposal = in_buckets(green_button(), split((50, 74), control: (0, 9)))

@@ -44,6 +44,25 @@ test "a misspelling that was withdrawn isn't suggested, and is pointed out again
   })
 }
 
+test "the form, the experiment's screen and the queue each warn in their own words"
+    with scenarios, test_tabs {
+  play(() => {
+    team = company_with_layouts()
+    number = team.ana.send(Server.experiments.propose(on_setting("cart.color")))
+    expect team.ana.open_tab("/experiments/{number}/edit").is_visible(
+      "No other experiment uses cart.color, not counting withdrawn ones. Check its spelling, since a slip would hide clashes."
+    )
+    screen = team.ana.open_tab("/experiments/{number}")
+    expect screen.is_visible(
+      "None, but no other experiment uses cart.color, not counting withdrawn ones. Check its spelling, since a slip would hide clashes."
+    )
+    expect screen.has_text(css("hgroup"), "#14 · Ana Souza")
+    expect team.eva.open_tab("/review").is_visible(
+      "No other experiment uses this setting, not counting withdrawn ones, so check its spelling."
+    )
+  })
+}
+
 test "a setting is in use while any experiment on it hasn't been withdrawn"
     with scenarios, test_tabs {
   play(() => {

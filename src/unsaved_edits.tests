@@ -4,6 +4,7 @@ import test_tabs { BrowserTab, css }
 import server/scenarios
 import ../share/audience { Plan, Region }
 import ../share/samples { split }
+import ./account { sign_in_by_form }
 import ./bucket_fields { type_buckets, typed_buckets }
 import ./company { company, company_with_layouts }
 import ./draws { one_of }
@@ -54,6 +55,17 @@ test "a way out that was chosen in the editor comes back" with scenarios, test_t
 
 const notice = "You typed this earlier, and it hasn't been saved."
 
+fn has_any_notice(tab: BrowserTab) -> Bool {
+  tab.texts(css("form .draft")).join("") != "" or tab.count(css(".toast")) > 0
+}
+
+// Goes there by way of the board, and saves nothing.
+fn open_editor(tab: BrowserTab, title: Str) {
+  tab.click("Experiments")
+  tab.click(css(".row-link", text: title))
+  tab.click("Edit")
+}
+
 test "there's no notice if nothing was changed, or the edit was canceled, discarded or saved"
     with scenarios, test_tabs {
   play(() => {
@@ -69,8 +81,48 @@ test "there's no notice if nothing was changed, or the edit was canceled, discar
     }
 
     leave_and_return(tab, each(none, "Calendar"))
-    expect tab.texts(css("form .draft")).join("") == "" and tab.count(css(".toast")) == 0
+    expect not has_any_notice(tab)
     expect tab.is_checked("Sudeste") == (ending != "Save")
+  })
+}
+
+test "a new proposal that was canceled doesn't come back" with scenarios, test_tabs {
+  play(() => {
+    tab = company().ana.open_tab("/propose")
+    tab.type("Title", "Cards")
+    tab.click("Cancel")
+    expect tab.address() == "/"
+    tab.click("Propose an experiment")
+    expect tab.value("Title") == "" and not has_any_notice(tab)
+    expect (tab.value("First day"), tab.value("Last day")) == ("2027-03-08", "2027-03-21")
+  })
+}
+
+test "a new proposal isn't shown to the next person who signs in on that tab"
+    with scenarios, test_tabs {
+  play(() => {
+    tab = company().ana.open_tab("/propose")
+    tab.type("Title", "Cards")
+    tab.click("Sign out")
+    sign_in_by_form(tab, "bruno", "a-password")
+    tab.click("Propose an experiment")
+    expect tab.value("Title") == "" and not has_any_notice(tab)
+  })
+}
+
+test "each experiment's editor has its own unsaved edit" with scenarios, test_tabs {
+  play(() => {
+    tab = company().ana.open_tab("/")
+    open_editor(tab, "Two-step welcome")
+    tab.type("Title", "Two steps")
+    open_editor(tab, "Green button")
+    expect tab.value("Title") == "Green button"
+    tab.type("Title", "Verde")
+
+    open_editor(tab, "Two-step welcome")
+    expect tab.value("Title") == "Two steps"
+    open_editor(tab, "Green button")
+    expect tab.value("Title") == "Verde"
   })
 }
 

@@ -55,6 +55,20 @@ test "only the owner is offered a way out, and is told what it does to their app
   })
 }
 
+test "everyone reads that an approved experiment keeps its place, and its owner is asked for room"
+    with scenarios, test_tabs {
+  play(() => {
+    team = company()
+    for (member, is_owner) in [(team.ana, true), (team.bruno, false)] {
+      tab = member.open_tab("/experiments/1")
+      expect tab.is_visible(
+        "This experiment keeps its place. The others can't be approved while they clash with it."
+      )
+      expect tab.is_visible("If you'd like to make room") == is_owner
+    }
+  })
+}
+
 test "an approved experiment is offered a later start until its first day"
     with scenarios, test_tabs {
   play(() => {
