@@ -1,12 +1,8 @@
-// Joining, signing in, and a user's own account.
+// Signing in, and a user's own account.
 import calls
 import server/backend { Password, Session, User }
-import ../share/joining { anyone_may_join }
-import ./account_mail
 import ./roles { Role }
-import ./state { database, State }
-
-pub type UserName = state.UserName
+import ./state { State, UserName, database }
 
 pub fn name_of(db: State, user_id: Str) -> Text { db.names.get(user_id) else "" }
 
@@ -15,12 +11,10 @@ export query my_name(user: User, db: State) -> Text { name_of(db, user.id) }
 export query is_staff(user: User) -> Bool { user.role >= Role.analyst.rank() }
 export query is_admin(user: User) -> Bool { user.role >= Role.admin.rank() }
 
-// The page calls this twice: the first call mails a code, and the second brings it. Without that, a
-// stranger could take someone's address, and be given their records by staff who go by it. The
-// function that's passed last runs in the transaction that adds the user. It can refuse them or
-// save rows.
+// Whoever is signed in sees all of the company's plans, so people join only by an admin's
+// invitation (people.stet). This says so to anyone who asks directly.
 export mutation join(
-  edit session: Session,
+  edit _session: Session,
   name: UserName,
   email: Text,
   password: Password,
@@ -28,12 +22,8 @@ export mutation join(
 ) by anyone {
   safe to repeat
 
-  if not anyone_may_join { fail calls.forbidden("You need an invitation to join.") }
-  account_mail.check_can_send()
-  backend.sign_up_with_code(edit session, email, password, code, database, (draft, user) => {
-    draft.state.check_is_newcomer(user.id)
-    draft.state.names.insert(user.id, name)
-  })
+  _ = (name, email, password, code)  // Without these, a request would be refused for its fields.
+  fail calls.forbidden("You need an invitation to join.")
 }
 
 export mutation sign_in(edit session: Session, email: Text, password: Password) by anyone {
