@@ -5,14 +5,15 @@ import server/two_worlds
 import ../share/audience { Plan, Region }
 import ../share/proposal { Proposal }
 import ../share/samples { days, during, green_button, in_buckets, march, orange_button, split }
-import ./account { joined, signed_in }
-import ./main { play }
-import ./people { invited }
-import ./reviews { version }
-import ./experiments { revise_to, standing }
+import ./account
 import ./clashes
+import ./experiments { revise_to, standing }
+import ./helpers/users { id_of, invited, signed_in }
 import ./history
 import ./lookup
+import ./main { play }
+import ./people
+import ./reviews { version }
 
 // This fails if a user can see or change what's another's, or use what's only for staff. It finds
 // each export by itself. What the app is meant to share is listed here.
@@ -36,7 +37,7 @@ test "each route keeps users apart" with scenarios {
 test "only staff can tell what a member's email address is" with scenarios {
   set_time_limit(5m)
   two_worlds.run(play, worlds => {
-    (admin, (bo, _)) = (signed_in("admin"), invited("bo"))
+    (admin, bo) = (signed_in("admin"), invited("bo"))
     _ = worlds.secretly_either(
       owner: admin,
       outsiders: [bo, anonymous()],
@@ -54,7 +55,7 @@ test "only staff can tell what a member's email address is" with scenarios {
 
 // An analyst called Ann, with this address, leaves her name everywhere that a colleague's can be.
 fn ann_takes_part(address: Str, others_number: Int) -> Reply {
-  ann = invited(address, role: :analyst, full_name: "Ann").0
+  ann = invited(address, role: :analyst, full_name: "Ann")
   own = ann.send(Server.experiments.propose(orange_button()))
   revise_to(ann, own, during(orange_button(), days(15, 27)))
   ann.send(Server.reviews.send_back(version(others_number), "Not yet"))
@@ -66,7 +67,7 @@ test "nor does an address show in what its owner proposes, decides or writes" wi
 
   // The test would sign in with the scene's own password, so the scene makes a guess for it.
   two_worlds.run(play, except: ["POST /_calls/account/sign_in"], worlds => {
-    (admin, bo) = (signed_in("admin"), joined("bo"))
+    (admin, bo) = (signed_in("admin"), invited("bo"))
     number = bo.send(Server.experiments.propose(green_button()))
     _ = worlds.secretly_either(
       owner: admin,
@@ -95,10 +96,10 @@ const only_for_members = """
 // This is called for each of two users, on one server. If the test can't make an export work, it
 // prints a line to add here, and a release waits for that.
 fn set_up_users(name: Str) -> Customer {
-  (user, signed_out, admin) = (joined(name), joined("old-{name}"), signed_in("admin"))
+  (user, signed_out, admin) = (invited(name), invited("old-{name}"), signed_in("admin"))
   expect signed_out.post("/_calls/sign_out", "").status() == 204
-  ((clerk, _), (leaver, leaver_id)) =
-    (invited("clerk-{name}", :analyst), invited("left-{name}", :analyst))
+  (clerk, leaver) = (invited("clerk-{name}", :analyst), invited("left-{name}", :analyst))
+  leaver_id = id_of(admin, "left-{name}")
   number = user.send(Server.experiments.propose(Proposal { ..green_button(), title: "By {name}" }))
   clerk.send(Server.reviews.send_back(version(number), "Not yet"))
   user.send(Server.experiments.resubmit(version(number, revision: 2)))

@@ -7,12 +7,12 @@ import ../share/event { Event }
 import ../share/proposal { Proposal, Stage }
 import ../share/samples { green_button, orange_button, split }
 import ./access { Version }
-import ./account { signed_in }
 import ./company { company, company_with_three_ready, layout }
 import ./experiments { revise_to, shown }
+import ./helpers/users { id_of, invited, signed_in }
 import ./history { act }
 import ./main { play }
-import ./people { invited }
+import ./people
 import ./reviews { LeftOut, Tally }
 
 // Each is as it was proposed.
@@ -42,9 +42,9 @@ test "a member's request is refused, and so is a visitor's" with scenarios {
 
 test "an analyst who has been demoted is refused, even with an empty list" with scenarios {
   play(() => {
-    (gil, gils_id) = invited("gil", :analyst)
+    (gil, admin) = (invited("gil", :analyst), signed_in("admin"))
     expect gil.send(Server.reviews.approve_all([])) == Tally {}
-    signed_in("admin").send(Server.people.set_role(gils_id, :member))
+    admin.send(Server.people.set_role(id_of(admin, "gil"), :member))
     expect gil.send(Server.reviews.approve_all([])) fails e and e.kind is :forbidden
   })
 }
@@ -109,7 +109,7 @@ test "those whose first day has come since they were listed are left out" with s
 test "two analysts approve all at once, and each is told of just their own approvals"
     with scenarios {
   play(() => {
-    (ann, analysts) = (invited("ann").0, [invited("eva", :analyst).0, signed_in("admin")])
+    (ann, analysts) = (invited("ann"), [invited("eva", :analyst), signed_in("admin")])
     names: List<Text> = ["eva", "Admin"]
     for proposal in [green_button(), orange_button(), big_search()] {
       _ = ann.send(Server.experiments.propose(proposal))
@@ -327,7 +327,7 @@ test "with a long list, a phone still shows the buttons to confirm and dismiss"
     with scenarios, test_tabs {
   set_time_limit(2m)
   play(() => {
-    (ann, eva) = (invited("ann").0, invited("eva", :analyst).0)
+    (ann, eva) = (invited("ann"), invited("eva", :analyst))
     for i in 0..120 {
       rival = layout("A rather long title for home layout number {i}", "{i}", split((0, 9)))
       _ = ann.send(Server.experiments.propose(rival))

@@ -4,10 +4,10 @@ import server/scenarios { becomes_true, wait }
 import ../share/audience { AgeRange }
 import ../share/proposal { Proposal }
 import ../share/samples { green_button, split }
-import ./account { joined }
 import ./company { company, company_with_layouts, layout }
-import ./main { play }
 import ./experiments
+import ./helpers/users { invited }
+import ./main { play }
 
 test "a clash is counted until its last shared day has passed" with scenarios {
   play(() => {
@@ -145,7 +145,7 @@ test "each word on the board finds the rows that show it" with scenarios, test_t
 
 test "an empty board says how to begin" with scenarios, test_tabs {
   play(() => {
-    tab = joined("ann").open_tab("/")
+    tab = invited("ann").open_tab("/")
     expect tab.texts(css(".stats dd")) == ["0", "0", "0", "0"]
     expect tab.is_visible("Nothing is planned yet. Propose an experiment to get started.")
   })
@@ -154,7 +154,7 @@ test "an empty board says how to begin" with scenarios, test_tabs {
 test "an owner isn't said to have no experiments before they've been fetched"
     with scenarios, test_tabs {
   play(() => {
-    ann = joined("ann")
+    ann = invited("ann")
     _ = ann.send(Server.experiments.propose(green_button()))
     tab = ann.open_tab("/?scope=past")
     tab.set_network(:offline)

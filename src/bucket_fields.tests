@@ -2,10 +2,10 @@
 import test_tabs { BrowserTab, css }
 import server/scenarios
 import ../share/samples { split }
-import ./account { joined }
 import ./board
 import ./company { company, company_with_layouts }
 import ./experiments { shown }
+import ./helpers/users { invited }
 import ./main { play }
 
 const labels: [Str] = [
@@ -44,7 +44,7 @@ test "a proposal starts at trial 0–99 and no control, and a follow-up at its o
 test "a range that makes no sense is refused at its field, and nothing is saved"
     with scenarios, test_tabs {
   play(() => {
-    ann = joined("ann")
+    ann = invited("ann")
     tab = ann.open_tab("/propose")
     name_it(tab)
     (ends, field, message) = each(
@@ -130,7 +130,7 @@ fn request(more: Str) -> Text {
 
 test "the server refuses such ranges too, and takes no buckets for trial 0–99" with scenarios {
   play(() => {
-    ann = joined("ann")
+    ann = invited("ann")
     for buckets in [
       `{"trial": {"first": 0, "last": 100}}`,
       `{"trial": {"first": 20, "last": 10}}`,

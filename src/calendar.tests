@@ -2,9 +2,9 @@ import test_tabs { BrowserTab, css }
 import server/scenarios { becomes_true }
 import ../share/period { Period }
 import ../share/samples { during, green_button }
-import ./account { joined }
 import ./company { company, company_with_layouts }
 import ./experiments { approved }
+import ./helpers/users { invited }
 import ./main { play }
 import ./reviews { version }
 
@@ -63,7 +63,7 @@ test "proposals can be shown too, and one that's approved joins the calendar"
 
 test "an experiment is on both months that it touches, even by a day" with scenarios, test_tabs {
   play(() => {
-    ann = joined("ann")
+    ann = invited("ann")
     (first_day, last_day) =
       (Date { year: 2027, month: 12, day: 31 }, Date { year: 2028, month: 1, day: 1 })
     _ = approved(ann, during(green_button(), Period { first_day, last_day }))
@@ -86,7 +86,7 @@ test "an empty month has nothing approved, or with proposals shown, nothing plan
 test "a month isn't said to have no proposals before they've been fetched"
     with scenarios, test_tabs {
   play(() => {
-    ann = joined("ann")
+    ann = invited("ann")
     _ = ann.send(Server.experiments.propose(green_button()))
     tab = ann.open_tab("/calendar")
     tab.set_network(:offline)

@@ -4,9 +4,9 @@ import ../share/audience { AgeRange }
 import ../share/buckets { Split }
 import ../share/period { Period }
 import ../share/samples { during, green_button, march, orange_button, split }
-import ./account { joined }
 import ./company { company, company_with_layouts, layout }
 import ./experiments { approved }
+import ./helpers/users { invited }
 import ./main { play }
 import ./reviews { version }
 
@@ -74,7 +74,7 @@ test "an example can be someone who signs up that day" with scenarios, test_tabs
 test "a clash has an example even on the last day that there is, between the oldest accounts"
     with scenarios, test_tabs {
   play(() => {
-    ann = joined("ann")
+    ann = invited("ann")
     last_day = Date { year: 9999, month: 12, day: 31 }
     var green = during(green_button(), Period { first_day: march(2), last_day })
     orange = during(orange_button(), Period { first_day: last_day, last_day })
@@ -158,7 +158,7 @@ test "one card has each stretch that's caught, and an example in the lowest"
 test "a card can have three stretches, and a control only warns until it's approved"
     with scenarios, test_tabs {
   play(() => {
-    ann = joined("ann")
+    ann = invited("ann")
     _ = ann.send(Server.experiments.propose(layout("A", "a", split((10, 30), control: (0, 5)))))
     _ = ann.send(Server.experiments.propose(layout("B", "b", split((5, 15), control: (20, 99)))))
     tab = ann.open_tab("/experiments/1")

@@ -22,17 +22,17 @@ import ../share/proposal { Proposal }
 import ../share/samples { days, green_button, in_buckets, march, orange_button, split }
 import ../share/trial { Trial }
 import ./experiments
-import ./people { invited }
+import ./helpers/users { invited }
 import ./reviews { version }
 
 // Eva is the analyst.
 pub data Company { ana: TestClient, bruno: TestClient, carla: TestClient, eva: TestClient }
 
 pub fn company() -> Company {
-  ana = invited("ana", full_name: "Ana Souza").0
-  bruno = invited("bruno", full_name: "Bruno Lima").0
-  carla = invited("carla", full_name: "Carla Mendes").0
-  eva = invited("eva", role: :analyst, full_name: "Eva Rocha").0
+  ana = invited("ana", full_name: "Ana Souza")
+  bruno = invited("bruno", full_name: "Bruno Lima")
+  carla = invited("carla", full_name: "Carla Mendes")
+  eva = invited("eva", role: :analyst, full_name: "Eva Rocha")
   owners = [ana, bruno, carla, carla, bruno, ana, carla, ana, ana, bruno, carla]
   for i, proposal in proposals() { _ = owners[i].send(Server.experiments.propose(proposal)) }
   for number in [1, 3, 4, 6] { eva.send(Server.reviews.approve(version(number))) }

@@ -2,11 +2,11 @@ import test_tabs { BrowserTab, css }
 import server/scenarios { TestClient, anonymous, becomes_true, kill, move_clock, start, wait }
 import ../share/samples { days, during, green_button, in_buckets, orange_button, split }
 import ./access { Action }
-import ./account { joined, signed_in }
 import ./company { company, company_with_layouts }
+import ./helpers/users { invited, signed_in }
 import ./history { act }
 import ./main { play }
-import ./reviews { analyst, version }
+import ./reviews { version }
 
 pub fn shown(member: TestClient, number: Int) -> Summary {
   member.send(Server.experiments.one(number))
@@ -29,7 +29,7 @@ pub fn revise_to(member: TestClient, number: Int, proposal: Proposal) {
 
 test "a proposal is saved once, even if it's sent again after the server is killed" with scenarios {
   play(() => {
-    ann = joined("ann")
+    ann = invited("ann")
     same_call = ann.with_header("idempotency-key", "k1")
     expect same_call.send(Server.experiments.propose(green_button())) == 1
     kill()
@@ -42,7 +42,7 @@ test "a proposal is saved once, even if it's sent again after the server is kill
 
 test "a proposal has to start after today" with scenarios {
   play(() => {
-    (ann, green) = (joined("ann"), green_button())
+    (ann, green) = (invited("ann"), green_button())
     from_today = during(green, days(1, 9))
     from_tomorrow = during(green, days(2, 9))
     expect ann.send(Server.experiments.propose(from_today)) fails e
@@ -59,7 +59,7 @@ fn with_value(value: Str) -> Proposal {
 
 test "no kind of space can begin or end a value, though any can be inside one" with scenarios {
   play(() => {
-    ann = joined("ann")
+    ann = invited("ann")
     number = ann.send(Server.experiments.propose(green_button()))
     for code in 0x80..=0xffff {
       space = "{Char.of(code) else continue}"
@@ -77,8 +77,8 @@ test "no kind of space can begin or end a value, though any can be inside one" w
 
 test "only its owner can edit an experiment, and not even an admin" with scenarios {
   play(() => {
-    number = joined("ann").send(Server.experiments.propose(green_button()))
-    for other in [joined("bo"), analyst("eva"), signed_in("admin")] {
+    number = invited("ann").send(Server.experiments.propose(green_button()))
+    for other in [invited("bo"), invited("eva", :analyst), signed_in("admin")] {
       expect revise_to(other, number, during(green_button(), days(8, 9))) fails e
         and e.message == "Only its owner can change this experiment."
     }
@@ -87,7 +87,7 @@ test "only its owner can edit an experiment, and not even an admin" with scenari
 
 test "narrowing keeps an approval, and widening it back needs a new one" with scenarios {
   play(() => {
-    ann = joined("ann")
+    ann = invited("ann")
     number = approved(ann, green_button())
     revise_to(ann, number, Proposal { ..green_button(), title: "Verde" })
     expect shown(ann, number).stage is :scheduled
@@ -128,7 +128,7 @@ test "an edit to the buckets keeps an approval unless someone joins a group"
 
 test "an analyst can't approve an edit that they haven't seen" with scenarios {
   play(() => {
-    (ann, eva) = (joined("ann"), analyst("eva"))
+    (ann, eva) = (invited("ann"), invited("eva", :analyst))
     number = ann.send(Server.experiments.propose(green_button()))
     seen = version(number, revision: shown(eva, number).revision)
     revise_to(ann, number, during(green_button(), days(2, 31)))
@@ -139,7 +139,7 @@ test "an analyst can't approve an edit that they haven't seen" with scenarios {
 
 test "an edit from an old screen doesn't undo a newer one" with scenarios {
   play(() => {
-    ann = joined("ann")
+    ann = invited("ann")
     number = ann.send(Server.experiments.propose(green_button()))
     revise_to(ann, number, during(green_button(), days(9, 14)))
     late = Edit.of(green_button(), Proposal { ..green_button(), title: "Verde" })
@@ -150,7 +150,7 @@ test "an edit from an old screen doesn't undo a newer one" with scenarios {
 
 test "a running experiment can be cut short, but its past can't be moved" with scenarios {
   play(() => {
-    ann = joined("ann")
+    ann = invited("ann")
     number = approved(ann, during(green_button(), days(2, 9)))
     wait(3 * 24h)
     expect revise_to(ann, number, during(green_button(), days(2, 3))) fails e
@@ -300,7 +300,7 @@ const moves: [(Action?, Action)] = [(none, :approve), (none, :send_back), (:appr
 test "however an edit is made, it isn't saved over a decision that its owner hasn't seen"
     with scenarios, test_tabs {
   play(() => {
-    (ann, eva) = (joined("ann"), analyst("eva"))
+    (ann, eva) = (invited("ann"), invited("eva", :analyst))
     number = ann.send(Server.experiments.propose(green_button()))
     _ = eva.send(Server.experiments.propose(orange_button()))
     (earlier, unseen) = each(moves)
@@ -332,7 +332,7 @@ test "however an edit is made, it isn't saved over a decision that its owner has
 test "what's typed in the editor can still be read if the experiment ends meanwhile"
     with scenarios, test_tabs {
   play(() => {
-    ann = joined("ann")
+    ann = invited("ann")
     number = approved(ann, during(green_button(), days(2, 2)))
     tab = ann.open_tab("/experiments/1/edit")
     tab.type("Hypothesis (optional)", "Green says that it's safe to go on.")

@@ -5,11 +5,11 @@ import server/scenarios { TestClient, becomes_true, wait }
 import ../share/event { Revision }
 import ../share/samples { days, during, green_button, orange_button }
 import ./access { Action }
-import ./account { joined }
 import ./company { company }
 import ./experiments { approved, revise_to, shown }
+import ./helpers/users { invited }
 import ./main { play }
-import ./reviews { analyst, version }
+import ./reviews { version }
 
 // Does this to the experiment as it now is.
 pub fn act(member: TestClient, number: Int, action: Action) fails CallError {
@@ -26,7 +26,7 @@ pub fn act(member: TestClient, number: Int, action: Action) fails CallError {
 
 test "the history has each step, with who took it" with scenarios {
   play(() => {
-    (ann, bo, eva) = (joined("ann"), joined("bo"), analyst("eva"))
+    (ann, bo, eva) = (invited("ann"), invited("bo"), invited("eva", :analyst))
     number = ann.send(Server.experiments.propose(green_button()))
     _ = bo.send(Server.experiments.propose(orange_button()))
     act(eva, number, :send_back)
@@ -54,7 +54,7 @@ test "the history has each step, with who took it" with scenarios {
 
 test "withdrawing or sending back an approved experiment makes room for its rival" with scenarios {
   play(() => {
-    (ann, bo, eva) = (joined("ann"), joined("bo"), analyst("eva"))
+    (ann, bo, eva) = (invited("ann"), invited("bo"), invited("eva", :analyst))
     green = approved(ann, green_button())
     orange = bo.send(Server.experiments.propose(orange_button()))
     if each(true, false) { act(ann, green, :withdraw) } else { act(eva, green, :send_back) }
@@ -65,7 +65,7 @@ test "withdrawing or sending back an approved experiment makes room for its riva
 
 test "at every stage, each person is offered just what the server then allows" with scenarios {
   play(() => {
-    (ann, bo, eva) = (analyst("ann"), joined("bo"), analyst("eva"))
+    (ann, bo, eva) = (invited("ann", :analyst), invited("bo"), invited("eva", :analyst))
     number = ann.send(Server.experiments.propose(during(green_button(), days(2, 3))))
     match each(Action.revise, Action.withdraw, Action.approve, Action.send_back) {
       :revise => {}
@@ -90,7 +90,7 @@ test "someone who has written their fill can still withdraw, and can write again
     with scenarios {
   set_time_limit(2m)
   play(() => {
-    (ann, bo) = (joined("ann"), joined("bo"))
+    (ann, bo) = (invited("ann"), invited("bo"))
     number = ann.send(Server.experiments.propose(green_button()))
     commenting = Server.history.comment(number, "Again")
     for _ in 2..1_000 { ann.send(commenting) }
@@ -137,7 +137,7 @@ test "an experiment's screen has its trial, and what each edit changed" with sce
 
 test "an edit of everything lists every difference" with scenarios, test_tabs {
   play(() => {
-    ann = joined("ann")
+    ann = invited("ann")
     var other = orange_button()
     other.trial.setting = "cart.button_color"
     revise_to(ann, ann.send(Server.experiments.propose(green_button())), other)

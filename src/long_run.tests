@@ -5,30 +5,27 @@ import random { Rng }
 import sim
 import server/scenarios { TestClient, kill, move_clock, start }
 import ./access { Version }
-import ./account { signed_in }
 import ./board { Scope }
 import ./calendar
 import ./draws { Step, one_of, steps_per_run }
 import ./experiments { standing }
+import ./helpers/users { id_of, invited, signed_in }
 import ./history
 import ./main { play }
 import ./model { Model, Person, Refusal, Request, Visit, reason_for_sending_back, visits }
 import ./model_screens { Viewer }
-import ./people { invited }
+import ./people
 import ./reviews { version }
 import ./roles { Role }
 
 data Team { clients: List<TestClient>, admin: TestClient, gils_id: Text }
 
 fn Team.new(model: Model) -> Team {
-  members = Person.all.map(
+  clients = Person.all.map(
     it => invited(it.name, role: if model.analysts.has(it) { :analyst } else { :member })
   )
-  Team {
-    clients: members.map(it => it.0),
-    admin: signed_in("admin"),
-    gils_id: members[Int(Person.gil)].1,
-  }
+  admin = signed_in("admin")
+  Team { clients, admin, gils_id: id_of(admin, "gil") }
 }
 
 fn send(client: TestClient, request: Request) fails CallError {

@@ -5,12 +5,12 @@ import test_tabs { BrowserTab, css }
 import server/scenarios { TestClient, wait }
 import ../share/proposal { Proposal }
 import ../share/samples { green_button, orange_button, split }
-import ./account { joined, signed_in }
 import ./company { company_with_layouts, layout }
 import ./experiments { revise_to, shown }
+import ./helpers/users { invited, signed_in }
 import ./history { act }
 import ./main { play }
-import ./reviews { analyst, version }
+import ./reviews { version }
 
 fn objections(tab: BrowserTab) -> List<Text> { tab.texts(css(".case .objection")) }
 
@@ -85,7 +85,7 @@ test "whatever has happened to a proposal, it's shown as sent back just until it
   set_time_limit(2m)
   play(() => {
     var rng = random.new(each(0..8)), unanswered = Map<Text, Text>()
-    (ann, analysts) = (joined("ann"), [analyst("eva"), analyst("gil")])
+    (ann, analysts) = (invited("ann"), [invited("eva", :analyst), invited("gil", :analyst)])
 
     // The first two clash, so either may be blocked.
     for proposal in [green_button(), orange_button(), layout("Grid", "grid", split((0, 9)))] {

@@ -9,12 +9,12 @@ import ../share/period { Period }
 import ../share/proposal { Proposal, Status }
 import ../share/samples { days, during, green_button, march, split }
 import ../share/trial { Trial }
-import ./account { signed_in }
+import ./clashes
 import ./company { proposals }
 import ./experiments { shown }
-import ./main { play_after }
+import ./helpers/users { signed_in }
 import ./history
-import ./clashes
+import ./main { play_after }
 
 data OldTrial { setting: Text, value: Text, audience: Audience, period: Period }
 data OldProposal { title: Text, hypothesis: Text, trial: OldTrial }

@@ -1,25 +1,12 @@
 import test_tabs { css, open_tab }
-import server/scenarios { TestClient, anonymous, checkpoint, wait }
-import ./account { mailed_code, signed_in }
+import server/scenarios { anonymous, checkpoint, wait }
+import ./account
 import ./company { company }
+import ./helpers/users { id_of, invited, mailed_code, signed_in }
+import ./history
 import ./main { play }
-import ./people
 import ./reset
 import ./roles { Role }
-import ./history
-
-// Returns someone whom the admin has invited, and their account's id.
-pub fn invited(name: Str, role: Role = :member, full_name: Str? = none) -> (TestClient, Text) {
-  (admin, since) = (signed_in("admin"), checkpoint())
-  admin.send(Server.people.invite(full_name else name, "{name}@example.com", role))
-  anonymous().send(Server.reset.set_password(mailed_code(name, since), "a-password"))
-  (signed_in(name), id_of(admin, name))
-}
-
-fn id_of(staff: TestClient, name: Str) -> Text {
-  everyone = staff.send(Server.people.list())
-  copy (everyone.first_where(it => it.email == "{name}@example.com") else panic("not listed")).id
-}
 
 test "an admin invites someone as an analyst, demotes them, and disables them"
     with scenarios, test_tabs {
@@ -43,7 +30,7 @@ test "an admin invites someone as an analyst, demotes them, and disables them"
 
 test "an analyst can't give a role, or change their equals or an admin" with scenarios {
   play(() => {
-    ((ann, _), _) = (invited("ann", :analyst), invited("bo", :analyst))
+    (ann, _) = (invited("ann", :analyst), invited("bo", :analyst))
     inviting = Server.people.invite("cy", "cy@example.com", :analyst)
     expect ann.send(inviting) fails e and e.kind is :forbidden
     for person in ann.send(Server.people.list()) {
@@ -119,13 +106,14 @@ test "an invitation's name can be corrected until it's accepted" with scenarios 
   play(() => {
     signed_in("admin").send(Server.people.invite("Ana Suza", "ana@example.com", :member))
     wait(1m)
-    expect invited("ana", full_name: "Ana Souza").0.send(Server.account.my_name()) == "Ana Souza"
+    expect invited("ana", full_name: "Ana Souza").send(Server.account.my_name()) == "Ana Souza"
   })
 }
 
 test "an admin can disable another, even the first, but not themselves" with scenarios {
   play(() => {
-    ((ann, ann_id), first) = (invited("ann", :admin), signed_in("admin"))
+    (ann, first) = (invited("ann", :admin), signed_in("admin"))
+    ann_id = id_of(ann, "ann")
     ann.send(Server.people.set_disabled(id_of(ann, "admin"), true))
     expect first.send(Server.people.list()) fails e and e.kind is :signed_out
     expect ann.send(Server.people.set_disabled(ann_id, true)) fails e and e.kind is :forbidden
@@ -136,7 +124,7 @@ test "the sign-in form names just the roles that can invite" with scenarios, tes
   play(() => {
     role = each(Role.all)
     inviting = Server.people.invite("Davi", "davi@example.com", :member)
-    can_invite = invited("ann", role).0.post_call(inviting).status() < 300
+    can_invite = invited("ann", role).post_call(inviting).status() < 300
     expect open_tab("/", browser: "newcomer").has_text(css(".sign-in"), role.name) == can_invite
   })
 }

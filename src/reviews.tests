@@ -1,17 +1,15 @@
 import calls { Edit }
 import tasks
 import test_tabs { css }
-import server/scenarios { TestClient, move_clock, wait }
+import server/scenarios { move_clock, wait }
 import ../share/event { Event }
 import ../share/samples { days, during, green_button, in_buckets, orange_button, split }
-import ./account { joined, signed_in }
-import ./history { act }
-import ./main { play }
-import ./people { invited }
 import ./company { company }
 import ./experiments { revise_to, shown, standing }
-
-pub fn analyst(name: Str) -> TestClient { invited(name, :analyst).0 }
+import ./helpers/users { id_of, invited, signed_in }
+import ./history { act }
+import ./main { play }
+import ./people
 
 pub fn version(number: Int, revision: Int = 1, is_running: Bool = false) -> Seen<Version> {
   Seen.of(Version { number, revision, is_running })
@@ -19,7 +17,7 @@ pub fn version(number: Int, revision: Int = 1, is_running: Bool = false) -> Seen
 
 test "only an analyst can approve, and not their own experiment" with scenarios {
   play(() => {
-    (bo, eva, gil) = (joined("bo"), analyst("eva"), analyst("gil"))
+    (bo, eva, gil) = (invited("bo"), invited("eva", :analyst), invited("gil", :analyst))
     approving =
       Server.reviews.approve(version(eva.send(Server.experiments.propose(green_button()))))
     expect bo.send(approving) fails e and e.message == "Only an analyst can review an experiment."
@@ -32,7 +30,7 @@ test "only an analyst can approve, and not their own experiment" with scenarios 
 
 test "an experiment that clashes with an approved one is refused, by name" with scenarios {
   play(() => {
-    (ann, eva) = (joined("ann"), analyst("eva"))
+    (ann, eva) = (invited("ann"), invited("eva", :analyst))
     green = ann.send(Server.experiments.propose(green_button()))
     orange = ann.send(Server.experiments.propose(orange_button()))
     eva.send(Server.reviews.approve(version(green)))
@@ -43,7 +41,7 @@ test "an experiment that clashes with an approved one is refused, by name" with 
 
 test "two analysts approve rival experiments at once, and exactly one succeeds" with scenarios {
   play(() => {
-    (ann, analysts) = (joined("ann"), [analyst("eva"), analyst("gil")])
+    (ann, analysts) = (invited("ann"), [invited("eva", :analyst), invited("gil", :analyst)])
     rival = each(orange_button(), in_buckets(green_button(), split((0, 9), control: (10, 19))))
     numbers = [green_button(), rival].map(it => ann.send(Server.experiments.propose(it)))
     simulate(only: [], () => {
@@ -56,7 +54,7 @@ test "two analysts approve rival experiments at once, and exactly one succeeds" 
 
 test "an experiment can be approved until its first day begins in Brasília" with scenarios {
   play(() => {
-    (ann, eva) = (joined("ann"), analyst("eva"))
+    (ann, eva) = (invited("ann"), invited("eva", :analyst))
     for _ in 0..2 { _ = ann.send(Server.experiments.propose(green_button())) }
     wait(6 * 24h + 17h)  // It's 23:00 on March 7 there, and already March 8 in UTC.
     eva.send(Server.reviews.approve(version(1)))
@@ -69,7 +67,7 @@ test "an experiment can be approved until its first day begins in Brasília" wit
 test "an owner widens while an analyst approves, and the wider one is never left approved"
     with scenarios {
   play(() => {
-    (ann, eva) = (joined("ann"), analyst("eva"))
+    (ann, eva) = (invited("ann"), invited("eva", :analyst))
     number = ann.send(Server.experiments.propose(green_button()))
     wider = during(green_button(), days(8, 31))
     simulate(only: [], () => {
@@ -97,7 +95,7 @@ test "an owner widens while an analyst approves, and the wider one is never left
 test "of three decisions at once on the same revision, just one is saved, and the history has that one"
     with scenarios {
   play(() => {
-    (ann, admin) = (joined("ann"), signed_in("admin"))
+    (ann, admin) = (invited("ann"), signed_in("admin"))
     seen = version(ann.send(Server.experiments.propose(green_button())))
     events: List<Event> = [:approved, :sent_back("No."), :withdrawn]
     simulate(only: [], () => {
@@ -116,7 +114,7 @@ test "of three decisions at once on the same revision, just one is saved, and th
 
 test "an approval is saved once and blocks its rival, even if the server crashes" with scenarios {
   play(() => {
-    (ann, eva) = (joined("ann"), analyst("eva"))
+    (ann, eva) = (invited("ann"), invited("eva", :analyst))
     green = ann.send(Server.experiments.propose(green_button()))
     orange = ann.send(Server.experiments.propose(orange_button()))
     same_call = eva.with_header("idempotency-key", "approving-green")
@@ -131,7 +129,8 @@ test "an approval is saved once and blocks its rival, even if the server crashes
 test "someone who has been demoted can't review, and someone who has left can't read"
     with scenarios {
   play(() => {
-    ((eva, eva_id), admin) = (invited("eva", role: :analyst), signed_in("admin"))
+    (eva, admin) = (invited("eva", :analyst), signed_in("admin"))
+    eva_id = id_of(admin, "eva")
     number = admin.send(Server.experiments.propose(green_button()))
     admin.send(Server.people.set_role(eva_id, :member))
     expect eva.send(Server.reviews.approve(version(number))) fails e and e.kind is :forbidden
@@ -177,8 +176,8 @@ test "a proposal that starts tomorrow says so, and its approval is announced"
 test "an analyst sees the buckets that they'd approve" with scenarios, test_tabs {
   play(() => {
     proposal = in_buckets(green_button(), split((50, 74), control: (0, 9)))
-    _ = joined("ann").send(Server.experiments.propose(proposal))
-    expect analyst("eva").open_tab("/review").texts(css(".terms")) == [
+    _ = invited("ann").send(Server.experiments.propose(proposal))
+    expect invited("eva", :analyst).open_tab("/review").texts(css(".terms")) == [
       "Free, Plus · Nordeste, Sudeste · Accounts 0 to 90 days old · Mar 8 – Mar 21, 2027",
       "Trial 50–74 (25%) · Control 0–9 (10%)",
     ]
@@ -202,7 +201,7 @@ test "Approve is refused once if the owner has edited since the analyst looked"
 
 test "a member has no queue, and an analyst's leaves out their own" with scenarios, test_tabs {
   play(() => {
-    (bo, eva) = (joined("bo"), analyst("eva"))
+    (bo, eva) = (invited("bo"), invited("eva", :analyst))
     _ = eva.send(Server.experiments.propose(green_button()))
     expect eva.open_tab("/review").is_visible("Nothing is waiting for your approval.")
     expect bo.open_tab("/").count(css("a[href='/review']")) == 0
@@ -213,7 +212,7 @@ test "a member has no queue, and an analyst's leaves out their own" with scenari
 test "a card with many clashes shows the blocking one first, and links to the rest"
     with scenarios, test_tabs {
   play(() => {
-    (ann, eva) = (joined("ann"), analyst("eva"))
+    (ann, eva) = (invited("ann"), invited("eva", :analyst))
     _ = ann.send(Server.experiments.propose(green_button()))
     for _ in 0..4 { _ = ann.send(Server.experiments.propose(orange_button())) }
     eva.send(Server.reviews.approve(version(5)))

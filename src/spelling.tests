@@ -4,9 +4,9 @@ import server/scenarios
 import ../share/proposal { Proposal }
 import ../share/samples { orange_button }
 import ./company { company_with_layouts }
+import ./experiments
 import ./history { act }
 import ./main { play }
-import ./experiments
 
 fn on_setting(key: Str) -> Proposal {
   var proposal = orange_button()

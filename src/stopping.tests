@@ -3,11 +3,11 @@
 import test_tabs { BrowserTab, css }
 import server/scenarios { TestClient, becomes_true, move_clock, wait }
 import ../share/samples { days, during, green_button, orange_button }
-import ./account { joined, signed_in }
+import ./calendar
 import ./company { Company, company }
 import ./experiments { approved, shown }
+import ./helpers/users { invited, signed_in }
 import ./main { play }
-import ./calendar
 
 const warning =
   "It's running. This stops it today, and the days that it has run leave the calendar."
@@ -157,7 +157,7 @@ test "Send back has the warning only for an experiment that's running" with scen
 // Ann's green button is approved for March 4 to 21, and her orange one clashes with it from the
 // 15th to the 18th. It's March 3, or March 5 if the green one has begun.
 fn owner_of_green(has_begun: Bool) -> TestClient {
-  ann = joined("ann")
+  ann = invited("ann")
   _ = approved(ann, during(green_button(), days(4, 21)))
   _ = ann.send(Server.experiments.propose(during(orange_button(), days(15, 18))))
   wait(if has_begun { 4 * 24h } else { 2 * 24h })

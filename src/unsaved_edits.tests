@@ -4,11 +4,11 @@ import test_tabs { BrowserTab, css }
 import server/scenarios
 import ../share/audience { Plan, Region }
 import ../share/samples { split }
-import ./account { sign_in_by_form }
 import ./bucket_fields { type_buckets, typed_buckets }
 import ./company { company, company_with_layouts }
 import ./draws { one_of }
 import ./experiments { shown }
+import ./helpers/users { sign_in_by_form }
 import ./history { act }
 import ./main { play }
 

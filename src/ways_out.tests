@@ -1,11 +1,11 @@
 import test_tabs { BrowserTab, css }
 import server/scenarios { move_clock, wait }
 import ../share/samples { days, during, green_button, in_buckets, orange_button, split }
-import ./account { joined }
 import ./bucket_fields { type_buckets, typed_buckets }
 import ./clashes { carlas_layout, caught_buckets }
 import ./company { company, layout }
 import ./experiments { approved, revise_to, shown }
+import ./helpers/users { invited }
 import ./main { play }
 import ./reviews { version }
 
@@ -72,7 +72,7 @@ test "everyone reads that an approved experiment keeps its place, and its owner 
 test "an approved experiment is offered a later start until its first day"
     with scenarios, test_tabs {
   play(() => {
-    ann = joined("ann")
+    ann = invited("ann")
     _ = approved(ann, during(orange_button(), days(2, 28)))
     _ = ann.send(Server.experiments.propose(green_button()))
     expect offered(ann.open_tab("/experiments/1"))
@@ -129,7 +129,7 @@ test "in the editor, a way out fills in the form and saves nothing" with scenari
 
 test "a postponement may step around just the approved experiments" with scenarios, test_tabs {
   play(() => {
-    ann = joined("ann")
+    ann = invited("ann")
     _ = approved(ann, during(green_button(), days(8, 10)))
     _ = ann.send(Server.experiments.propose(during(green_button(), days(11, 20))))
     _ = ann.send(Server.experiments.propose(during(orange_button(), days(9, 10))))
@@ -211,7 +211,7 @@ fn moves(tab: BrowserTab) -> List<Text> { offered(tab).filter(it => it.starts_wi
 test "a move steps around just the approved experiments only if it can't clear them all"
     with scenarios, test_tabs {
   play(() => {
-    ann = joined("ann")
+    ann = invited("ann")
     (last_taken, expected) = each(
       (89, "Move to trial 90–99 Leaves no clashes."),
       (90, "Move to trial 10–19 Leaves 1 clash, but nothing blocks it."),
@@ -225,7 +225,7 @@ test "a move steps around just the approved experiments only if it can't clear t
 
 test "a move that leaves as many clashes isn't offered" with scenarios, test_tabs {
   play(() => {
-    ann = joined("ann")
+    ann = invited("ann")
     _ = ann.send(Server.experiments.propose(layout("A", "a", split((0, 99)))))
     _ = ann.send(Server.experiments.propose(layout("B", "b", split((50, 59)))))
     expect offered(ann.open_tab("/experiments/2"))
@@ -236,7 +236,7 @@ test "a move that leaves as many clashes isn't offered" with scenarios, test_tab
 test "an approved experiment is offered a move until it's running, whatever its first day says"
     with scenarios, test_tabs {
   play(() => {
-    ann = joined("ann")
+    ann = invited("ann")
     _ = approved(ann, during(layout("A", "a", split((0, 9))), days(2, 14)))
     _ = ann.send(Server.experiments.propose(layout("B", "b", split((5, 14)))))
     expect moves(ann.open_tab("/experiments/1"))
