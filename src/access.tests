@@ -7,13 +7,14 @@ import ../share/proposal { Proposal }
 import ../share/samples { days, during, green_button, in_buckets, march, orange_button, split }
 import ./account
 import ./clashes
-import ./experiments { revise_to, standing }
+import ./experiments
+import ./helpers/requests { revise_to, standing, version }
 import ./helpers/users { id_of, invited, signed_in }
 import ./history
 import ./lookup
 import ./main { play }
 import ./people
-import ./reviews { version }
+import ./reviews
 
 // This fails if a user can see or change what's another's, or use what's only for staff. It finds
 // each export by itself. What the app is meant to share is listed here.

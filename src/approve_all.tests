@@ -8,9 +8,10 @@ import ../share/proposal { Proposal, Stage }
 import ../share/samples { green_button, orange_button, split }
 import ./access { Version }
 import ./company { company, company_with_three_ready, layout }
-import ./experiments { revise_to, shown }
+import ./experiments
+import ./helpers/requests { decide, revise_to, shown }
 import ./helpers/users { id_of, invited, signed_in }
-import ./history { act }
+import ./history
 import ./main { play }
 import ./people
 import ./reviews { LeftOut, Tally }
@@ -85,8 +86,8 @@ test "one that has changed since it was listed is left out, even if it's ready a
     if each(true, false) {
       revise_to(team.ana, 12, Proposal { ..shown(team.ana, 12).proposal, hypothesis: "Tidier." })
     } else {
-      act(signed_in("admin"), 12, :send_back)
-      act(team.ana, 12, :resubmit)
+      decide(signed_in("admin"), 12, :send_back("Too broad."))
+      decide(team.ana, 12, :resubmit)
     }
 
     reason = "It has changed since it was listed."
@@ -209,7 +210,7 @@ test "one that's withdrawn meanwhile is named until that's dismissed, and a new 
   play(() => {
     team = company_with_three_ready()
     tab = confirming(team.eva)
-    act(team.bruno, 13, :withdraw)
+    decide(team.bruno, 13, :withdraw)
     _ = team.carla.send(Server.experiments.propose(big_search()))
     wait(each(0s, 5s))  // The queue behind the confirmation may or may not have caught up.
     expect tab.texts(css("dialog li")) == ["Grid", "List", "Boleto for firms"]
@@ -229,8 +230,8 @@ test "those that someone else decides on meanwhile are named, and not counted"
   play(() => {
     (eva, admin) = (company_with_three_ready().eva, signed_in("admin"))
     tab = confirming(eva)
-    act(admin, 12, :approve)
-    act(admin, 13, :send_back)
+    decide(admin, 12, :approve)
+    decide(admin, 13, :send_back("Too broad."))
     expect becomes_true(5s, () => button(tab) == [])
     tab.click("Approve them")
     expect messages(tab) == [

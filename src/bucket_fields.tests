@@ -4,7 +4,7 @@ import server/scenarios
 import ../share/samples { split }
 import ./board
 import ./company { company, company_with_layouts }
-import ./experiments { shown }
+import ./helpers/requests { shown }
 import ./helpers/users { invited }
 import ./main { play }
 

@@ -3,10 +3,11 @@ import server/scenarios { becomes_true }
 import ../share/period { Period }
 import ../share/samples { during, green_button }
 import ./company { company, company_with_layouts }
-import ./experiments { approved }
+import ./experiments
+import ./helpers/requests { approved, version }
 import ./helpers/users { invited }
 import ./main { play }
-import ./reviews { version }
+import ./reviews
 
 fn titles(tab: BrowserTab) -> List<Text> { tab.texts(css(".who a")) }
 

@@ -5,10 +5,11 @@ import ../share/buckets { Split }
 import ../share/period { Period }
 import ../share/samples { during, green_button, march, orange_button, split }
 import ./company { company, company_with_layouts, layout }
-import ./experiments { approved }
+import ./experiments
+import ./helpers/requests { approved, version }
 import ./helpers/users { invited }
 import ./main { play }
-import ./reviews { version }
+import ./reviews
 
 test "each clash has an example who fits both audiences, and says who else is caught"
     with scenarios, test_tabs {

@@ -22,8 +22,9 @@ import ../share/proposal { Proposal }
 import ../share/samples { days, green_button, in_buckets, march, orange_button, split }
 import ../share/trial { Trial }
 import ./experiments
+import ./helpers/requests { version }
 import ./helpers/users { invited }
-import ./reviews { version }
+import ./reviews
 
 // Eva is the analyst.
 pub data Company { ana: TestClient, bruno: TestClient, carla: TestClient, eva: TestClient }

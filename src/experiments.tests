@@ -1,31 +1,12 @@
 import test_tabs { BrowserTab, css }
-import server/scenarios { TestClient, anonymous, becomes_true, kill, move_clock, start, wait }
+import server/scenarios { anonymous, becomes_true, kill, move_clock, start, wait }
 import ../share/samples { days, during, green_button, in_buckets, orange_button, split }
-import ./access { Action }
 import ./company { company, company_with_layouts }
+import ./helpers/requests { Decision, approved, decide, revise_to, shown, standing, version }
 import ./helpers/users { invited, signed_in }
-import ./history { act }
+import ./history
 import ./main { play }
-import ./reviews { version }
-
-pub fn shown(member: TestClient, number: Int) -> Summary {
-  member.send(Server.experiments.one(number))
-}
-
-// Has the owner propose an experiment and the admin approve it, and returns its number.
-pub fn approved(owner: TestClient, proposal: Proposal) -> Int {
-  number = owner.send(Server.experiments.propose(proposal))
-  signed_in("admin").send(Server.reviews.approve(version(number)))
-  number
-}
-
-pub fn standing(number: Int, stage: Stage) -> Seen<Standing> { Seen.of(Standing { number, stage }) }
-
-pub fn revise_to(member: TestClient, number: Int, proposal: Proposal) {
-  was = shown(member, number)
-  change = Edit.of(was.proposal, proposal)
-  _ = member.send(Server.experiments.revise(standing(number, was.stage), change))
-}
+import ./reviews
 
 test "a proposal is saved once, even if it's sent again after the server is killed" with scenarios {
   play(() => {
@@ -295,7 +276,11 @@ test "whatever delays the clash check, it shows nothing that's untrue of what's 
 }
 
 // Each way that an analyst can move an experiment, with the decision that comes before it, if any.
-const moves: [(Action?, Action)] = [(none, :approve), (none, :send_back), (:approve, :send_back)]
+const moves: List<(Decision?, Decision)> = [
+  (none, :approve),
+  (none, :send_back("Too broad.")),
+  (:approve, :send_back("Too broad.")),
+]
 
 test "however an edit is made, it isn't saved over a decision that its owner hasn't seen"
     with scenarios, test_tabs {
@@ -304,7 +289,7 @@ test "however an edit is made, it isn't saved over a decision that its owner has
     number = ann.send(Server.experiments.propose(green_button()))
     _ = eva.send(Server.experiments.propose(orange_button()))
     (earlier, unseen) = each(moves)
-    if earlier is some(decision) { act(eva, number, decision) }
+    if earlier is some(decision) { decide(eva, number, decision) }
 
     (address, save) = each(("/experiments/1", "Save the change"), ("/experiments/1/edit", "Save"))
     way_out = each("Narrow to Free", "Postpone to Mar 29 – Apr 11, 2027")
@@ -314,7 +299,7 @@ test "however an edit is made, it isn't saved over a decision that its owner has
     // The page may have heard of it or not, but either way its owner has already made up their
     // mind.
     tab.set_network(each(:ok, :offline))
-    act(eva, number, unseen)
+    decide(eva, number, unseen)
     wait(5s)
     decided = shown(ann, number)
     tab.set_network(:ok)
@@ -336,7 +321,7 @@ test "what's typed in the editor can still be read if the experiment ends meanwh
     number = approved(ann, during(green_button(), days(2, 2)))
     tab = ann.open_tab("/experiments/1/edit")
     tab.type("Hypothesis (optional)", "Green says that it's safe to go on.")
-    if each(true, false) { act(ann, number, :withdraw) } else { move_clock(48h) }
+    if each(true, false) { decide(ann, number, :withdraw) } else { move_clock(48h) }
     wait(5s)
     expect tab.count(css("form.proposal")) == 0
     expect tab.screen().contains("Green says that it's safe to go on.")

@@ -6,37 +6,25 @@ import ../share/event { Revision }
 import ../share/samples { days, during, green_button, orange_button }
 import ./access { Action }
 import ./company { company }
-import ./experiments { approved, revise_to, shown }
+import ./experiments
+import ./helpers/requests { Decision, approved, decide, revise_to, shown, version }
 import ./helpers/users { invited }
 import ./main { play }
-import ./reviews { version }
-
-// Does this to the experiment as it now is.
-pub fn act(member: TestClient, number: Int, action: Action) fails CallError {
-  experiment = shown(member, number)
-  seen = version(number, revision: experiment.revision, is_running: experiment.stage is :running)
-  match action {
-    :revise => revise_to(member, number, during(experiment.proposal, days(20, 21)))
-    :withdraw => member.send(Server.experiments.withdraw(seen))
-    :resubmit => member.send(Server.experiments.resubmit(seen))
-    :approve => member.send(Server.reviews.approve(seen))
-    :send_back => member.send(Server.reviews.send_back(seen, "Too broad."))
-  }
-}
+import ./reviews
 
 test "the history has each step, with who took it" with scenarios {
   play(() => {
     (ann, bo, eva) = (invited("ann"), invited("bo"), invited("eva", :analyst))
     number = ann.send(Server.experiments.propose(green_button()))
     _ = bo.send(Server.experiments.propose(orange_button()))
-    act(eva, number, :send_back)
+    decide(eva, number, :send_back("Too broad."))
     bo.send(Server.history.comment(number, "I like it."))
-    act(ann, number, :resubmit)
-    act(eva, number, :approve)
-    act(ann, number, :revise)
-    act(ann, number, :withdraw)
-
+    decide(ann, number, :resubmit)
+    decide(eva, number, :approve)
     shorter = during(green_button(), days(20, 21))
+    revise_to(ann, number, shorter)
+    decide(ann, number, :withdraw)
+
     happenings = bo.send(Server.history.of(number))
     expect happenings.map(it => it.author) == ["ann", "eva", "bo", "ann", "eva", "ann", "ann"]
     expect happenings.map(it => it.event) == [
@@ -57,20 +45,36 @@ test "withdrawing or sending back an approved experiment makes room for its riva
     (ann, bo, eva) = (invited("ann"), invited("bo"), invited("eva", :analyst))
     green = approved(ann, green_button())
     orange = bo.send(Server.experiments.propose(orange_button()))
-    if each(true, false) { act(ann, green, :withdraw) } else { act(eva, green, :send_back) }
+    if each(true, false) {
+      decide(ann, green, :withdraw)
+    } else {
+      decide(eva, green, :send_back("Too broad."))
+    }
+
     eva.send(Server.reviews.approve(version(orange)))
-    expect act(eva, green, :approve) fails _
+    expect decide(eva, green, :approve) fails _
   })
+}
+
+// The edit is to days that are still ahead, so that nothing but the person or the stage refuses it.
+fn attempt(member: TestClient, number: Int, action: Action) fails CallError {
+  match action {
+    :revise => revise_to(member, number, during(green_button(), days(20, 21)))
+    :withdraw => decide(member, number, :withdraw)
+    :resubmit => decide(member, number, :resubmit)
+    :approve => decide(member, number, :approve)
+    :send_back => decide(member, number, :send_back("Too broad."))
+  }
 }
 
 test "at every stage, each person is offered just what the server then allows" with scenarios {
   play(() => {
     (ann, bo, eva) = (invited("ann", :analyst), invited("bo"), invited("eva", :analyst))
     number = ann.send(Server.experiments.propose(during(green_button(), days(2, 3))))
-    match each(Action.revise, Action.withdraw, Action.approve, Action.send_back) {
-      :revise => {}
-      :withdraw => act(ann, number, :withdraw)
-      step => act(eva, number, step)
+    match each<Decision?>(none, :withdraw, :approve, :send_back("Too broad.")) {
+      none => {}
+      some(:withdraw) => decide(ann, number, :withdraw)
+      some(review) => decide(eva, number, review)
     }
 
     wait(each(0h, 24h, 72h))
@@ -78,9 +82,9 @@ test "at every stage, each person is offered just what the server then allows" w
     for member in [bo, eva, ann] {
       is_offered = shown(member, number).allowed.has(action)
       if is_offered {
-        act(member, number, action)
+        attempt(member, number, action)
       } else {
-        expect act(member, number, action) fails e and e.kind is :forbidden
+        expect attempt(member, number, action) fails e and e.kind is :forbidden
       }
     }
   })
@@ -98,10 +102,11 @@ test "someone who has written their fill can still withdraw, and can write again
 
     expect ann.send(Server.experiments.propose(orange_button())) fails e
       and e.message.contains("1,000 proposals, edits and comments today")
-    expect act(ann, number, :revise) fails e and e.kind is :forbidden
+    expect revise_to(ann, number, during(green_button(), days(20, 21))) fails e
+      and e.kind is :forbidden
     expect shown(ann, number).proposal == green_button()
     bo.send(commenting)
-    act(ann, number, :withdraw)
+    decide(ann, number, :withdraw)
     wait(18h)  // It's just after midnight in Brasília.
     ann.send(commenting)
   })

@@ -8,14 +8,15 @@ import ./access { Version }
 import ./board { Scope }
 import ./calendar
 import ./draws { Step, one_of, steps_per_run }
-import ./experiments { standing }
+import ./experiments
+import ./helpers/requests { standing, version }
 import ./helpers/users { id_of, invited, signed_in }
 import ./history
 import ./main { play }
 import ./model { Model, Person, Refusal, Request, Visit, reason_for_sending_back, visits }
 import ./model_screens { Viewer }
 import ./people
-import ./reviews { version }
+import ./reviews
 import ./roles { Role }
 
 data Team { clients: List<TestClient>, admin: TestClient, gils_id: Text }

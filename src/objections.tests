@@ -6,11 +6,11 @@ import server/scenarios { TestClient, wait }
 import ../share/proposal { Proposal }
 import ../share/samples { green_button, orange_button, split }
 import ./company { company_with_layouts, layout }
-import ./experiments { revise_to, shown }
+import ./experiments
+import ./helpers/requests { decide, revise_to, shown }
 import ./helpers/users { invited, signed_in }
-import ./history { act }
+import ./history
 import ./main { play }
-import ./reviews { version }
 
 fn objections(tab: BrowserTab) -> List<Text> { tab.texts(css(".case .objection")) }
 
@@ -18,11 +18,6 @@ fn objections(tab: BrowserTab) -> List<Text> { tab.texts(css(".case .objection")
 fn confirming(tab: BrowserTab) -> List<Text> {
   tab.click(css(".ready-heading > button"))
   tab.texts(css("dialog .alert")).filter(it => it.lower_ascii().contains("sent back"))
-}
-
-fn send_back(analyst: TestClient, number: Int, reason: Str) {
-  seen = version(number, revision: shown(analyst, number).revision)
-  analyst.send(Server.reviews.send_back(seen, reason))
 }
 
 fn retitle(owner: TestClient, number: Int, title: Str) {
@@ -33,7 +28,7 @@ test "a proposal that's back in the queue has its objection, and can still be ap
     with scenarios, test_tabs {
   play(() => {
     team = company_with_layouts()
-    act(team.ana, 9, :resubmit)
+    decide(team.ana, 9, :resubmit)
     tab = each(team.eva, signed_in("admin")).open_tab("/review")
     expect objections(tab)
       == ["Eva Rocha sent this back: “Finance hasn't signed off on this discount yet.”"]
@@ -48,8 +43,8 @@ test "a card has the latest objection, until the proposal has been approved"
     with scenarios, test_tabs {
   play(() => {
     team = company_with_layouts()
-    act(team.ana, 9, :resubmit)
-    send_back(team.eva, 9, "Legal has to read the wording.")
+    decide(team.ana, 9, :resubmit)
+    decide(team.eva, 9, :send_back("Legal has to read the wording."))
     retitle(team.ana, 9, "Yearly offer")
     tab = team.eva.open_tab("/review")
     expect objections(tab) == ["Eva Rocha sent this back: “Legal has to read the wording.”"]
@@ -98,12 +93,12 @@ test "whatever has happened to a proposal, it's shown as sent back just until it
       var proposal = shown(ann, number).proposal
       match rng.below(6) {
         0 | 1 if shown(ann, number).stage is not :sent_back => {
-          send_back(analysts[who], number, "Reason {step}.")
+          decide(analysts[who], number, :send_back("Reason {step}."))
           unanswered[proposal.title] = "{["eva", "gil"][who]} sent this back: “Reason {step}.”"
         }
-        0 | 1 => act(ann, number, :resubmit)
+        0 | 1 => decide(ann, number, :resubmit)
         2 if tab.texts(css(".ready h3")).has(proposal.title) => {
-          act(analysts[who], number, :approve)
+          decide(analysts[who], number, :approve)
           _ = unanswered.swap_remove(proposal.title)
         }
         3 => analysts[who].send(Server.history.comment(number, "Looks fine now."))

@@ -11,7 +11,7 @@ import ../share/samples { days, during, green_button, march, split }
 import ../share/trial { Trial }
 import ./clashes
 import ./company { proposals }
-import ./experiments { shown }
+import ./helpers/requests { shown }
 import ./helpers/users { signed_in }
 import ./history
 import ./main { play_after }

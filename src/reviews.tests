@@ -5,15 +5,12 @@ import server/scenarios { move_clock, wait }
 import ../share/event { Event }
 import ../share/samples { days, during, green_button, in_buckets, orange_button, split }
 import ./company { company }
-import ./experiments { revise_to, shown, standing }
+import ./experiments
+import ./helpers/requests { decide, revise_to, shown, standing, version }
 import ./helpers/users { id_of, invited, signed_in }
-import ./history { act }
+import ./history
 import ./main { play }
 import ./people
-
-pub fn version(number: Int, revision: Int = 1, is_running: Bool = false) -> Seen<Version> {
-  Seen.of(Version { number, revision, is_running })
-}
 
 test "only an analyst can approve, and not their own experiment" with scenarios {
   play(() => {
@@ -233,11 +230,11 @@ test "whatever happens to a proposal, a reason that's being typed can still be r
     tab.click("Send back Two-step welcome")
     tab.type("What should Ana Souza change?", long_reason)
     match each("blocked", "edited", "approved", "sent back", "withdrawn", "overdue") {
-      "blocked" => act(admin, 7, :approve)
-      "edited" => act(team.ana, 8, :revise)
-      "approved" => act(admin, 8, :approve)
-      "sent back" => act(admin, 8, :send_back)
-      "withdrawn" => act(team.ana, 8, :withdraw)
+      "blocked" => decide(admin, 7, :approve)
+      "edited" => revise_to(team.ana, 8, during(shown(team.ana, 8).proposal, days(20, 21)))
+      "approved" => decide(admin, 8, :approve)
+      "sent back" => decide(admin, 8, :send_back("Too broad."))
+      "withdrawn" => decide(team.ana, 8, :withdraw)
       else => move_clock(17 * 24h)
     }
 

@@ -5,7 +5,7 @@ import ../share/proposal { Proposal }
 import ../share/samples { orange_button }
 import ./company { company_with_layouts }
 import ./experiments
-import ./history { act }
+import ./helpers/requests { decide }
 import ./main { play }
 
 fn on_setting(key: Str) -> Proposal {
@@ -30,7 +30,7 @@ test "a misspelling that was withdrawn isn't suggested, and is pointed out again
   play(() => {
     team = company_with_layouts()
     slip = team.ana.send(Server.experiments.propose(on_setting("checkout.buton_color")))
-    act(team.ana, slip, :withdraw)
+    decide(team.ana, slip, :withdraw)
 
     tab = team.bruno.open_tab("/propose")
     expect suggestions(tab, "checkout.but") == ["checkout.button_color"]
@@ -72,7 +72,7 @@ test "a setting is in use while any experiment on it hasn't been withdrawn"
 
     // That leaves only one that has finished on the first setting, and none on the second.
     for (owner, number) in [(team.carla, 7), (team.ana, 8), (team.ana, 9)] {
-      act(owner, number, :withdraw)
+      decide(owner, number, :withdraw)
     }
 
     tab.reload()

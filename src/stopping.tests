@@ -5,7 +5,8 @@ import server/scenarios { TestClient, becomes_true, move_clock, wait }
 import ../share/samples { days, during, green_button, orange_button }
 import ./calendar
 import ./company { Company, company }
-import ./experiments { approved, shown }
+import ./experiments
+import ./helpers/requests { approved, shown }
 import ./helpers/users { invited, signed_in }
 import ./main { play }
 

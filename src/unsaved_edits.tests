@@ -7,9 +7,8 @@ import ../share/samples { split }
 import ./bucket_fields { type_buckets, typed_buckets }
 import ./company { company, company_with_layouts }
 import ./draws { one_of }
-import ./experiments { shown }
+import ./helpers/requests { decide, shown }
 import ./helpers/users { sign_in_by_form }
-import ./history { act }
 import ./main { play }
 
 // With no link to follow, this reloads.
@@ -152,7 +151,7 @@ test "an edit that can't come back, since its experiment is over, is shown as no
     is_typed = each(true, false)
     if is_typed { tab.type("Title", "Verde") } else { tab.click("Plus") }
     tab.click("Calendar")
-    act(ana, 1, :withdraw)
+    decide(ana, 1, :withdraw)
     tab.back()
     if each(true, false) { tab.reload() }
     expect tab.is_visible("This experiment has been withdrawn.") and tab.is_visible(notice)

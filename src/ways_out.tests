@@ -4,10 +4,11 @@ import ../share/samples { days, during, green_button, in_buckets, orange_button,
 import ./bucket_fields { type_buckets, typed_buckets }
 import ./clashes { carlas_layout, caught_buckets }
 import ./company { company, layout }
-import ./experiments { approved, revise_to, shown }
+import ./experiments
+import ./helpers/requests { approved, revise_to, shown, version }
 import ./helpers/users { invited }
 import ./main { play }
-import ./reviews { version }
+import ./reviews
 
 fn offered(tab: BrowserTab) -> List<Text> { tab.texts(css(".ways-out li")) }
 
