@@ -106,7 +106,7 @@ Other tests cover:
 - share/ has audiences, buckets, periods, trials and clashes, as plain values and functions. Start at share/clash.stet.
 - src/ is the server. state.stet has the data and its rules, access.stet says who may do what, and rivals.stet states the main rule. No table is private, since colleagues see all of each other's experiments.
 - site/ is the page, with a file for each screen.
-- The .tests files are the tests. Most scenes read the company in src/company.tests.
+- The .tests files are the tests. Most scenes read the company in src/helpers/company.tests.
 
 The page uses Stet's look, data table, dialogs, toasts, tabs, tooltips, combobox, avatars and icons. It leaves these parts:
 - MultiSelect, since four plans and five regions fit as checkboxes.

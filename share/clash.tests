@@ -38,7 +38,7 @@ test "an example is never from a day that has passed" {
   expect find(green, orange, march(22)) is none
 }
 
-fn caught_buckets(mine: Split, theirs: Split, value: Str = "orange") -> List<(Int, Int)> {
+fn caught_stretches(mine: Split, theirs: Split, value: Str = "orange") -> List<(Int, Int)> {
   green = Trial { ..green_button().trial, buckets: theirs }
   found = find(Trial { ..green, value, buckets: mine }, green, march(1)) else return []
   found.overlap.buckets.map(it => (Int(it.first), Int(it.last)))
@@ -47,16 +47,16 @@ fn caught_buckets(mine: Split, theirs: Split, value: Str = "orange") -> List<(In
 test "a control clashes with any trial value, and not with another control" {
   theirs = split((0, 9), control: (10, 19))
   value = each("green", "orange")
-  expect caught_buckets(split((19, 29)), theirs, value: value) == [(19, 19)]
-  expect caught_buckets(split((20, 29), control: (9, 19)), theirs, value: value) == [(9, 9)]
-  expect caught_buckets(split((20, 29), control: (10, 19)), theirs, value: value) == []
+  expect caught_stretches(split((19, 29)), theirs, value: value) == [(19, 19)]
+  expect caught_stretches(split((20, 29), control: (9, 19)), theirs, value: value) == [(9, 9)]
+  expect caught_stretches(split((20, 29), control: (10, 19)), theirs, value: value) == []
 }
 
 test "the buckets that are caught are in up to three stretches, and those that touch are one" {
   (mine, theirs) = (split((10, 30), control: (0, 5)), split((3, 15), control: (20, 99)))
-  expect caught_buckets(mine, theirs) == [(3, 5), (10, 15), (20, 30)]
-  expect caught_buckets(mine, theirs, value: "green") == [(3, 5), (20, 30)]
-  expect caught_buckets(split((0, 99)), split((50, 99), control: (0, 49))) == [(0, 99)]
+  expect caught_stretches(mine, theirs) == [(3, 5), (10, 15), (20, 30)]
+  expect caught_stretches(mine, theirs, value: "green") == [(3, 5), (20, 30)]
+  expect caught_stretches(split((0, 99)), split((50, 99), control: (0, 49))) == [(0, 99)]
 }
 
 // Returns the buckets in which a search of every customer and day finds someone who is caught.

@@ -7,9 +7,10 @@ import ../share/event { Event }
 import ../share/proposal { Proposal, Stage }
 import ../share/samples { green_button, orange_button, split }
 import ./access { Version }
-import ./company { company, company_with_three_ready, layout }
 import ./experiments
+import ./helpers/company { company, company_with_three_ready, layout }
 import ./helpers/requests { decide, revise_to, shown }
+import ./helpers/screens { is_in_sight, toasts }
 import ./helpers/users { id_of, invited, signed_in }
 import ./history
 import ./main { play }
@@ -153,9 +154,9 @@ fn big_search() -> Proposal {
 }
 
 fn button(tab: BrowserTab) -> List<Text> { tab.texts(css(".ready-heading > button")) }
-fn messages(tab: BrowserTab) -> List<Text> { tab.texts(css(".toast > span")) }
 
-fn confirming(analyst: TestClient) -> BrowserTab {
+// Returns their tab, with the confirmation open.
+fn press_approve_all(analyst: TestClient) -> BrowserTab {
   tab = analyst.open_tab("/review")
   tab.click("Approve all 3")
   tab
@@ -165,11 +166,11 @@ test "the confirmation lists what's ready in the queue's order, and cancelling c
     with scenarios, test_tabs {
   play(() => {
     eva = company_with_three_ready().eva
-    tab = confirming(eva)
+    tab = press_approve_all(eva)
     expect tab.texts(css("dialog li")) == ["Grid", "List", "Boleto for firms"]
     expect tab.count(css("dialog .alert")) == 0
     if each(true, false) { tab.click("Cancel") } else { tab.press("escape") }
-    expect tab.count(css("dialog li")) == 0 and messages(tab) == []
+    expect tab.count(css("dialog li")) == 0 and toasts(tab) == []
     expect stages(eva, [12, 13, 5]) == [:waiting, :waiting, :waiting]
     expect [12, 13, 5].all(number => later_entries(eva, number).is_empty())
   })
@@ -179,9 +180,9 @@ test "confirming approves them all in the analyst's name, and leaves the blocked
     with scenarios, test_tabs {
   play(() => {
     eva = company_with_three_ready().eva
-    tab = confirming(eva)
+    tab = press_approve_all(eva)
     tab.click("Approve them")
-    expect messages(tab) == ["Approved 3 experiments."]
+    expect toasts(tab) == ["Approved 3 experiments."]
     expect stages(eva, [12, 13, 5, 2, 8])
       == [:scheduled, :scheduled, :scheduled, :waiting, :waiting]
     for number in [12, 13, 5] {
@@ -209,7 +210,7 @@ test "one that's withdrawn meanwhile is named until that's dismissed, and a new 
     with scenarios, test_tabs {
   play(() => {
     team = company_with_three_ready()
-    tab = confirming(team.eva)
+    tab = press_approve_all(team.eva)
     decide(team.bruno, 13, :withdraw)
     _ = team.carla.send(Server.experiments.propose(big_search()))
     wait(each(0s, 5s))  // The queue behind the confirmation may or may not have caught up.
@@ -218,10 +219,10 @@ test "one that's withdrawn meanwhile is named until that's dismissed, and a new 
     expect stages(team.eva, [12, 13, 5]) == [:scheduled, :withdrawn, :scheduled]
     expect tab.texts(css(".ready h3")) == ["Big search"]
     wait(5m)
-    expect messages(tab)
+    expect toasts(tab)
       == ["Approved 2 experiments. “List” was left out. This experiment has been withdrawn."]
     tab.click("Dismiss")
-    expect becomes_true(2s, () => messages(tab) == [])
+    expect becomes_true(2s, () => toasts(tab) == [])
   })
 }
 
@@ -229,12 +230,12 @@ test "those that someone else decides on meanwhile are named, and not counted"
     with scenarios, test_tabs {
   play(() => {
     (eva, admin) = (company_with_three_ready().eva, signed_in("admin"))
-    tab = confirming(eva)
+    tab = press_approve_all(eva)
     decide(admin, 12, :approve)
     decide(admin, 13, :send_back("Too broad."))
     expect becomes_true(5s, () => button(tab) == [])
     tab.click("Approve them")
-    expect messages(tab) == [
+    expect toasts(tab) == [
       "Approved 1 experiment. “Grid” was left out. It has already been approved. “List” was left out. It has been sent back to its owner.",
     ]
     expect later_entries(eva, 12) == [("Admin", :approved)]
@@ -244,13 +245,13 @@ test "those that someone else decides on meanwhile are named, and not counted"
 
 test "if they've all gone meanwhile, nothing was approved" with scenarios, test_tabs {
   play(() => {
-    tab = confirming(company_with_three_ready().eva)
+    tab = press_approve_all(company_with_three_ready().eva)
     _ = signed_in("admin").send(Server.reviews.approve_all(listed([12, 13, 5])))
     wait(5s)
     tab.click("Approve them")
     titles: List<Text> = ["Grid", "List", "Boleto for firms"]
     reasons = titles.map(it => "“{it}” was left out. It has already been approved.")
-    expect messages(tab) == ["Nothing was approved. {reasons.join(" ")}"]
+    expect toasts(tab) == ["Nothing was approved. {reasons.join(" ")}"]
   })
 }
 
@@ -259,20 +260,20 @@ test "an analyst's own proposal is neither counted nor approved" with scenarios,
     eva = company_with_three_ready().eva
     own = eva.send(Server.experiments.propose(big_search()))
     expect button(signed_in("admin").open_tab("/review")) == ["Approve all 4"]
-    tab = confirming(eva)
+    tab = press_approve_all(eva)
     tab.click("Approve them")
-    expect messages(tab) == ["Approved 3 experiments."] and shown(eva, own).stage is :waiting
+    expect toasts(tab) == ["Approved 3 experiments."] and shown(eva, own).stage is :waiting
   })
 }
 
 test "the confirmation warns that only the first of two rivals is approved"
     with scenarios, test_tabs {
   play(() => {
-    tab = confirming(company().eva)
+    tab = press_approve_all(company().eva)
     expect tab.texts(css("dialog .alert"))
       == ["If two of these clash with each other, only the first is approved."]
     tab.click("Approve them")
-    expect messages(tab) == [
+    expect toasts(tab) == [
       "Approved 2 experiments. “Two-step welcome” was left out. It clashes with “Guided tour”, which has been approved.",
     ]
     expect tab.texts(css(".blocked h3")) == ["Orange button", "Two-step welcome"]
@@ -283,11 +284,11 @@ test "one that's edited meanwhile is left out under the title that was listed"
     with scenarios, test_tabs {
   play(() => {
     team = company_with_three_ready()
-    tab = confirming(team.eva)
+    tab = press_approve_all(team.eva)
     revise_to(team.ana, 12, layout("Tiles", "tiles", split((0, 9))))
     expect becomes_true(5s, () => tab.texts(css(".ready h3")).has("Tiles"))
     tab.click("Approve them")
-    expect messages(tab)
+    expect toasts(tab)
       == ["Approved 2 experiments. “Grid” was left out. It has changed since it was listed."]
     expect shown(team.eva, 12).stage is :waiting
   })
@@ -305,7 +306,7 @@ test "the confirmation points out what was added or edited while the queue was b
     expect tab.texts(css("dialog .alert"))
       == ["Added or edited since you opened this screen: “Grid”, “Big search”."]
     tab.click("Approve them")
-    expect messages(tab) == ["Approved 4 experiments."]
+    expect toasts(tab) == ["Approved 4 experiments."]
   })
 }
 
@@ -313,12 +314,12 @@ test "the message is right if the reply is lost, or comes after they've left the
     with scenarios, test_tabs {
   play(() => {
     eva = company_with_three_ready().eva
-    tab = confirming(eva)
+    tab = press_approve_all(eva)
     tab.set_network(each(:lost_reply(1), :late_request(3s)))
     tab.click("Approve them")
     tab.set_network(:ok)
     if each(false, true) { tab.click("Calendar") }
-    expect becomes_true(20s, () => messages(tab) == ["Approved 3 experiments."])
+    expect becomes_true(20s, () => toasts(tab) == ["Approved 3 experiments."])
     wait(5s)
     expect later_entries(eva, 12) == [("Eva Rocha", :approved)]
   })
@@ -343,9 +344,4 @@ test "with a long list, a phone still shows the buttons to confirm and dismiss"
     expect tab.has_text(css(".toast"), "number 119” was left out.")
     expect is_in_sight(tab, css(".toast"), 700.0)
   })
-}
-
-fn is_in_sight(tab: BrowserTab, target: Str, height: F64) -> Bool {
-  box = tab.bounding_box(target)
-  0.0 <= box.y and box.y + box.height <= height
 }

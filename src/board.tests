@@ -4,8 +4,8 @@ import server/scenarios { becomes_true, wait }
 import ../share/audience { AgeRange }
 import ../share/proposal { Proposal }
 import ../share/samples { green_button, split }
-import ./company { company, company_with_layouts, layout }
 import ./experiments
+import ./helpers/company { company, company_with_layouts, layout }
 import ./helpers/users { invited }
 import ./main { play }
 

@@ -3,23 +3,11 @@ import test_tabs { BrowserTab, css }
 import server/scenarios
 import ../share/samples { split }
 import ./board
-import ./company { company, company_with_layouts }
+import ./helpers/company { company, company_with_layouts }
 import ./helpers/requests { shown }
+import ./helpers/screens { type_buckets, typed_buckets }
 import ./helpers/users { invited }
 import ./main { play }
-
-const labels: [Str] = [
-  "First trial bucket",
-  "Last trial bucket",
-  "First control bucket",
-  "Last control bucket",
-]
-
-pub fn typed_buckets(tab: BrowserTab) -> List<Text> { labels.map(label => tab.value(label)) }
-
-pub fn type_buckets(tab: BrowserTab, ends: [Str]) {
-  for i, label in labels { tab.type(label, ends[i]) }
-}
 
 fn name_it(tab: BrowserTab) {
   tab.type("Title", "Cards")

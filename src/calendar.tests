@@ -2,8 +2,8 @@ import test_tabs { BrowserTab, css }
 import server/scenarios { becomes_true }
 import ../share/period { Period }
 import ../share/samples { during, green_button }
-import ./company { company, company_with_layouts }
 import ./experiments
+import ./helpers/company { company, company_with_layouts }
 import ./helpers/requests { approved, version }
 import ./helpers/users { invited }
 import ./main { play }
@@ -11,7 +11,7 @@ import ./reviews
 
 fn titles(tab: BrowserTab) -> List<Text> { tab.texts(css(".who a")) }
 
-fn placement(tab: BrowserTab, number: Int) -> Text? {
+fn bar_style(tab: BrowserTab, number: Int) -> Text? {
   tab.attribute(css(".bar[href='/experiments/{number}']"), "style")
 }
 
@@ -24,12 +24,12 @@ test "the calendar has the approved experiments, each over its own days" with sc
     expect tab.texts(css(".today b")) == ["5"] and tab.texts(css(".weekend b"))[..2] == ["6", "7"]
 
     // The green button starts after 7 of March's 31 days, and lasts 14.
-    expect placement(tab, 1) == "margin-left: 22.6%; width: 45.2%;"
-    expect placement(tab, 3) == "margin-left: 54.8%; width: 45.2%;"
+    expect bar_style(tab, 1) == "margin-left: 22.6%; width: 45.2%;"
+    expect bar_style(tab, 3) == "margin-left: 54.8%; width: 45.2%;"
 
     tab.click("Next month")
     expect tab.is_visible("April 2027") and titles(tab) == ["Purple for veterans"]
-    expect placement(tab, 3) == "margin-left: 0%; width: 23.3%;"
+    expect bar_style(tab, 3) == "margin-left: 0%; width: 23.3%;"
     tab.click("Next month")
     expect tab.is_visible("Nothing has been approved for May 2027.")
     tab.click("Today")

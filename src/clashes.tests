@@ -1,12 +1,12 @@
 import test_tabs { BrowserTab, css, role }
 import server/scenarios { becomes_true }
 import ../share/audience { AgeRange }
-import ../share/buckets { Split }
 import ../share/period { Period }
 import ../share/samples { during, green_button, march, orange_button, split }
-import ./company { company, company_with_layouts, layout }
 import ./experiments
+import ./helpers/company { carlas_layout, company, layout }
 import ./helpers/requests { approved, version }
+import ./helpers/screens { caught_buckets }
 import ./helpers/users { invited }
 import ./main { play }
 import ./reviews
@@ -33,7 +33,7 @@ test "each clash has an example who fits both audiences, and says who else is ca
   })
 }
 
-fn placement(tab: BrowserTab, bars: Str, side: Str) -> Text? {
+fn overlap_style(tab: BrowserTab, bars: Str, side: Str) -> Text? {
   tab.attribute(css(".bars[aria-label={bars}] .track:first-of-type .{side}"), "style")
 }
 
@@ -45,9 +45,9 @@ test "the picture marks the plans, regions, days and ages that are shared"
     tab = company().eva.open_tab("/experiments/7")
     expect tab.count(css(".cell.both")) == 2 and tab.count(css(".cell.mine")) == 8
     expect tab.is_visible(role(:img, each("Free in Norte: Both", "Plus in Sul: Only this one")))
-    expect placement(tab, "Days", "mine") == "left: 0%; width: 57.7%;"
-    expect placement(tab, "Days", "both") == "left: 46.2%; width: 11.5%;"
-    expect placement(tab, "Ages", "both") == "left: 0%; width: 26.7%;"
+    expect overlap_style(tab, "Days", "mine") == "left: 0%; width: 57.7%;"
+    expect overlap_style(tab, "Days", "both") == "left: 46.2%; width: 11.5%;"
+    expect overlap_style(tab, "Ages", "both") == "left: 0%; width: 26.7%;"
   })
 }
 
@@ -57,7 +57,7 @@ test "the picture marks what only the rival has, and an age range with no end"
     // Purple is for 365 days or older, and Orange for 30 or older, so the axis is from 30 to 548.
     tab = company().eva.open_tab("/experiments/3")
     expect tab.count(css(".cell.theirs")) == 3 and tab.count(css(".cell.neither")) == 15
-    expect placement(tab, "Ages", "both") == "left: 64.5%; width: 35.5%;"
+    expect overlap_style(tab, "Ages", "both") == "left: 64.5%; width: 35.5%;"
   })
 }
 
@@ -109,17 +109,6 @@ test "a withdrawn experiment clashes with nothing" with scenarios {
 }
 
 // ## Buckets
-
-// Carla proposes a third layout, beside "Grid" and "List", and opens it.
-pub fn carlas_layout(value: Str, buckets: Split) -> BrowserTab {
-  carla = company_with_layouts().carla
-  number = carla.send(Server.experiments.propose(layout("Third", value, buckets)))
-  carla.open_tab("/experiments/{number}")
-}
-
-pub fn caught_buckets(tab: BrowserTab) -> List<Text> {
-  tab.texts(css(".caught")).map(it => Text(it.split_text(" · ").list()[3]))
-}
 
 test "a control group blocks any value, even its own experiment's or the word usual"
     with scenarios, test_tabs {

@@ -8,6 +8,7 @@ import ../share/proposal { Proposal, Stage }
 import ../share/samples { split }
 import ../share/trial { Trial }
 import ./access { Action }
+import ./helpers/chance { one_of }
 import ./model { Model, Person, Request, oldest_age }
 
 // `switch_role` makes Gil a member if he's an analyst, and an analyst if he's not.
@@ -47,10 +48,6 @@ pub fn follow(edit model: Model, step: Step) {
     :switch_role => model.analysts = if model.analysts.has(:gil) { [:eva] } else { [:eva, :gil] }
     :crash => {}
   }
-}
-
-pub fn one_of<T: Copy + Owned>(edit rng: Rng, choices: [T]) -> T {
-  rng.choice(choices) else panic("there's nothing to choose from")
 }
 
 fn attempt(edit rng: Rng, model: Model, action: Action) -> Step {

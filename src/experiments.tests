@@ -1,7 +1,7 @@
 import test_tabs { BrowserTab, css }
 import server/scenarios { anonymous, becomes_true, kill, move_clock, start, wait }
 import ../share/samples { days, during, green_button, in_buckets, orange_button, split }
-import ./company { company, company_with_layouts }
+import ./helpers/company { company, company_with_layouts }
 import ./helpers/requests { Decision, approved, decide, revise_to, shown, standing, version }
 import ./helpers/users { invited, signed_in }
 import ./history

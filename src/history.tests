@@ -5,8 +5,8 @@ import server/scenarios { TestClient, becomes_true, wait }
 import ../share/event { Revision }
 import ../share/samples { days, during, green_button, orange_button }
 import ./access { Action }
-import ./company { company }
 import ./experiments
+import ./helpers/company { company }
 import ./helpers/requests { Decision, approved, decide, revise_to, shown, version }
 import ./helpers/users { invited }
 import ./main { play }

@@ -7,8 +7,9 @@ import server/scenarios { TestClient, kill, move_clock, start }
 import ./access { Version }
 import ./board { Scope }
 import ./calendar
-import ./draws { Step, one_of, steps_per_run }
+import ./draws { Step, steps_per_run }
 import ./experiments
+import ./helpers/chance { one_of }
 import ./helpers/requests { standing, version }
 import ./helpers/users { id_of, invited, signed_in }
 import ./history

@@ -1,8 +1,8 @@
 import test_tabs { BrowserTab, css }
 import server/scenarios { wait }
 import ../share/samples { split }
-import ./company { company, company_with_layouts, layout }
 import ./experiments
+import ./helpers/company { company, company_with_layouts, layout }
 import ./main { play }
 
 test "an example customer can be looked up, and gets only the approved value"

@@ -5,8 +5,8 @@ import test_tabs { BrowserTab, css }
 import server/scenarios { TestClient, wait }
 import ../share/proposal { Proposal }
 import ../share/samples { green_button, orange_button, split }
-import ./company { company_with_layouts, layout }
 import ./experiments
+import ./helpers/company { company_with_layouts, layout }
 import ./helpers/requests { decide, revise_to, shown }
 import ./helpers/users { invited, signed_in }
 import ./history
@@ -15,7 +15,7 @@ import ./main { play }
 fn objections(tab: BrowserTab) -> List<Text> { tab.texts(css(".case .objection")) }
 
 // Opens the confirmation, and gives what it says of any sending back.
-fn confirming(tab: BrowserTab) -> List<Text> {
+fn confirmation_objections(tab: BrowserTab) -> List<Text> {
   tab.click(css(".ready-heading > button"))
   tab.texts(css("dialog .alert")).filter(it => it.lower_ascii().contains("sent back"))
 }
@@ -33,7 +33,7 @@ test "a proposal that's back in the queue has its objection, and can still be ap
     expect objections(tab)
       == ["Eva Rocha sent this back: “Finance hasn't signed off on this discount yet.”"]
     expect tab.has_text(css(".ready .case", showing: "Annual offer"), "Finance hasn't signed off")
-    expect confirming(tab) == ["Sent back, and not approved since: “Annual offer”."]
+    expect confirmation_objections(tab) == ["Sent back, and not approved since: “Annual offer”."]
     tab.click("Approve them")
     expect shown(team.eva, 9).stage is :scheduled
   })
@@ -55,7 +55,7 @@ test "a card has the latest objection, until the proposal has been approved"
     revise_to(team.ana, 9, wider)
     tab.reload()
     expect tab.texts(css(".ready h3")).has("Yearly offer")
-    expect objections(tab) == [] and confirming(tab) == []
+    expect objections(tab) == [] and confirmation_objections(tab) == []
   })
 }
 
@@ -69,7 +69,7 @@ fn check_screen(tab: BrowserTab, unanswered: Map<Text, Text>) {
 
   ready = tab.texts(css(".ready h3"))
   if ready.size < 2 { return }
-  named = confirming(tab).join("")
+  named = confirmation_objections(tab).join("")
   expect ready.filter(title => named.contains(title))
     == ready.filter(title => unanswered.has(title))
   tab.click("Cancel")

@@ -10,7 +10,7 @@ import ../share/proposal { Proposal, Status }
 import ../share/samples { days, during, green_button, march, split }
 import ../share/trial { Trial }
 import ./clashes
-import ./company { proposals }
+import ./helpers/company { proposals }
 import ./helpers/requests { shown }
 import ./helpers/users { signed_in }
 import ./history

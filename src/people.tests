@@ -1,7 +1,7 @@
 import test_tabs { css, open_tab }
 import server/scenarios { anonymous, checkpoint, wait }
 import ./account
-import ./company { company }
+import ./helpers/company { company }
 import ./helpers/users { id_of, invited, mailed_code, signed_in }
 import ./history
 import ./main { play }

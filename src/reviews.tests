@@ -4,9 +4,10 @@ import test_tabs { css }
 import server/scenarios { move_clock, wait }
 import ../share/event { Event }
 import ../share/samples { days, during, green_button, in_buckets, orange_button, split }
-import ./company { company }
 import ./experiments
+import ./helpers/company { company }
 import ./helpers/requests { decide, revise_to, shown, standing, version }
+import ./helpers/screens { toasts }
 import ./helpers/users { id_of, invited, signed_in }
 import ./history
 import ./main { play }
@@ -166,7 +167,7 @@ test "a proposal that starts tomorrow says so, and its approval is announced"
     tab = eva.open_tab("/review")
     expect tab.is_visible("#7 · Carla Mendes · starts tomorrow")
     tab.click("Approve Guided tour")
-    expect tab.texts(css(".toast > span")) == ["“Guided tour” is on the calendar."]
+    expect toasts(tab) == ["“Guided tour” is on the calendar."]
   })
 }
 

@@ -3,8 +3,8 @@ import test_tabs { BrowserTab, css }
 import server/scenarios
 import ../share/proposal { Proposal }
 import ../share/samples { orange_button }
-import ./company { company_with_layouts }
 import ./experiments
+import ./helpers/company { company_with_layouts }
 import ./helpers/requests { decide }
 import ./main { play }
 

@@ -7,7 +7,7 @@ fn anns(status: Status, proposal: Proposal = green_button()) -> Experiment {
   Experiment { owner_id: "ann", proposal, status, revision: 5 }
 }
 
-// Only this module can write the tables.
+// Only this module can write the tables, so this can't be in helpers/.
 pub fn with_experiments(rows: Map<Int, Experiment>) -> State {
   var db = State {}
   for number, row in rows { db.experiments.put(number, row) }

@@ -4,9 +4,10 @@ import test_tabs { BrowserTab, css }
 import server/scenarios { TestClient, becomes_true, move_clock, wait }
 import ../share/samples { days, during, green_button, orange_button }
 import ./calendar
-import ./company { Company, company }
 import ./experiments
+import ./helpers/company { Company, company }
 import ./helpers/requests { approved, shown }
+import ./helpers/screens { is_in_sight }
 import ./helpers/users { invited, signed_in }
 import ./main { play }
 
@@ -81,8 +82,7 @@ test "on a phone, the editor's warning is in sight from the first day and from S
     tab.type("First day", "2027-03-10")
     for control in ["First day", "Save"] {
       tab.focus(control)
-      box = tab.bounding_box(css(".stopping"))
-      expect 0.0 <= box.y and box.y + box.height <= 800.0
+      expect is_in_sight(tab, css(".stopping"), 800.0)
     }
   })
 }
@@ -94,8 +94,7 @@ test "on a laptop, the editor's warning is in sight from Save, even beside a sho
     tab.resize(1280, 650)
     tab.type("First day", "2027-03-10")
     tab.focus("Save")
-    box = tab.bounding_box(css(".stopping"))
-    expect 0.0 <= box.y and box.y + box.height <= 650.0
+    expect is_in_sight(tab, css(".stopping"), 650.0)
   })
 }
 

@@ -4,10 +4,10 @@ import test_tabs { BrowserTab, css }
 import server/scenarios
 import ../share/audience { Plan, Region }
 import ../share/samples { split }
-import ./bucket_fields { type_buckets, typed_buckets }
-import ./company { company, company_with_layouts }
-import ./draws { one_of }
+import ./helpers/chance { one_of }
+import ./helpers/company { company, company_with_layouts }
 import ./helpers/requests { decide, shown }
+import ./helpers/screens { type_buckets, typed_buckets }
 import ./helpers/users { sign_in_by_form }
 import ./main { play }
 

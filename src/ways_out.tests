@@ -1,11 +1,10 @@
 import test_tabs { BrowserTab, css }
 import server/scenarios { move_clock, wait }
 import ../share/samples { days, during, green_button, in_buckets, orange_button, split }
-import ./bucket_fields { type_buckets, typed_buckets }
-import ./clashes { carlas_layout, caught_buckets }
-import ./company { company, layout }
 import ./experiments
+import ./helpers/company { carlas_layout, company, layout }
 import ./helpers/requests { approved, revise_to, shown, version }
+import ./helpers/screens { caught_buckets, type_buckets, typed_buckets }
 import ./helpers/users { invited }
 import ./main { play }
 import ./reviews

@@ -13,18 +13,19 @@
 //   9  Ana    home.banner               Mar 12 – Apr 9   sent back
 //  10  Bruno  home.theme                Mar 4 – 18       missed its start
 //  11  Carla  checkout.button_color     Mar 8 – 31       withdrawn
+import test_tabs { BrowserTab }
 import time { Date }
 import server/scenarios { TestClient, wait }
-import ../share/audience { AccountAge, AgeRange, Audience, Plan, Plans, Region, Regions }
-import ../share/buckets { Split }
-import ../share/period { Period }
-import ../share/proposal { Proposal }
-import ../share/samples { days, green_button, in_buckets, march, orange_button, split }
-import ../share/trial { Trial }
-import ./experiments
-import ./helpers/requests { version }
-import ./helpers/users { invited }
-import ./reviews
+import ../../share/audience { AccountAge, AgeRange, Audience, Plan, Plans, Region, Regions }
+import ../../share/buckets { Split }
+import ../../share/period { Period }
+import ../../share/proposal { Proposal }
+import ../../share/samples { days, green_button, in_buckets, march, orange_button, split }
+import ../../share/trial { Trial }
+import ../experiments
+import ../reviews
+import ./requests { version }
+import ./users { invited }
 
 // Eva is the analyst.
 pub data Company { ana: TestClient, bruno: TestClient, carla: TestClient, eva: TestClient }
@@ -65,6 +66,13 @@ fn Company.propose_layouts(self) -> List<Int> {
     (@ana, layout("Grid", "grid", split((0, 9), control: (10, 19)))),
     (@bruno, layout("List", "list", split((20, 29), control: (10, 19)))),
   ].map(((owner, proposal)) => owner.send(Server.experiments.propose(proposal)))
+}
+
+// Carla proposes a third layout, beside "Grid" and "List", and opens it.
+pub fn carlas_layout(value: Str, buckets: Split) -> BrowserTab {
+  carla = company_with_layouts().carla
+  number = carla.send(Server.experiments.propose(layout("Third", value, buckets)))
+  carla.open_tab("/experiments/{number}")
 }
 
 pub fn layout(title: Str, value: Str, buckets: Split) -> Proposal {
