@@ -4,78 +4,12 @@
 It checks the server's clashes, examples and approvals against a count made here, and then checks
 that they outlast a restart. It prints how long the slowest screens take.
 """
-import datetime, itertools, json, os, random, re, subprocess, tempfile, time, urllib.error
-import urllib.request, uuid
+import datetime, itertools, random, sys, tempfile, urllib.error
 
-URL = os.environ["URL"]
-PLANS = ["free", "plus", "premium", "business"]
-REGIONS = ["norte", "nordeste", "centro_oeste", "sudeste", "sul"]
-PROPOSALS, SETTINGS, PASSWORD = 1000, 20, "a-long-password"
+sys.dont_write_bytecode = True
+from built_server import PLANS, REGIONS, invite_owner, running_server, signed_in
 
-
-class Person:
-    def __init__(self):
-        self.opener = urllib.request.build_opener(
-            urllib.request.HTTPCookieProcessor(), urllib.request.ProxyHandler({})
-        )
-
-    def call(self, export, **arguments):
-        headers = {
-            "content-type": "application/json",
-            "origin": URL,
-            "idempotency-key": str(uuid.uuid4()),
-        }
-        body = json.dumps(arguments).encode()
-        request = urllib.request.Request(f"{URL}/_calls/{export}", body, headers)
-        with self.opener.open(request, timeout=60) as reply:
-            return json.loads(reply.read() or "null")
-
-    def timed_call(self, export, **arguments):
-        began = time.monotonic()
-        answer = self.call(export, **arguments)
-        print(f"{export}: {time.monotonic() - began:.2f} s")
-        return answer
-
-
-def wait_for(find, what):
-    for _ in range(600):
-        try:
-            if found := find():
-                return found
-        except OSError:
-            pass
-        time.sleep(0.1)
-    raise TimeoutError(what)
-
-
-def start(folder):
-    settings = {
-        "DATA": f"{folder}/data",
-        "ADMIN_EMAIL": "eva@example.com",
-        "ADMIN_PASSWORD": PASSWORD,
-        "SMTP": "log",
-    }
-    log = open(f"{folder}/log", "a")
-    return subprocess.Popen([os.environ["PROGRAM"]], env=os.environ | settings, stdout=log, stderr=log)
-
-
-def signed_in(email):
-    person = Person()
-    wait_for(lambda: person.opener.open(f"{URL}/healthz", timeout=5), "the server didn't start")
-    person.call("account/sign_in", email=email, password=PASSWORD)
-    return person
-
-
-def mailed_codes(folder):
-    return re.findall(r"/reset#([\w.-]+)", open(f"{folder}/log").read())
-
-
-def invite_owner(admin, folder, name="ana"):
-    earlier = len(mailed_codes(folder))
-    admin.call("people/invite", name=name, email=f"{name}@example.com", role="member")
-    code = wait_for(lambda: mailed_codes(folder)[earlier:], "no mail")[0]
-    Person().call("reset/set_password", code=code, password=PASSWORD)
-    return signed_in(f"{name}@example.com")
+PROPOSALS, SETTINGS = 1000, 20
 
 
 def random_buckets(draw):
@@ -175,8 +109,7 @@ def approve_all_that_fit(analyst, trials):
 def main(folder):
     draw = random.Random(1)
     trials = [random_trial(draw) for _ in range(PROPOSALS)]
-    server = start(folder)
-    try:
+    with running_server(folder):
         analyst = signed_in("eva@example.com")
         owner = invite_owner(analyst, folder)
         for trial in trials:
@@ -185,9 +118,7 @@ def main(folder):
         check_examples(analyst, trials)
         approved = approve_all_that_fit(analyst, trials)
 
-        server.kill()
-        server.wait()
-        server = start(folder)
+    with running_server(folder):
         owner = signed_in("ana@example.com")
         owner.timed_call("clashes/preview", number=None, trial=trials[0])
         assert owner.timed_call("board/overview", scope="current")["totals"] == {
@@ -197,9 +128,6 @@ def main(folder):
             "clashes": sum(clash(a, b) for a, b in itertools.combinations(trials, 2)),
         }
         print(f"{approved} of {PROPOSALS} were approved")
-    finally:
-        server.kill()
-        server.wait()
 
 
 if __name__ == "__main__":

@@ -6,7 +6,7 @@ The server gives up on a call that needs too much time or memory, and that fails
 import datetime, sys, tempfile, time, urllib.error
 
 sys.dont_write_bytecode = True
-from busy_year import PLANS, REGIONS, invite_owner, signed_in, start
+from built_server import PLANS, REGIONS, invite_owner, running_server, signed_in
 
 LONGEST_TEXT = "😀" * 1000
 
@@ -86,10 +86,5 @@ def agree_on_one_setting(analyst, folder):
 
 
 for scenario in [bury_in_comments, crowd_one_setting, agree_on_one_setting]:
-    with tempfile.TemporaryDirectory() as scratch:
-        server = start(scratch)
-        try:
-            scenario(signed_in("eva@example.com"), scratch)
-        finally:
-            server.kill()
-            server.wait()
+    with tempfile.TemporaryDirectory() as scratch, running_server(scratch):
+        scenario(signed_in("eva@example.com"), scratch)
