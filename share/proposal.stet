@@ -53,3 +53,7 @@ pub fn Status.after_edit(self, was: Trial, now: Trial) -> Status {
 
 pub fn Stage.is_approved(self) -> Bool { self is :scheduled | :running | :finished }
 pub fn Stage.is_over(self) -> Bool { self is :finished | :withdrawn }
+
+// Whether a clash with an experiment at this stage keeps its rival from being approved. Any other
+// clash is only a warning.
+pub fn Stage.blocks_rivals(self) -> Bool { @is_approved() }

@@ -1,14 +1,14 @@
 // The list of all the experiments, and the figures above it.
 import time { Date }
 import server/backend { Now, User }
-import ../share/clash
 import ./access { Caller }
+import ./clash_count { ClashCount }
 import ./state { State }
 import ./summary { Summary, lasting_until, summarize }
 
 pub type Scope = current | mine | past
 
-// `blockers` is how many of its clashes are with approved experiments.
+// An experiment, with its ClashCount.
 pub data Listing { experiment: Summary, clashes: Int, blockers: Int }
 
 pub data Totals { running: Int, scheduled: Int, in_review: Int, clashes: Int }
@@ -42,21 +42,15 @@ export query overview(user: User, now: Now, db: State, scope: Scope) -> Board {
 fn listings(db: State, caller: Caller) -> List<Listing> {
   upcoming = lasting_until(db, caller, caller.today)
   db.experiments.all().map(row => {
-    with_clashes(summarize(db, caller, row.key(), row.value()), upcoming, caller.today)
-  })
-}
-
-fn with_clashes(take experiment: Summary, upcoming: [Summary], today: Date) -> Listing {
-  var listing = Listing { experiment, clashes: 0, blockers: 0 }
-  if listing.experiment.stage.is_over() { return listing }
-  for rival in upcoming {
-    if clash.exists_from(today, listing.experiment.proposal.trial, rival.proposal.trial) {
-      listing.clashes += 1
-      if rival.stage.is_approved() { listing.blockers += 1 }
+    experiment = summarize(db, caller, row.key(), row.value())
+    count = if experiment.stage.is_over() {
+      ClashCount {}
+    } else {
+      ClashCount.of(experiment.proposal.trial, upcoming, caller.today)
     }
-  }
 
-  listing
+    Listing { experiment, clashes: count.clashes, blockers: count.blockers }
+  })
 }
 
 fn is_stuck(listing: Listing) -> Bool {

@@ -141,7 +141,7 @@ pub fn blockers_first(rivals: [Summary]) -> List<Summary> {
   claim every rival in rivals { result.has(rival) }
   claim every rival in result { rivals.has(rival) }
 
-  rivals.sorted_by(it => not it.stage.is_approved())
+  rivals.sorted_by(it => not it.stage.blocks_rivals())
 }
 
 // Gives the clashes in the rivals' order. Each has a copy of its rival, so ask for no more than
@@ -170,8 +170,4 @@ pub fn conflicts(
   }
 
   found
-}
-
-pub fn count(trial: Trial, rivals: [Summary], today: Date) -> Int {
-  rivals.count(rival => clash.exists_from(today, trial, rival.proposal.trial))
 }

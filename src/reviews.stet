@@ -5,6 +5,7 @@ import server/backend { Now, Staff, Tx }
 import ../share/event { Comment }
 import ../share/period
 import ./access { Caller, Version }
+import ./clash_count { ClashCount }
 import ./clashes { Conflict }
 import ./history { Objection }
 import ./rivals
@@ -35,8 +36,14 @@ spec fn Case.is_true_to(self, db: State, today: Date) -> Bool {
       or every other: Int { not clashes.is_rival(db, other, number, trial, today) })
 }
 
-// `others` has the approved experiments first, so a blocker is always among the few that are shown.
-fn Case.new(db: State, experiment: Summary, others: [Summary], today: Date) -> Case {
+// `others` has the blockers first, so a blocked proposal's few examples show what blocks it.
+fn Case.new(
+  db: State,
+  experiment: Summary,
+  count: ClashCount,
+  others: [Summary],
+  today: Date,
+) -> Case {
   proved require experiment.is_true_to(db) and summary.are_those_lasting(others, db, today)
   claim result.is_true_to(db, today)
 
@@ -44,7 +51,7 @@ fn Case.new(db: State, experiment: Summary, others: [Summary], today: Date) -> C
   Case {
     experiment,
     conflicts: clashes.conflicts(trial, others, today, at_most: examples_per_case),
-    clash_count: clashes.count(trial, others, today),
+    clash_count: count.clashes,
     is_new_setting: clashes.is_new_setting(db, experiment.number, trial),
     objection: history.open_objection(db, experiment.number),
   }
@@ -67,9 +74,9 @@ export query queue(staff: Staff, now: Now, db: State) -> Queue {
   var found = Queue { today: caller.today }
   for experiment in upcoming {
     if not experiment.allowed.has(:approve) { continue }
-    case = Case(db, experiment, others, caller.today)
-    is_blocked = case.conflicts.any(it => it.rival.stage.is_approved())
-    if is_blocked { found.blocked.push(case) } else { found.ready.push(case) }
+    count = ClashCount.of(experiment.proposal.trial, others, caller.today)
+    case = Case(db, experiment, count, others, caller.today)
+    if count.is_blocked() { found.blocked.push(case) } else { found.ready.push(case) }
   }
 
   found
@@ -78,9 +85,10 @@ export query queue(staff: Staff, now: Now, db: State) -> Queue {
 export query ready_count(staff: Staff, now: Now, db: State) -> Int {
   caller = Caller(staff.id, staff.role, now)
   upcoming = lasting_until(db, caller, caller.today)
-  approved = upcoming.filter(it => it.stage.is_approved())
+  blocking = upcoming.filter(it => it.stage.blocks_rivals())  // The rest would only take time.
   upcoming.count(it => {
-    it.allowed.has(:approve) and clashes.count(it.proposal.trial, approved, caller.today) == 0
+    it.allowed.has(:approve)
+      and not ClashCount.of(it.proposal.trial, blocking, caller.today).is_blocked()
   })
 }
 

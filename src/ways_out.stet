@@ -3,12 +3,13 @@ import time { Date }
 import ../share/clash
 import ../share/event { Effect }
 import ../share/trial { Trial }
+import ./clash_count { ClashCount }
 import ./outcome
 import ./remedies { Remedy }
 import ./state { Experiment }
 import ./summary { Summary }
 
-// `blockers` is how many of the clashes that would be left are with approved experiments.
+// A remedy, with what it would do to an approval, and the ClashCount that it would leave.
 pub data WayOut { remedy: Remedy, effect: Effect, blockers: Int, clashes: Int }
 
 const most_offered = 6
@@ -17,23 +18,22 @@ const most_offered = 6
 // `saved` is none for a new proposal.
 pub fn find(saved: Experiment?, trial: Trial, others: [Summary], today: Date) -> List<WayOut> {
   rivals = others.filter(it => it.proposal.trial.setting == trial.setting)
-  all = rivals.map(it => it.proposal.trial)
-  approved = rivals.filter(it => it.stage.is_approved()).map(it => it.proposal.trial)
-  at_present = (count_clashes(trial, approved, today), count_clashes(trial, all, today))
-  is_late = outcome.of_saving(saved, trial, today).problem is not none
+  at_present = ClashCount.of(trial, rivals, today)
+  is_refused_as_it_is = outcome.of_saving(saved, trial, today).problem is not none
   is_running = saved?.stage(today) == :running
 
   var ways = List<WayOut>()
-  for remedy in candidates(trial, all, approved, today) {
+  for remedy in candidates(trial, rivals, today) {
     // For one that's running, "start later" would really mean "stop now", and so would a move.
     if is_running and remedy.change is :first_day | :moved { continue }
     planned = outcome.of_saving(saved, remedy.trial, today)
-    (blockers, clashes) =
-      (count_clashes(remedy.trial, approved, today), count_clashes(remedy.trial, all, today))
-    is_better = is_late or (blockers, clashes) < at_present
-    if is_better
-        and planned.problem is none
-        and not ways.any(it => it.remedy.trial == remedy.trial) {
+    if planned.problem is not none { continue }
+    ClashCount { clashes, blockers } = ClashCount.of(remedy.trial, rivals, today)
+
+    // A trial that would be refused, as when its first day has come, can't stay as it is. So any
+    // remedy that can be saved helps it, even one that leaves as many clashes.
+    helps = is_refused_as_it_is or (blockers, clashes) < (at_present.blockers, at_present.clashes)
+    if helps and not ways.any(it => it.remedy.trial == remedy.trial) {
       ways.push(WayOut { remedy, effect: planned.effect, blockers, clashes })
     }
   }
@@ -43,17 +43,15 @@ pub fn find(saved: Experiment?, trial: Trial, others: [Summary], today: Date) ->
   ways
 }
 
-// A proposal may never be approved, so one postponement steps around only those that are.
-fn candidates(trial: Trial, all: [Trial], approved: [Trial], today: Date) -> List<Remedy> {
+// A proposal may never be approved, so one postponement steps around only the rivals that block.
+fn candidates(trial: Trial, rivals: [Summary], today: Date) -> List<Remedy> {
+  all = rivals.map(it => it.proposal.trial)
+  blocking = rivals.filter(it => it.stage.blocks_rivals()).map(it => it.proposal.trial)
   clashing = all.filter(rival => clash.exists_from(today, trial, rival))
   var found = clashing.flat_map(rival => remedies.narrowings(trial, rival))
-  move = remedies.move(trial, all, today) else remedies.move(trial, approved, today)
+  move = remedies.move(trial, all, today) else remedies.move(trial, blocking, today)
   if move is some(remedy) { found.push(remedy) }
-  if remedies.postponement(trial, approved, today) is some(remedy) { found.push(remedy) }
+  if remedies.postponement(trial, blocking, today) is some(remedy) { found.push(remedy) }
   if remedies.postponement(trial, all, today) is some(remedy) { found.push(remedy) }
   found
-}
-
-fn count_clashes(trial: Trial, rivals: [Trial], today: Date) -> Int {
-  rivals.count(rival => clash.exists_from(today, trial, rival))
 }

@@ -107,7 +107,7 @@ view Cell(line: Line, field: Text) {
     </div>
     "first_day" => "{line.dates}"
     "stage" => <StageBadge stage={line.stage}/>
-    else => <ClashCount line={line}/>
+    else => <ClashesCell line={line}/>
   }
 }
 
@@ -121,7 +121,7 @@ view BreakableKey(setting: Str) {
   </code>
 }
 
-view ClashCount(line: Line) {
+view ClashesCell(line: Line) {
   if line.blockers > 0 {
     <span class="clash-count danger"><Icon name={icons.octagon_x}/>{line.clash_words}</span>
   } else if line.clashes > 0 {

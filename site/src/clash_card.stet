@@ -12,7 +12,7 @@ import ./words
 pub view ClashCard(title: Str, trial: Trial, conflict: Conflict) {
   live rival = conflict.rival
   live overlap = conflict.clash.overlap
-  live is_blocking = @rival.stage.is_approved()
+  live is_blocking = @rival.stage.blocks_rivals()
 
   <article class="card clash" class.blocking={@is_blocking}>
     <header>

@@ -21,7 +21,7 @@ view ExperimentScreen(number: Int) at "/experiments/{number}" in Shell {
   live outlook = await Server.clashes.of(number)
   live proposal = @experiment.proposal
   live is_blocked =
-    @outlook is some(it) and it.conflicts.any(conflict => conflict.rival.stage.is_approved())
+    @outlook is some(it) and it.conflicts.any(conflict => conflict.rival.stage.blocks_rivals())
 
   <title>{@proposal.title}</title>
   <header>
@@ -72,7 +72,7 @@ view Clashes(experiment: Summary, outlook: Outlook) {
       <p class="alert success">
         "No other experiment would give these customers a different value on these days."
       </p>
-    } else if experiment.stage.is_approved() {
+    } else if experiment.stage.blocks_rivals() {
       <p class="muted">
         "This experiment keeps its place. The others can't be approved while they clash with it."
       </p>

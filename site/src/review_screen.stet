@@ -67,7 +67,7 @@ view CaseCard(case: Case, today: Date, is_blocked: Bool) {
     }
     for conflict in case.conflicts key conflict.rival.number {
       <p class="verdict">
-        if conflict.rival.stage.is_approved() {
+        if conflict.rival.stage.blocks_rivals() {
           <span class="status danger">"Blocked by"</span>
         } else if is_blocked {
           <span class="status warning">"Also clashes with"</span>
