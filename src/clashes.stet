@@ -8,6 +8,7 @@ import ../share/trial { Trial }
 import ./access { Caller }
 import ./changes
 import ./outcome
+import ./spelling
 import ./state { Experiment, State }
 import ./summary { Summary, lasting_until }
 import ./ways_out { WayOut }
@@ -62,16 +63,6 @@ pub spec fn is_rival(db: State, other: Int, number: Int?, trial: Trial, today: D
     and not clash.catch_nobody_from(today, trial, saved.proposal.trial)
 }
 
-// Whether any experiment but `number` is on this setting, and hasn't been withdrawn.
-pub spec fn is_in_use(db: State, setting: Str, number: Int?) -> Bool {
-  any other: Int {
-    other != number
-      and db.experiments.row(other) is some(saved)
-      and saved.status is not :withdrawn
-      and saved.proposal.trial.setting == setting
-  }
-}
-
 // The last line brings in `find`'s claims, which say who else is caught.
 spec fn Conflict.has_example(self, trial: Trial, today: Date) -> Bool {
   @clash.day() >= today
@@ -91,7 +82,7 @@ export query of(user: User, now: Now, db: State, number: Int) -> Outlook? {
     db.experiments.row(number) is some(saved) and match result {
       some(shown) => shown.trial == saved.proposal.trial
         and shown.has_just_the_clashes(db, number, period.today(now))
-        and shown.is_new_setting != is_in_use(db, shown.trial.setting, number)
+        and shown.is_new_setting != spelling.is_in_use(db, shown.trial.setting, number)
       none => not changes.is_still_open(saved, period.today(now))
     }
   }
@@ -110,7 +101,7 @@ export query preview(user: User, now: Now, db: State, number: Int?, trial: Trial
   }
 
   claim if succeeds {
-    result.is_new_setting != is_in_use(db, trial.setting, number)
+    result.is_new_setting != spelling.is_in_use(db, trial.setting, number)
   }
 
   outlook(db, Caller(user.id, user.role, now), number, trial)
@@ -126,15 +117,8 @@ fn outlook(db: State, caller: Caller, number: Int?, trial: Trial) -> Outlook {
     ways_out: ways_out.find(saved, trial, others, caller.today),
     effect: planned.effect,
     problem: planned.problem?.message,
-    is_new_setting: is_new_setting(db, number, trial),
+    is_new_setting: spelling.is_new_setting(db, number, trial),
   }
-}
-
-pub fn is_new_setting(db: State, number: Int?, trial: Trial) -> Bool {
-  claim result != is_in_use(db, trial.setting, number)
-
-  users = db.experiments.all_with_key(it => it.setting, trial.setting).limit(2)
-  users.keys().all(other => other == number)
 }
 
 pub fn blockers_first(rivals: [Summary]) -> List<Summary> {

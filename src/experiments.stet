@@ -8,8 +8,8 @@ import ../share/proposal { Proposal, Stage }
 import ../share/stopping
 import ../share/trial { is_padded }
 import ./access { Caller, Version }
-import ./clashes
 import ./outcome
+import ./spelling
 import ./state { Experiment, State, most_writings_a_day }
 import ./summary { Summary, summarize }
 
@@ -26,25 +26,13 @@ pub data Groundwork { today: Date, settings: List<Text>, original: Proposal? }
 export query groundwork(user: User, now: Now, db: State, after: Int?) -> Groundwork {
   claim if succeeds {
     every setting: Text {
-      result.settings.has(setting) == clashes.is_in_use(db, setting, none)
+      result.settings.has(setting) == spelling.is_in_use(db, setting, none)
     }
-  }
-
-  var settings = Set<Text>()
-  for row in db.experiments.all_by(it => it.setting) {
-    invariant every setting in settings { clashes.is_in_use(db, setting, none) }
-    invariant every number: Int {
-      if db.experiments.row(number) is some(saved) and saved.status is not :withdrawn {
-        _rest.rows_left().has(number) or settings.has(saved.proposal.trial.setting)
-      }
-    }
-
-    settings.add(row.value().proposal.trial.setting)
   }
 
   Groundwork {
     today: Caller(user.id, user.role, now).today,
-    settings: settings.into_list(),
+    settings: spelling.settings_in_use(db),
     original: if after is some(number) { access.experiment(db, number).proposal } else { none },
   }
 }

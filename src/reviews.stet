@@ -10,6 +10,7 @@ import ./clashes { Conflict }
 import ./history { Objection }
 import ./rivals
 import ./roles { Role }
+import ./spelling
 import ./state { Experiment, State }
 import ./summary { Summary, lasting_until }
 
@@ -29,7 +30,7 @@ pub data Case {
 spec fn Case.is_true_to(self, db: State, today: Date) -> Bool {
   (number, trial) = (@experiment.number, @experiment.proposal.trial)
   @experiment.is_true_to(db)
-    and @is_new_setting != clashes.is_in_use(db, trial.setting, number)
+    and @is_new_setting != spelling.is_in_use(db, trial.setting, number)
     and history.is_open_objection(@objection, db, number)
     and clashes.are_real(@conflicts, db, number, trial, today)
     and (@conflicts.size > 0
@@ -52,7 +53,7 @@ fn Case.new(
     experiment,
     conflicts: clashes.conflicts(trial, others, today, at_most: examples_per_case),
     clash_count: count.clashes,
-    is_new_setting: clashes.is_new_setting(db, experiment.number, trial),
+    is_new_setting: spelling.is_new_setting(db, experiment.number, trial),
     objection: history.open_objection(db, experiment.number),
   }
 }
