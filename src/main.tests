@@ -1,6 +1,8 @@
 // Scenes run the real main on a simulated network, disk and clock.
 import server/scenarios
-import ./helpers/company { company }  // so that stet eval has it
+import ./helpers/company { company }                    // so that stet eval has it
+import ./helpers/requests { decide, revise_to, shown }  // and these
+import ./helpers/users { invited, signed_in }           // and these
 
 // Starts the server and runs a scene.
 pub fn play(scene: fn()) {
