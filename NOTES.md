@@ -12,7 +12,7 @@ A line under a rule says how that rule works today. An admin can do whatever an 
 6. Only an analyst approves or sends back an experiment, and never their own. They approve only before its first day, or else one could be stopped at noon and its rival approved at one, and a customer would get both values that day.
 7. An analyst approves just what they were shown.
 8. An experiment that has finished or been withdrawn never changes, and none is ever deleted.
-9. Every change to an experiment is in its history, under the name of whoever made it, and the history is never rewritten. The name on an entry never changes. An entry says what really happened, and an edit's has the experiment as it was before and after.
+9. Every change to an experiment is in its history, under the name of whoever made it, and the history is never rewritten. The name on an entry never changes, and only an analyst sets someone else's name. An entry says what really happened, and an edit's has the experiment as it was before and after.
 10. A proposal has to start after today, whether it's new, edited or returned to the queue.
     - If its first day comes with no approval, its owner has to give it new dates. They still can after its last day, when it moves to the board's Past tab.
     - So a running experiment can't be widened and keep its first day. The refusal says that a follow-up lets it carry on without a break.

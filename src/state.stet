@@ -145,118 +145,133 @@ pub State is saved_state.Stored {
   keeps_jobs = true
   staff_role = Role.analyst.rank()  // The lowest rank for an export that takes `Staff`.
 
-  // This runs after every change, whichever mutation or job made it. If a rule is broken,
-  // nothing is saved.
+  // This runs after every change, whichever mutation or job made it. If a rule is broken, nothing
+  // is saved. Each `keeps_rule` is such a check, and the line after it has every route prove that
+  // it passes. The numbers are those in NOTES.md.
   fn rules(before: State, after: State, edit tx: Tx) {
     State { names, experiments, history } = after
-
     today = period.today(tx.now)
     is_analyst = tx.role >= Role.analyst.rank()
 
-    only_own_name = names.all_changes(before.names, (member_id, _, _) => member_id == tx.user_id)
-    kept_names =
-      tx.keeps_rule("only staff can set someone else's name", only_own_name or is_analyst)
-    proved require kept_names
+    // ## Names
 
-    // An entry has only its author's id, and is shown with the name that's saved here.
-    not_authors =
-      names.all_changes(before.names, (member_id, _, _) => not after.is_in_a_history(member_id))
-    kept_authors = tx.keeps_rule("the name on a history entry never changes", not_authors)
-    proved require kept_authors
+    // Rule 9.
+    only_staff_name_others = tx.keeps_rule(
+      "only staff can set someone else's name",
+      is_analyst or names.all_changes(before.names, (id, _, _) => id == tx.user_id),
+    )
+    proved require only_staff_name_others
 
-    by_owner = experiments.all_changes(before.experiments, (_, was, now) => {
-      changes.respects_owner(was, now, tx.user_id)
-    })
+    // Rule 9. An entry has only its author's id, and is shown with the name that's saved here.
+    authors_keep_their_names = tx.keeps_rule(
+      "the name on a history entry never changes",
+      names.all_changes(before.names, (id, _, _) => not after.is_in_a_history(id)),
+    )
+    proved require authors_keep_their_names
 
-    kept_owners =
-      tx.keeps_rule("only its owner can propose, edit or withdraw an experiment", by_owner)
-    proved require kept_owners
+    // ## Experiments
 
-    by_analyst = experiments.all_changes(before.experiments, (_, was, now) => {
-      changes.is_reviewed_properly(was, now, tx.user_id, is_analyst, today)
-    })
+    // Rule 3, and rule 8's "none is ever deleted".
+    only_owners_edit = tx.keeps_rule(
+      "only its owner can propose, edit or withdraw an experiment",
+      every_changed(before, after, (was, now) => changes.respects_owner(was, now, tx.user_id)),
+    )
+    proved require only_owners_edit
 
-    kept_approvals = tx.keeps_rule(
+    // Rule 6.
+    only_analysts_review = tx.keeps_rule(
       "only an analyst reviews, never their own, and approves only in advance",
-      by_analyst,
+      every_changed(before, after, (was, now) => {
+        changes.is_reviewed_properly(was, now, tx.user_id, is_analyst, today)
+      }),
     )
-    proved require kept_approvals
+    proved require only_analysts_review
 
-    not_widened = experiments.all_changes(before.experiments, (_, was, now) => {
-      changes.is_not_widened_while_approved(was, now)
-    })
-
-    kept_widening = tx.keeps_rule("widening an experiment needs a new approval", not_widened)
-    proved require kept_widening
-
-    still_approved = experiments.all_changes(before.experiments, (_, was, now) => {
-      changes.stays_approved_if_narrowed(was, now)
-    })
-
-    kept_narrowing = tx.keeps_rule("narrowing an experiment keeps its approval", still_approved)
-    proved require kept_narrowing
-
-    only_open =
-      experiments.all_old_rows(before.experiments, was => changes.is_still_open(was, today))
-    kept_closed = tx.keeps_rule("a finished or withdrawn experiment never changes", only_open)
-    proved require kept_closed
-
-    in_time = experiments.all_changes(
-      before.experiments,
-      (_, _, now) => changes.is_queued_in_time(now, today),
+    // Rule 5.
+    widening_needs_approval = tx.keeps_rule(
+      "widening an experiment needs a new approval",
+      every_changed(before, after, changes.is_not_widened_while_approved),
     )
-    kept_notice = tx.keeps_rule("a proposal has to start after today", in_time)
-    proved require kept_notice
+    proved require widening_needs_approval
 
-    not_backdated = experiments.all_changes(before.experiments, (_, was, now) => {
-      changes.is_not_backdated(was, now, today)
-    })
+    // Rule 4.
+    narrowing_keeps_approval = tx.keeps_rule(
+      "narrowing an experiment keeps its approval",
+      every_changed(before, after, changes.stays_approved_if_narrowed),
+    )
+    proved require narrowing_keeps_approval
 
-    kept_past =
-      tx.keeps_rule("a running experiment's days aren't moved into the past", not_backdated)
-    proved require kept_past
+    // Rule 8.
+    only_open_ones_change = tx.keeps_rule(
+      "a finished or withdrawn experiment never changes",
+      experiments.all_old_rows(before.experiments, was => changes.is_still_open(was, today)),
+    )
+    proved require only_open_ones_change
 
-    is_numbered = experiments.all_changes(before.experiments, (_, was, now) => {
-      changes.has_later_revision(was, now)
-    })
+    // Rule 10.
+    proposals_start_after_today = tx.keeps_rule(
+      "a proposal has to start after today",
+      every_changed(before, after, (_, now) => changes.is_queued_in_time(now, today)),
+    )
+    proved require proposals_start_after_today
 
-    kept_revisions = tx.keeps_rule("every change to an experiment raises its revision", is_numbered)
-    proved require kept_revisions
+    // Rule 11.
+    none_is_backdated = tx.keeps_rule(
+      "a running experiment's days aren't moved into the past",
+      every_changed(before, after, (was, now) => changes.is_not_backdated(was, now, today)),
+    )
+    proved require none_is_backdated
 
-    is_recorded = experiments.all_changes(before.experiments, (number, was, now) => {
-      has_new_entry(before, after, number, event => changes.is_told_by(event, was, now))
-    })
+    // Rule 7, with the claim in main.stet that every approval checks the revision that was shown.
+    revisions_rise = tx.keeps_rule(
+      "every change to an experiment raises its revision",
+      every_changed(before, after, changes.has_later_revision),
+    )
+    proved require revisions_rise
 
-    kept_record = tx.keeps_rule("every change to an experiment is in its history", is_recorded)
-    proved require kept_record
+    // ## The history
 
-    is_truthful = history.all_changes(before.history, (_, was, now) => {
-      was is none and now is some(entry) and entry.author_id == tx.user_id and entry.at == tx.now
-    })
+    // Rule 9.
+    changes_are_recorded = tx.keeps_rule(
+      "every change to an experiment is in its history",
+      experiments.all_changes(before.experiments, (number, was, now) => {
+        has_new_entry(before, after, number, event => changes.is_told_by(event, was, now))
+      }),
+    )
+    proved require changes_are_recorded
 
-    kept_history =
-      tx.keeps_rule("the history is only added to, in the author's own name", is_truthful)
-    proved require kept_history
+    // Rule 9.
+    entries_are_only_added = tx.keeps_rule(
+      "the history is only added to, in the author's own name",
+      history.all_changes(before.history, (_, was, now) => {
+        was is none and now is some(entry) and entry.author_id == tx.user_id and entry.at == tx.now
+      }),
+    )
+    proved require entries_are_only_added
 
-    is_accurate = history.all_changes(before.history, ((number, _), _, added) => {
-      entry = added else return true
-      if entry.event is :commented(_) { return experiments.has(number) }
-      changes.is_told_by(entry.event, before.experiments.get(number), experiments.get(number))
-    })
+    // Rule 9.
+    entries_are_true = tx.keeps_rule(
+      "the history says only what happened",
+      history.all_changes(before.history, ((number, _), _, added) => {
+        entry = added else return true
+        if entry.event is :commented(_) { return experiments.has(number) }
+        changes.is_told_by(entry.event, before.experiments.get(number), experiments.get(number))
+      }),
+    )
+    proved require entries_are_true
 
-    kept_accuracy = tx.keeps_rule("the history says only what happened", is_accurate)
-    proved require kept_accuracy
-
-    is_moderate = history.all_changes(before.history, (_, _, added) => {
-      entry = added else return true
-      not is_writing(entry.event) or after.writings_by(tx.user_id, today) <= most_writings_a_day
-    })
-
-    kept_allowance = tx.keeps_rule("nobody writes more than a day's allowance", is_moderate)
-    proved require kept_allowance
+    // Rule 12.
+    nobody_floods = tx.keeps_rule(
+      "nobody writes more than a day's allowance",
+      history.all_changes(before.history, (_, _, added) => {
+        entry = added else return true
+        not is_writing(entry.event) or after.writings_by(tx.user_id, today) <= most_writings_a_day
+      }),
+    )
+    proved require nobody_floods
   }
 
-  // This also runs at a new release's first start, with an empty `before`.
+  // Rule 1. This also runs at a new release's first start, with an empty `before`.
   fn invariants(before: State, after: State, edit checks: saved_state.Checks) {
     no_new_clash = after.experiments.all_changes(before.experiments, (number, _, now) => {
       saved = now else return true
@@ -282,9 +297,18 @@ pub State is saved_state.Stored {
 
 pub proof fn new_state_is_harmless() { claim rivals.is_harmless(State {}) }
 
-// Whether a change added an entry that `fits` to this experiment's history.
+// Whether `holds` is true of each experiment that was added, changed or removed.
+fn every_changed(before: State, after: State, holds: fn(Experiment?, Experiment?) -> Bool) -> Bool {
+  after.experiments.all_changes(before.experiments, (_, was, now) => holds(was, now))
+}
+
+// Whether a change added an entry that `fits` to this experiment's history. A table has
+// `all_changes` but no `any_change`, so this asks whether they all fail to fit. Walking the history
+// instead would read its old entries too, at every change.
 fn has_new_entry(before: State, after: State, number: Int, fits: fn(Event) -> Bool) -> Bool {
-  not after.history.all_changes(before.history, ((about, _), was, now) => {
+  none_fits = after.history.all_changes(before.history, ((about, _), was, now) => {
     not (about == number and was is none and now is some(entry) and fits(entry.event))
   })
+
+  not none_fits
 }
