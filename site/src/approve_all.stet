@@ -4,10 +4,11 @@ import widgets/dialog
 import widgets/toasts
 import ../../src/access { Version }
 import ../../src/reviews { Case, Tally }
+import ./decisions { version_of }
 
 // Draw this however few are ready, so that its confirmation outlasts its button.
 pub view ApproveAll(ready: [Case]) {
-  var at_opening = Set.of(ready.map(version_of))
+  var at_opening = Set.of(ready.map(case => version_of(case.experiment)))
 
   // A copy, since the queue goes on changing while the confirmation is open.
   var listed: List<Case>? = none
@@ -16,7 +17,8 @@ pub view ApproveAll(ready: [Case]) {
     skip if running
 
     @listed = none
-    announce(await Server.reviews.approve_all(cases.map(version_of)), cases)
+    versions = cases.map(case => version_of(case.experiment))
+    announce(await Server.reviews.approve_all(versions), cases)
   }
 
   if ready.size >= 2 {
@@ -34,14 +36,11 @@ pub view ApproveAll(ready: [Case]) {
   }
 }
 
-fn version_of(case: Case) -> Version {
-  Version { number: case.experiment.number, revision: case.experiment.revision }
-}
-
 // A card can change after it has been read, and its title wouldn't show that. So this names those
 // that aren't as they were when the screen was opened.
 view Confirmation(cases: [Case], at_opening: Set<Version>, on.confirm, on.close) {
-  live unread = cases.filter(case => not at_opening.has(version_of(case))).map(quoted_title)
+  live unread =
+    cases.filter(case => not at_opening.has(version_of(case.experiment))).map(quoted_title)
   live sent_back = cases.filter(case => case.objection is not none).map(quoted_title)
 
   <dialog.Dialog class="approve-all" aria-label="Approve all" on.close={on.close()}>

@@ -35,7 +35,7 @@ fn Line.new(listing: Listing) -> Line {
   Line {
     number: experiment.number,
     title: experiment.proposal.title,
-    byline: "#{experiment.number} · {experiment.owner}",
+    byline: words.byline(experiment),
     setting: trial.setting,
     value: trial.value,
     audience: "{words.plans(trial.audience.plans)} · {words.regions(trial.audience.regions)}",

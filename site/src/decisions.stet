@@ -10,15 +10,19 @@ import ../../src/reviews
 import ../../src/summary { Summary }
 import ./words
 
-// Each decision is on the revision that's shown. If that has changed, or the experiment has begun
-// to run, it's refused once and says so.
-pub view Decisions(experiment: Summary, is_blocked: Bool) {
-  live decision = calls.deciding_on(Version {
+// What a decision tells the server that this person was shown.
+pub fn version_of(experiment: Summary) -> Version {
+  Version {
     number: experiment.number,
     revision: experiment.revision,
     is_running: experiment.stage is :running,
-  })
+  }
+}
 
+// Each decision is on the revision that's shown. If that has changed, or the experiment has begun
+// to run, it's refused once and says so.
+pub view Decisions(experiment: Summary, is_blocked: Bool) {
+  live decision = calls.deciding_on(version_of(experiment))
   live title = experiment.proposal.title
   var is_sending_back = false
 

@@ -27,7 +27,7 @@ view ExperimentScreen(number: Int) at "/experiments/{number}" in Shell {
   <header>
     <hgroup>
       <h1>{@proposal.title}</h1>
-      <p class="row"><StageBadge stage={@experiment.stage}/>"#{number} · {@experiment.owner}"</p>
+      <p class="row"><StageBadge stage={@experiment.stage}/>{words.byline(@experiment)}</p>
     </hgroup>
     <Decisions experiment={@experiment} is_blocked={@is_blocked}/>
   </header>
@@ -65,9 +65,7 @@ view Clashes(experiment: Summary, outlook: Outlook) {
   <div class="stack">
     <h2>"Clashes"</h2>
     if outlook.is_new_setting and experiment.stage is :waiting {
-      <p class="alert">
-        "None, but no other experiment uses {@proposal.trial.setting}, not counting withdrawn ones. Check its spelling, since a slip would hide clashes."
-      </p>
+      <p class="alert">{words.spelling_warning(:experiment_screen, @proposal.trial.setting)}</p>
     } else if outlook.conflicts.is_empty() {
       <p class="alert success">
         "No other experiment would give these customers a different value on these days."

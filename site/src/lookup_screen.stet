@@ -5,7 +5,8 @@ import ../../share/audience { Customer, Plan, Region }
 import ../../share/buckets { Bucket }
 import ../../src/lookup { Answer }
 import ../../src/summary { SettingGroup, Summary }
-import ./layout { Field, Shell }
+import ./field { Field }
+import ./layout { Shell }
 import ./parts { ExperimentLink, StageBadge }
 import ./words
 

@@ -5,7 +5,8 @@ import widgets/toasts
 import ../../src/account
 import ../../src/people { Person }
 import ../../src/roles { Role }
-import ./layout { Field, Shell }
+import ./field { Field }
+import ./layout { Shell }
 
 table role_label(role: Role) -> Str {
   :member  => "Member"

@@ -86,9 +86,7 @@ view Notices(outlook: Outlook) {
     }
     if outlook.problem is some(problem) { <p class="alert danger">{problem}</p> }
     if outlook.is_new_setting {
-      <p class="alert">
-        "No other experiment uses {outlook.trial.setting}, not counting withdrawn ones. Check its spelling, since a slip would hide clashes."
-      </p>
+      <p class="alert">{words.spelling_warning(:form, outlook.trial.setting)}</p>
     } else if outlook.conflicts.is_empty() {
       <p class="alert success">"No clashes. Nobody would get two values."</p>
     } else if outlook.effect is :keeps_approval {

@@ -6,7 +6,7 @@ import ../../share/audience { Audience, Plan, Region }
 import ../../share/buckets { Split }
 import ../../share/proposal { Proposal }
 import ../../share/trial { SettingKey }
-import ./layout { Field }
+import ./field { Field }
 
 pub view ProposalFields(edit draft: Draft<Proposal>, settings: List<Text>) {
   <div class="stack fields">

@@ -44,7 +44,7 @@ view CaseCard(case: Case, today: Date, is_blocked: Bool) {
       <div>
         <h3><ExperimentLink experiment={@experiment}/></h3>
         <small class="muted">
-          "#{@experiment.number} · {@experiment.owner} · starts {starts_in(@trial.period.first_day, today)}"
+          "{words.byline(@experiment)} · starts {starts_in(@trial.period.first_day, today)}"
         </small>
       </div>
       <Decisions experiment={@experiment} is_blocked={is_blocked}/>
@@ -59,9 +59,7 @@ view CaseCard(case: Case, today: Date, is_blocked: Bool) {
     </p>
     if not @proposal.hypothesis.is_blank() { <p class="written muted">{@proposal.hypothesis}</p> }
     if case.is_new_setting {
-      <p class="muted">
-        "No other experiment uses this setting, not counting withdrawn ones, so check its spelling."
-      </p>
+      <p class="muted">{words.spelling_warning(:queue, @trial.setting)}</p>
     } else if case.clash_count == 0 {
       <p><span class="status success">"No clashes"</span></p>
     }

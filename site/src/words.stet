@@ -1,14 +1,32 @@
-// How audiences, buckets, dates and warnings are put into words.
+// How experiments, audiences, buckets, dates and warnings are put into words.
 import locale
 import time { Date }
 import ../../share/audience { AgeRange, Audience, Plan, Region }
 import ../../share/buckets { BucketRange, Split, unsplit }
 import ../../share/period { Period }
+import ../../src/summary { Summary }
 
 pub const stop_warning =
   "It's running. This stops it today, and the days that it has run leave the calendar."
 
 pub fn objection(analyst: Str, reason: Str) -> Text { "{analyst} sent this back: “{reason}”" }
+
+// As in "#2 · Bruno Lima".
+pub fn byline(experiment: Summary) -> Text { "#{experiment.number} · {experiment.owner}" }
+
+pub type Place = form | experiment_screen | queue
+
+// On an experiment's screen this answers the heading "Clashes", and in the queue it follows the
+// setting.
+pub fn spelling_warning(place: Place, setting: Str) -> Text {
+  caveat = "not counting withdrawn ones"
+  advice = "Check its spelling, since a slip would hide clashes."
+  match place {
+    :form => "No other experiment uses {setting}, {caveat}. {advice}"
+    :experiment_screen => "None, but no other experiment uses {setting}, {caveat}. {advice}"
+    :queue => "No other experiment uses this setting, {caveat}, so check its spelling."
+  }
+}
 
 pub fn plans(chosen: [Plan]) -> Text {
   labels = Plan.all.filter(plan => chosen.has(plan)).map(plan => Text(plan.label))
