@@ -160,7 +160,12 @@ form.proposal {
   align-items: start;
   max-width: none;
 }
-.proposal .entries { grid-area: fields }
+form.proposal:has(> .draft:not(:empty)) {
+  grid-template-areas: "unsaved preview" "fields preview" "buttons preview";
+  grid-template-rows: auto auto 1fr;
+}
+.proposal > .draft:not(:empty) { grid-area: unsaved }
+.proposal > .fields { grid-area: fields }
 .proposal .preview { grid-area: preview; align-self: stretch; align-content: start }
 .proposal > footer { grid-area: buttons }
 .preview [aria-busy=true] { opacity: .6; transition: opacity .2s .3s }

@@ -1,4 +1,5 @@
-// The screens for proposing an experiment and for editing one.
+// The screens for proposing an experiment and for editing one. They share ProposalEditor, but each
+// has a <form> and an Autosave of its own, since Stet needs those in the view that has the draft.
 import calls
 import drafts
 import editing { Draft }
@@ -8,8 +9,7 @@ import ../../share/period { Period }
 import ../../share/proposal { Proposal }
 import ../../src/experiments { Groundwork, Standing }
 import ./layout { Shell }
-import ./preview { Preview }
-import ./proposal_fields { ProposalFields }
+import ./proposal_editor { ProposalEditor }
 
 // `after` is the number of an experiment that this one follows up.
 view ProposeScreen(after: Int? = none) at "/propose" in Shell {
@@ -28,23 +28,13 @@ view ProposeScreen(after: Int? = none) at "/propose" in Shell {
       router.replace("/experiments/{number}")
     }
   >
-    <div class="stack entries">
-      <drafts.Autosave name="proposal {after else 0}"/>
-      <ProposalFields draft={edit @draft} settings={@groundwork.settings}/>
-    </div>
-    <Preview saved={none} today={@groundwork.today} draft={edit @draft}/>
-    <footer>
-      <button
-        type="button"
-        on.click={
-          form.reset()
-          router.push("/")
-        }
-      >
-        "Cancel"
-      </button>
-      <button class="primary">"Send for review"</button>
-    </footer>
+    <drafts.Autosave name="proposal {after else 0}"/>
+    <ProposalEditor
+      draft={edit @draft}
+      saved={none}
+      groundwork={@groundwork}
+      on.cancel={router.push("/")}
+    />
   </form>
 }
 
@@ -82,22 +72,12 @@ view EditScreen(number: Int) at "/experiments/{number}/edit" in Shell {
       router.return_to("/experiments/{number}")
     }
   >
-    <div class="stack entries">
-      <drafts.Autosave name="edit"/>
-      <ProposalFields draft={edit @draft} settings={@groundwork.settings}/>
-    </div>
-    <Preview saved={@saved} today={@groundwork.today} draft={edit @draft}/>
-    <footer>
-      <button
-        type="button"
-        on.click={
-          form.reset()
-          router.return_to("/experiments/{number}")
-        }
-      >
-        "Cancel"
-      </button>
-      <button class="primary">"Save"</button>
-    </footer>
+    <drafts.Autosave name="edit"/>
+    <ProposalEditor
+      draft={edit @draft}
+      saved={@saved}
+      groundwork={@groundwork}
+      on.cancel={router.return_to("/experiments/{number}")}
+    />
   </form>
 }
